@@ -1,0 +1,39 @@
+// The Calibration Draft Desk. Any number of copies can share the database. NOTES.md lists the rules
+// that must always hold.
+
+import cores
+import settings
+import server/account
+import server/config
+import server/db { Db }
+import server/http
+import server/session
+import server/session_sql
+import ./database
+import ./technicians
+
+fn add_routes(edit router: http.Router<Text>) {
+  technicians.add_routes(edit router)
+  router.health("/healthz", () => true)
+}
+
+fn main() {
+  host = settings.host("HOST") else "127.0.0.1"
+  port = settings.port("PORT") else 8080
+  http_config = http.Config { max_body: 65_536, staff_role: technicians.admin_role }
+  session.bearer_only()
+  account.reserve_hash_memory()
+
+  // Check the settings first, since a migration can't be undone.
+  http_config.validate(host)
+
+  var opened = db.open_from_settings(db.all_read_committed())
+  opened.migrate<database.Migrations>()
+
+  with Db = opened, session.Sessions = session_sql.in_db() {
+    technicians.add_first_admin()
+    cores.each(config.core_count(port), _ => {
+      http.serve(host, port, http_config, technicians.identify, http.json_errors, add_routes)
+    })
+  }
+}
