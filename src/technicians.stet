@@ -1,6 +1,8 @@
 // Technicians' accounts and sessions.
+import json { Json }
+import server/account { Password }
 import server/auth
-import server/http { Anyone, NoLimit, Request, Response }
+import server/http { Anyone, NoLimit, Request, Response, SignedIn, Staff }
 import server/members
 import server/members_sql
 import server/verbs { Verbs }
@@ -11,7 +13,13 @@ const accounts = members_sql.Accounts { options: members.Options { lifetime: 12h
 pub const admin_role = 1
 
 pub fn add_routes(edit router: http.Router<Text>) {
-  router.with(members.slow, group => group.write("POST /login", log_in))
+  router.with(members.slow, group => {
+    group.write("POST /technicians", add_technician)
+    group.write("POST /login", log_in)
+    group.write("POST /password", change_password)
+  })
+
+  router.write("POST /logout", log_out)
 }
 
 pub fn identify(request: http.SignInRequest) -> auth.SignIn<Text> {
@@ -22,6 +30,32 @@ pub fn add_first_admin() {
   members.add_admin_from_env("ADMIN_NAME", "ADMIN_PASSWORD", accounts, admin_role)
 }
 
+data NewTechnician is Json { name: Text, password: Password }
+
+fn add_technician(_: Staff<Text>, request: Request, new: NewTechnician) -> Response {
+  members.sign_up(request, members.Login(new.name, new.password), accounts, (_, member) => {
+    member.to_member().to_response(201)
+  })
+}
+
 fn log_in(_: Anyone<NoLimit>, request: Request) -> Response {
   members.log_in_by_name(request, accounts)
+}
+
+fn log_out(caller: SignedIn<Text>, request: Request) -> Response {
+  members.log_out(request, caller, accounts)
+}
+
+data PasswordChange is Json { password: Password, new_password: Password }
+
+// This ends all of the caller's sessions, and replies with a new one.
+fn change_password(caller: SignedIn<Text>, request: Request, change: PasswordChange) -> Response {
+  members.new_password(
+    request,
+    caller,
+    change.password,
+    change.new_password,
+    accounts,
+    (_, member) => { member.to_response() },
+  )
 }
