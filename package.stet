@@ -4,4 +4,8 @@ stet 55 sha384:26ddffcae810c9e652173bd82c143449b901fbec22662ef3d37be99e9c436ea6b
 limits src/main.stet
   may listen on ($HOST or 127.0.0.1):($PORT or 8080)
   may connect to $DATABASE_URL
+
+  // One module reaches the tables. It needs db.unchecked to lock a device, which has no owner.
+  only src/records may use server/tables, server/db_group
+  only src/records may use db.unchecked
   nobody may use other opt-outs

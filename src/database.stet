@@ -1,5 +1,6 @@
 // The tables.
 import server/db
+import server/db_group
 import server/idempotency_sql
 import server/members_sql
 import server/session_sql
@@ -14,5 +15,16 @@ pub Migrations is db.Schema {
     idempotency_sql.create_table,
     members_sql.create_table,
     session_sql.create_table,
+    db_group.create_table,
+    // `units` is JSON. It isn't jsonb, which would lose the order of the channels.
+    db.step(
+      "create_device",
+      """
+        create table device (
+          serial text primary key,
+          layout_version bigint not null,
+          units text not null)
+        """,
+    ),
   ]
 }

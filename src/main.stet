@@ -10,17 +10,19 @@ import server/http
 import server/session
 import server/session_sql
 import ./database
+import ./device_routes
 import ./technicians
 
 fn add_routes(edit router: http.Router<Text>) {
   technicians.add_routes(edit router)
+  device_routes.add_routes(edit router)
   router.health("/healthz", () => true)
 }
 
 fn main() {
   host = settings.host("HOST") else "127.0.0.1"
   port = settings.port("PORT") else 8080
-  http_config = http.Config { max_body: 65_536, staff_role: technicians.admin_role }
+  http_config = http.Config { staff_role: technicians.admin_role }
   session.bearer_only()
   account.reserve_hash_memory()
 

@@ -71,3 +71,63 @@ test "a new password shuts out whoever knew the old one" {
     expect try_login("ann", "known to ann alone").status() == 200
   })
 }
+
+// ## Devices
+
+// `channels` is like "a:mV b:K".
+fn layout_json(version: Int, channels: Str) -> Text {
+  items = channels.words().map(channel => {
+    (id, unit) = channel.cut(':')
+    json.object().put("id", id).put("unit", unit else "").finish()
+  })
+
+  `{"version":` + "{version}" + `,"channels":[` + items.join(",") + "]}"
+}
+
+fn report(client: TestClient, version: Int, channels: Str, serial: Str = "DL-1") -> Reply {
+  client.put("/devices/{serial}/layout", layout_json(version, channels))
+}
+
+fn refusal(reply: Reply) -> Text { "{reply.status()} {reply.text_at("code")}" }
+
+test "a device's first report adds it, and a newer one replaces its layout" {
+  with_server(() => {
+    (ann, bo) = (add_technician("ann"), add_technician("bo"))
+    expect ann.get("/devices/DL-1/layout").status() == 404
+    expect report(anonymous(), 1, "a:mV").status() == 401
+    expect report(ann, 1, "a:mV").status() == 204
+    expect report(bo, 5, "z:°C a:V count:").status() == 204
+    expect ann.get("/devices/DL-1/layout").body == layout_json(5, "z:°C a:V count:")
+    expect ann.get("/devices").json_at("items") == `[{"serial":"DL-1","layout_version":5}]`
+  })
+}
+
+test "a layout never goes back, and a version keeps its channels" {
+  with_server(() => {
+    ann = add_technician("ann")
+    expect report(ann, 2, "a:mV b:K").status() == 204
+    expect report(ann, 2, "b:K a:mV").status() == 204
+    expect refusal(report(ann, 1, "a:mV b:K")) == "409 old_layout"
+    expect refusal(report(ann, 2, "a:MV b:K")) == "409 version_reused"
+    expect refusal(report(ann, 2, "a:mV")) == "409 version_reused"
+    expect ann.get("/devices/DL-1/layout").body == layout_json(2, "a:mV b:K")
+  })
+}
+
+test "a malformed report adds no device" {
+  with_server(() => {
+    ann = add_technician("ann")
+    expect refusal(report(ann, 1, "a:mV a:V")) == "400 duplicate_channel"
+    expect report(ann, -1, "a:mV").status() == 400
+    expect report(ann, 1, ":mV").status() == 400
+    expect ann.get("/devices").int_at("items.size") == 0
+  })
+}
+
+test "a serial may have a slash" {
+  with_server(() => {
+    ann = add_technician("ann")
+    expect report(ann, 1, "a:mV", serial: "27%2F001").status() == 204
+    expect ann.get("/devices").text_at("items.0.serial") == "27/001"
+  })
+}

@@ -1,0 +1,55 @@
+// Benches pass on the layouts that devices report.
+import error
+import json { Json }
+import sql { Row }
+import server/db { Page, Tx }
+import server/http { SignedIn, WithSlashes }
+import server/owned
+import server/verbs { Verbs }
+import ./layouts { ChannelId, Layout, Unit, Version }
+import ./records { Serial }
+
+pub fn add_routes(edit router: http.Router<Text>) {
+  router.read("GET /devices", list_devices)
+  router.read("GET /devices/:serial*/layout", show_layout)
+  router.change("PUT /devices/:serial*/layout", report_layout)
+}
+
+const max_channels = 4_096
+
+data Channel { id: ChannelId, unit: Unit }
+type Channels = List<Channel> where it.size <= max_channels
+data LayoutBody is Json { version: Version, channels: Channels }
+
+fn LayoutBody.to_layout(self) -> Layout {
+  var units = Map<ChannelId, Unit>()
+  for channel in @channels {
+    error.check(not units.has(channel.id), "two channels have the same id", "duplicate_channel")
+    units[channel.id] = channel.unit
+  }
+
+  Layout { version: @version, units: json.AsText(units) }
+}
+
+// A device's first report is what adds it.
+fn report_layout(_: SignedIn<Text>, edit tx: Tx, serial: WithSlashes, body: LayoutBody) {
+  valid = error.check_field("serial", Serial.of(serial.text), "must have 1 to 100 bytes")
+  records.report_layout(edit tx, valid, body.to_layout())
+}
+
+data LayoutView is Json { version: Version, channels: List<Channel> }
+
+fn show_layout(_: SignedIn<Text>, serial: WithSlashes) -> LayoutView {
+  layout =
+    error.found(db.one<Layout>("select * from {records.devices()} where serial = {serial.text}"))
+  LayoutView {
+    version: layout.version,
+    channels: layout.units.value.map((id, unit) => Channel { id, unit }),
+  }
+}
+
+data DeviceSummary is Json, Row { serial: Text, layout_version: Int }
+
+fn list_devices(_: SignedIn<Text>, paging: owned.Wanted<100>) -> Page<DeviceSummary> {
+  db.page<DeviceSummary>(records.devices(), "serial", paging.page())
+}
