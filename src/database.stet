@@ -26,5 +26,20 @@ pub Migrations is db.Schema {
           units text not null)
         """,
     ),
+    // A draft refers to its technician, and to no session, so it outlives them all.
+    db.step(
+      "create_draft",
+      """
+        create table draft (
+          id bigserial primary key,
+          device text not null references device,
+          owner_id text not null references st_member,
+          layout_version bigint not null,
+          units text not null,
+          channel_values text not null,
+          started_at timestamptz not null default now());
+        create index draft_by_owner on draft (owner_id, id)
+        """,
+    ),
   ]
 }

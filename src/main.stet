@@ -11,11 +11,13 @@ import server/session
 import server/session_sql
 import ./database
 import ./device_routes
+import ./draft_routes
 import ./technicians
 
 fn add_routes(edit router: http.Router<Text>) {
   technicians.add_routes(edit router)
   device_routes.add_routes(edit router)
+  draft_routes.add_routes(edit router)
   router.health("/healthz", () => true)
 }
 

@@ -131,3 +131,48 @@ test "a serial may have a slash" {
     expect ann.get("/devices").text_at("items.0.serial") == "27/001"
   })
 }
+
+// ## Drafts
+
+// Returns the path of a new draft for DL-1.
+fn start_draft(client: TestClient) -> Text {
+  "/drafts/{client.post("/drafts", `{"device":"DL-1"}`).int_at("id")}"
+}
+
+// Returns a reply's layout version and channels, like "1 a:mV=0.5/2 b:K=null/null".
+fn sheet(reply: Reply) -> Text {
+  var text = "{reply.int_at("layout_version")}"
+  for index in 0..reply.int_at("channels.size") {
+    at = "channels.{index}"
+    text.add(" {reply.text_at("{at}.id")}:{reply.text_at("{at}.unit")}")
+    text.add("={reply.json_at("{at}.offset")}/{reply.json_at("{at}.gain")}")
+  }
+
+  text
+}
+
+test "a draft starts blank, and stays with the layout that it was made against" {
+  with_server(() => {
+    ann = add_technician("ann")
+    expect ann.post("/drafts", `{"device":"DL-1"}`).status() == 404
+    _ = report(ann, 1, "b:K a:mV")
+    draft = start_draft(ann)
+    _ = report(ann, 2, "c:V")
+    expect sheet(ann.get(draft)) == "1 b:K=null/null a:mV=null/null"
+    expect ann.get(draft).int_at("device_layout_version") == 2
+    expect ann.get("/drafts").int_at("items.0.device_layout_version") == 2
+    expect sheet(ann.get(start_draft(ann))) == "2 c:V=null/null"
+  })
+}
+
+test "nobody else sees a draft, not even an admin" {
+  with_server(() => {
+    ann = add_technician("ann")
+    _ = report(ann, 1, "a:mV")
+    draft = start_draft(ann)
+    for other in [add_technician("bo"), log_in("admin")] {
+      expect other.get(draft).status() == 404
+      expect other.get("/drafts").int_at("items.size") == 0
+    }
+  })
+}

@@ -1,9 +1,13 @@
 // The only way to the tables. Every write locks its device first, so the writes that concern one
 // device take turns, across all copies of the server.
+import error
 import sql
 import server/db { Tx }
 import server/db_group
+import server/http { SignedIn }
+import server/row_ids
 import server/tables
+import ./drafts { Draft }
 import ./layouts { Layout }
 
 pub type Serial = Text where 1 <= it.size <= 100
@@ -15,6 +19,20 @@ pub type Devices {}
 Devices is tables.Shared { name = "device" }
 
 pub fn devices() -> sql.Rows<Devices> { Devices.rows().read_only() }
+
+pub type Drafts {}
+
+Drafts is tables.OfMember {
+  name = "draft"
+  member_column = "owner_id"
+}
+
+pub Drafts is row_ids.Table {
+  Key = Int
+  fn column() -> row_ids.Column { Drafts.whole().ids_in("id") }
+}
+
+pub fn own_drafts(caller: SignedIn<Text>) -> sql.Rows<Drafts> { Drafts.readable(caller.owner()) }
 
 // ## Changing a device
 
@@ -32,4 +50,65 @@ pub fn report_layout(edit tx: Tx, serial: Serial, reported: Layout) {
     _ => true,
     current => { layouts.take_report(edit current, reported) },
   )
+}
+
+// ## Changing a draft
+
+// The rows that one draft's id names.
+pub data Work { draft: Draft? = none }
+
+fn Work.tables(edit self, edit group: db_group.Tables) {
+  group.lock_by(["device"])
+  group.row("draft (device, id)", edit @draft)
+}
+
+// Every change to a draft runs in here, so these claims are proved for each route. `change` is
+// given the rows, the device's current layout and the caller's id.
+fn keep_rules<T: Owned>(
+  edit work: Work,
+  current: Layout,
+  who: Str,
+  change: pure fn(edit Work, Layout, Str) -> T fails error.Error,
+) -> T {
+  // Nobody but its owner does anything with a draft, and it never changes hands.
+  claim if succeeds and (old work).draft is some(draft) { draft.owner_id == who }
+  claim if succeeds and work.draft is some(draft) { draft.owner_id == who }
+
+  if work.draft is some(draft) and draft.owner_id != who { fail error.not_found() }
+  change(edit work, current, who)
+}
+
+data Locked { layout: Layout? = none, work: Work = Work {} }
+
+fn update_work<T: Owned>(
+  edit tx: Tx,
+  caller: SignedIn<Text>,
+  serial: Str,
+  id: Int,
+  change: pure fn(edit Work, Layout, Str) -> T fails error.Error,
+) -> T {
+  (outcome, _) = db_group.update_several(
+    edit tx,
+    Locked {},
+    (locked, groups) => {
+      groups.add(db_group.key([serial]), edit locked.layout, device_tables, _ => true)
+      groups.add(db_group.key([serial, "{id}"]), edit locked.work, Work.tables, _ => true)
+    },
+    locked => {
+      current = locked.layout else fail error.not_found("no device with that serial has reported")
+      keep_rules(edit locked.work, current, caller.id, change)
+    },
+  )
+
+  outcome
+}
+
+// Returns the new draft's id.
+pub fn start_draft(edit tx: Tx, caller: SignedIn<Text>, serial: Serial) -> Int {
+  id = db_group.next_id(edit tx, "draft (id)")
+  update_work(edit tx, caller, serial, id, (work, current, who) => {
+    work.draft = Draft.blank(who, current)
+  })
+
+  id
 }

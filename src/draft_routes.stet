@@ -1,0 +1,75 @@
+// A technician's own drafts. Anyone else's gets 404, as if it didn't exist.
+import error
+import json { Json }
+import sql { Row }
+import server/db { Page, Tx }
+import server/http { Created, SignedIn }
+import server/owned
+import server/row_ids { Id }
+import server/verbs { Verbs }
+import ./drafts { Draft }
+import ./records { Drafts, Serial }
+
+pub fn add_routes(edit router: http.Router<Text>) {
+  router.change("POST /drafts", start_draft)
+  router.read("GET /drafts", list_drafts)
+  router.query("GET /drafts/:id", show_draft)
+}
+
+data ChannelView { id: Text, unit: Text, offset: F64?, gain: F64? }
+ChannelView is Json { writes_null = true }
+
+data DraftView is Json {
+  id: Id<Drafts>,
+  device: Text,
+  layout_version: Int,
+  device_layout_version: Int,
+  channels: List<ChannelView>,
+}
+
+DraftView is row_ids.Searchable { skip channels }
+
+data DraftRow is Row { id: Id<Drafts>, device: Text, draft: Draft, device_layout_version: Int }
+
+fn show_draft(caller: SignedIn<Text>, edit tx: Tx, id: Int) -> DraftView {
+  found = error.found(tx.one<DraftRow>("""
+    select draft.*, device.layout_version as device_layout_version
+    from {records.own_drafts(caller)} join {records.devices()} on device.serial = draft.device
+    where draft.id = {id}
+    """))
+
+  DraftView {
+    id: found.id,
+    device: found.device,
+    layout_version: found.draft.layout.version,
+    device_layout_version: found.device_layout_version,
+    channels: found.draft.layout.units.value.map((channel, unit) => {
+      value = found.draft.value_of(channel)
+      ChannelView { id: channel, unit, offset: value?.offset, gain: value?.gain }
+    }),
+  }
+}
+
+data DraftSummary is Json, Row {
+  id: Int,
+  device: Text,
+  layout_version: Int,
+  device_layout_version: Int,
+  started_at: Moment,
+}
+
+fn list_drafts(caller: SignedIn<Text>, paging: owned.Wanted<100>) -> Page<DraftSummary> {
+  rows: sql.Rows<DraftSummary> = """
+    select draft.id, draft.device, draft.layout_version, draft.started_at,
+      device.layout_version as device_layout_version
+    from {records.own_drafts(caller)} join {records.devices()} on device.serial = draft.device
+    """
+  db.page<DraftSummary>(rows, "id", paging.page())
+}
+
+data NewDraft is Json { device: Serial }
+
+fn start_draft(caller: SignedIn<Text>, edit tx: Tx, new: NewDraft) -> Created<DraftView> {
+  id = records.start_draft(edit tx, caller, new.device)
+  Created(show_draft(caller, edit tx, id))
+}
