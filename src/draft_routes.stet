@@ -7,13 +7,16 @@ import server/http { Created, SignedIn }
 import server/owned
 import server/row_ids { Id }
 import server/verbs { Verbs }
-import ./drafts { Draft }
+import ./drafts { Draft, Value }
+import ./layouts { ChannelId, Version }
 import ./records { Drafts, Serial }
 
 pub fn add_routes(edit router: http.Router<Text>) {
   router.change("POST /drafts", start_draft)
   router.read("GET /drafts", list_drafts)
   router.query("GET /drafts/:id", show_draft)
+  router.change("PATCH /drafts/:id", enter_values)
+  router.change("DELETE /drafts/:id", discard_draft)
 }
 
 data ChannelView { id: Text, unit: Text, offset: F64?, gain: F64? }
@@ -72,4 +75,22 @@ data NewDraft is Json { device: Serial }
 fn start_draft(caller: SignedIn<Text>, edit tx: Tx, new: NewDraft) -> Created<DraftView> {
   id = records.start_draft(edit tx, caller, new.device)
   Created(show_draft(caller, edit tx, id))
+}
+
+data Entries is Json { layout_version: Version, values: Map<ChannelId, Value?> }
+
+fn enter_values(caller: SignedIn<Text>, edit tx: Tx, id: Int, entries: Entries) -> DraftView {
+  records.update_draft(edit tx, caller, id, (work, _, _) => {
+    edit draft = work.draft else fail error.not_found()
+    draft.enter(entries.layout_version, entries.values)
+  })
+
+  show_draft(caller, edit tx, id)
+}
+
+fn discard_draft(caller: SignedIn<Text>, edit tx: Tx, id: Int) {
+  records.update_draft(edit tx, caller, id, (work, _, _) => {
+    if work.draft is none { fail error.not_found() }
+    work.draft = none
+  })
 }

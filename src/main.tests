@@ -2,7 +2,7 @@
 import json
 import keys { FakeKeys }
 import server/db { Schema }
-import server/scenarios { Reply, TestClient, anonymous, as_user }
+import server/scenarios { Reply, TestClient, anonymous, as_user, day, kill, start, wait }
 import server/test_db
 
 with scenarios
@@ -174,5 +174,99 @@ test "nobody else sees a draft, not even an admin" {
       expect other.get(draft).status() == 404
       expect other.get("/drafts").int_at("items.size") == 0
     }
+  })
+}
+
+// `values` is like "a=0.5/2 b=null", which gives a an offset and a gain, and blanks b.
+fn enter(client: TestClient, draft: Str, version: Int, values: Str) -> Reply {
+  members = values.words().map(entry => {
+    (id, value) = entry.cut('=')
+    match (value else "").cut('/') {
+      (offset, some(gain)) => "\"{id}\":\{\"offset\":{offset},\"gain\":{gain}}"
+      (other, none) => "\"{id}\":{other}"
+    }
+  })
+
+  client.patch(draft, "\{\"layout_version\":{version},\"values\":\{{members.join(",")}}}")
+}
+
+// Reports version 1 of DL-1, and returns the path of a draft for it that has these values.
+fn draft_with(client: TestClient, channels: Str, values: Str) -> Text {
+  expect report(client, 1, channels).status() == 204
+  draft = start_draft(client)
+  expect enter(client, draft, 1, values).status() == 200
+  draft
+}
+
+test "values are set, replaced and blanked one channel at a time" {
+  with_server(() => {
+    ann = add_technician("ann")
+    draft = draft_with(ann, "a:mV b:K c:V", "a=0.5/2 b=-1/0")
+    expect sheet(enter(ann, draft, 1, "c=3/4")) == "1 a:mV=0.5/2 b:K=-1/0 c:V=3/4"
+    expect sheet(enter(ann, draft, 1, "a=null c=5/6")) == "1 a:mV=null/null b:K=-1/0 c:V=5/6"
+  })
+}
+
+test "a value keeps all of a double's digits" {
+  with_server(() => {
+    ann = add_technician("ann")
+    draft = draft_with(ann, "a:V", "a=0.30000000000000004/5.960464477539063e-8")
+    expect ann.get(draft).json_at("channels.0.offset").to_float() == 0.30000000000000004
+    expect ann.get(draft).json_at("channels.0.gain").to_float() == 5.960464477539063e-8
+  })
+}
+
+test "a bad entry changes nothing, even if others beside it are good" {
+  with_server(() => {
+    ann = add_technician("ann")
+    draft = draft_with(ann, "a:mV b:K", "a=1/2")
+    expect refusal(enter(ann, draft, 1, "a=3/4 z=3/4")) == "400 unknown_channel"
+    expect refusal(enter(ann, draft, 2, "a=3/4")) == "409 other_version"
+    for bad in ["b=1e999/1", "b=1/null", `b={"offset":1}`, "a=5/6"] {
+      expect enter(ann, draft, 1, "a=3/4 {bad}").status() == 400
+    }
+
+    expect sheet(ann.get(draft)) == "1 a:mV=1/2 b:K=null/null"
+  })
+}
+
+test "only its owner changes or discards a draft" {
+  with_server(() => {
+    (ann, bo) = (add_technician("ann"), add_technician("bo"))
+    draft = draft_with(ann, "a:mV", "a=1/2")
+    expect enter(bo, draft, 1, "a=3/4").status() == 404 and bo.delete(draft).status() == 404
+    expect sheet(ann.get(draft)) == "1 a:mV=1/2"
+    expect ann.delete(draft).status() == 204 and ann.get(draft).status() == 404
+  })
+}
+
+type SessionEnd = sign_out | expiry | new_password
+
+test "a draft is resumed at another bench, however the session ended" {
+  ending = each(SessionEnd.all)
+  with_server(() => {
+    first_bench = add_technician("ann")
+    draft = draft_with(first_bench, "a:mV b:K", "a=1/2")
+    var password = "secret of ann"
+    match ending {
+      :sign_out => _ = first_bench.post("/logout", "")
+      :expiry => {
+        kill()  // Time passes quickest while the server is off.
+        wait(day)
+        start([])
+      }
+      :new_password => {
+        password = "another secret"
+        _ = first_bench.post(
+          "/password",
+          `{"password":"secret of ann","new_password":"another secret"}`,
+        )
+      }
+    }
+
+    expect first_bench.get(draft).status() == 401
+    second_bench = as_user("ann").with_login(try_login("ann", password))
+    expect "/drafts/{second_bench.get("/drafts").int_at("items.0.id")}" == draft
+    expect sheet(enter(second_bench, draft, 1, "b=3/4")) == "1 a:mV=1/2 b:K=3/4"
   })
 }

@@ -112,3 +112,16 @@ pub fn start_draft(edit tx: Tx, caller: SignedIn<Text>, serial: Serial) -> Int {
 
   id
 }
+
+// Fails with 404 unless the caller has a draft with this id. The draft may still be gone once its
+// device is locked, so `change` has to look for it again.
+pub fn update_draft<T: Owned>(
+  edit tx: Tx,
+  caller: SignedIn<Text>,
+  id: Int,
+  change: pure fn(edit Work, Layout, Str) -> T fails error.Error,
+) -> T {
+  // A draft never moves to another device, so this can be read before the lock.
+  serial = error.found(tx.one<Text>("select device from {own_drafts(caller)} where id = {id}"))
+  update_work(edit tx, caller, serial, id, change)
+}
