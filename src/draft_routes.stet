@@ -10,6 +10,7 @@ import server/verbs { Verbs }
 import ./drafts { Draft, Value }
 import ./layouts { ChannelId, Version }
 import ./records { Drafts, Serial }
+import ./refusals { Refusal, Verdict }
 
 pub fn add_routes(edit router: http.Router<Text>) {
   router.change("POST /drafts", start_draft)
@@ -17,6 +18,7 @@ pub fn add_routes(edit router: http.Router<Text>) {
   router.query("GET /drafts/:id", show_draft)
   router.change("PATCH /drafts/:id", enter_values)
   router.change("DELETE /drafts/:id", discard_draft)
+  router.change("POST /drafts/:id/rebase", rebase_draft)
 }
 
 data ChannelView { id: Text, unit: Text, offset: F64?, gain: F64? }
@@ -93,4 +95,22 @@ fn discard_draft(caller: SignedIn<Text>, edit tx: Tx, id: Int) {
     if work.draft is none { fail error.not_found() }
     work.draft = none
   })
+}
+
+data Rebase is Json { drop: Set<ChannelId> = Set() }
+
+fn rebase_draft(
+  caller: SignedIn<Text>,
+  edit tx: Tx,
+  id: Int,
+  rebase: Rebase,
+) -> Verdict<DraftView> {
+  records.update_draft(edit tx, caller, id, (work, current, _) => {
+    edit draft = work.draft else fail error.not_found()
+    draft.rebase(current, rebase.drop)
+  }) catch Refusal(refusal) {
+    return :refused(refusal)
+  }
+
+  :done(show_draft(caller, edit tx, id))
 }

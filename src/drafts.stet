@@ -3,6 +3,7 @@ import error
 import json { Json }
 import sql { Row }
 import ./layouts { ChannelId, Layout, Version }
+import ./refusals { Reason, Refusal }
 
 pub type Finite = F64 where it.is_finite()
 pub data Value is Json { offset: Finite, gain: Finite }
@@ -43,4 +44,73 @@ pub fn Draft.enter(edit self, seen: Version, entries: Map<ChannelId, Value?>) {
       none => _ = @values.value.swap_remove(id)
     }
   }
+}
+
+// ## Rebasing
+
+// Whether the channel is in both layouts, with the same unit.
+pub spec fn is_unchanged(channel: Str, from: Layout, to: Layout) -> Bool {
+  from.units.value.has(channel) and from.units.value.get(channel) == to.units.value.get(channel)
+}
+
+// Lists the draft's channels that `current` has removed, or given another unit.
+fn Draft.conflicts(self, current: Layout) -> List<Reason> {
+  claim every id: ChannelId {
+    result.any(listed => listed.channel == id)
+      == (@layout.units.value.has(id) and not is_unchanged(id, @layout, current))
+  }
+
+  var reasons = List<Reason>()
+  for channel, unit in @layout.units.value {
+    match current.unit_of(channel) {
+      none => reasons.push(Reason { channel, reason: :removed, unit })
+      some(new_unit) => if new_unit != unit {
+        reasons.push(Reason { channel, reason: :unit_changed, unit, new_unit })
+      }
+    }
+  }
+
+  reasons
+}
+
+// Moves the draft to the device's current layout. It's refused, and lists every channel that was
+// removed or changed units, unless the technician has named them all in `drop`.
+pub fn Draft.rebase(edit self, current: Layout, drop: Set<ChannelId>) {
+  claim succeeds == every id, _ in (old @layout).units.value {
+    is_unchanged(id, old @layout, current) or drop.has(id)
+  }
+
+  claim if fails { identical(self, old self) }
+  claim every id: ChannelId {
+    if fails Refusal(refusal) {
+      refusal.reasons.any(listed => listed.channel == id)
+        == (@layout.units.value.has(id) and not is_unchanged(id, @layout, current))
+    }
+  }
+
+  claim if succeeds { identical(@layout, current) }
+  claim every id: ChannelId {
+    if succeeds {
+      if is_unchanged(id, old @layout, current) {
+        identical(@value_of(id), (old self).value_of(id))
+      } else {
+        @value_of(id) is none
+      }
+    }
+  }
+
+  // No work is lost unless the technician named it.
+  claim every id, _ in (old @layout).units.value {
+    drop.has(id) or identical(@value_of(id), (old self).value_of(id))
+  }
+
+  reasons = @conflicts(current)
+  if reasons.any(listed => not drop.has(listed.channel)) {
+    fail Refusal { code: :channels_changed, reasons }
+  }
+
+  previous = replace(edit @layout, current)
+  @values.value.retain(
+    (id, _) => previous.unit_of(id) is some(unit) and current.unit_of(id) == some(unit)
+  )
 }

@@ -270,3 +270,72 @@ test "a draft is resumed at another bench, however the session ended" {
     expect sheet(enter(second_bench, draft, 1, "b=3/4")) == "1 a:mV=1/2 b:K=3/4"
   })
 }
+
+// ## Rebasing
+
+fn rebase(client: TestClient, draft: Str, drop: [Str] = []) -> Reply {
+  client.post("{draft}/rebase", json.object().put("drop", drop).finish())
+}
+
+test "a rebase carries values over by id, and leaves new channels blank" {
+  with_server(() => {
+    (ann, bo) = (add_technician("ann"), add_technician("bo"))
+    draft = draft_with(ann, "a:mV b:mV c:K", "a=1/2 b=3/4")
+    _ = report(bo, 2, "new:mV c:K b:mV a:mV")
+    expect rebase(bo, draft).status() == 404
+
+    rebased = "2 new:mV=null/null c:K=null/null b:mV=3/4 a:mV=1/2"
+    expect sheet(ann.post("{draft}/rebase", "\{}")) == rebased
+    expect sheet(rebase(ann, draft)) == rebased
+  })
+}
+
+test "a removed or changed channel refuses a rebase, until the technician drops it" {
+  with_server(() => {
+    ann = add_technician("ann")
+    draft = draft_with(ann, "a:mV b:mV c:K d:K", "a=1/2 b=3/4 c=5/6")
+    _ = report(ann, 2, "a:mV b:MV")
+    reasons = [
+      `{"channel":"b","reason":"unit_changed","unit":"mV","new_unit":"MV"}`,
+      `{"channel":"c","reason":"removed","unit":"K"}`,
+      `{"channel":"d","reason":"removed","unit":"K"}`,
+    ]
+
+    for reply in [rebase(ann, draft), rebase(ann, draft, ["b", "c"])] {
+      expect refusal(reply) == "409 channels_changed"
+      expect reply.json_at("reasons") == "[{reasons.join(",")}]"
+    }
+
+    expect sheet(ann.get(draft)) == "1 a:mV=1/2 b:mV=3/4 c:K=5/6 d:K=null/null"
+
+    // Naming an unchanged channel doesn't lose its value.
+    expect sheet(rebase(ann, draft, ["a", "b", "c", "d"])) == "2 a:mV=1/2 b:MV=null/null"
+  })
+}
+
+test "a dropped value doesn't return with its channel" {
+  with_server(() => {
+    ann = add_technician("ann")
+    draft = draft_with(ann, "a:mV b:K", "a=1/2 b=3/4")
+    _ = (report(ann, 2, "a:mV"), rebase(ann, draft, ["b"]), report(ann, 3, "a:mV b:K"))
+    expect sheet(rebase(ann, draft)) == "3 a:mV=1/2 b:K=null/null"
+  })
+}
+
+test "a rebase compares only the draft's layout and the current one" {
+  with_server(() => {
+    ann = add_technician("ann")
+    draft = draft_with(ann, "a:mV", "a=1/2")
+    _ = (report(ann, 2, "a:V"), report(ann, 3, "a:mV"))
+    expect sheet(rebase(ann, draft)) == "3 a:mV=1/2"
+  })
+}
+
+test "a bench that missed a rebase can't enter a value in the old unit" {
+  with_server(() => {
+    (first_bench, second_bench) = (add_technician("ann"), log_in("ann"))
+    draft = draft_with(first_bench, "a:mV", "")
+    _ = (report(second_bench, 2, "a:V"), rebase(second_bench, draft, ["a"]))
+    expect refusal(enter(first_bench, draft, 1, "a=500/1")) == "409 other_version"
+  })
+}

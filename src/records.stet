@@ -8,7 +8,7 @@ import server/http { SignedIn }
 import server/row_ids
 import server/tables
 import ./drafts { Draft }
-import ./layouts { Layout }
+import ./layouts { ChannelId, Layout }
 
 pub type Serial = Text where 1 <= it.size <= 100
 
@@ -64,15 +64,24 @@ fn Work.tables(edit self, edit group: db_group.Tables) {
 
 // Every change to a draft runs in here, so these claims are proved for each route. `change` is
 // given the rows, the device's current layout and the caller's id.
-fn keep_rules<T: Owned>(
+fn keep_rules<T: Owned, E>(
   edit work: Work,
   current: Layout,
   who: Str,
-  change: pure fn(edit Work, Layout, Str) -> T fails error.Error,
+  change: pure fn(edit Work, Layout, Str) -> T fails E | error.Error,
 ) -> T {
   // Nobody but its owner does anything with a draft, and it never changes hands.
   claim if succeeds and (old work).draft is some(draft) { draft.owner_id == who }
   claim if succeeds and work.draft is some(draft) { draft.owner_id == who }
+
+  // A value is never carried to a layout where its channel is missing or has another unit.
+  claim every id: ChannelId {
+    if succeeds and (old work).draft is some(was) and work.draft is some(now) {
+      identical(now.layout, was.layout)
+        or now.value_of(id) is none
+        or drafts.is_unchanged(id, was.layout, now.layout)
+    }
+  }
 
   if work.draft is some(draft) and draft.owner_id != who { fail error.not_found() }
   change(edit work, current, who)
@@ -80,12 +89,12 @@ fn keep_rules<T: Owned>(
 
 data Locked { layout: Layout? = none, work: Work = Work {} }
 
-fn update_work<T: Owned>(
+fn update_work<T: Owned, E>(
   edit tx: Tx,
   caller: SignedIn<Text>,
   serial: Str,
   id: Int,
-  change: pure fn(edit Work, Layout, Str) -> T fails error.Error,
+  change: pure fn(edit Work, Layout, Str) -> T fails E | error.Error,
 ) -> T {
   (outcome, _) = db_group.update_several(
     edit tx,
@@ -115,11 +124,11 @@ pub fn start_draft(edit tx: Tx, caller: SignedIn<Text>, serial: Serial) -> Int {
 
 // Fails with 404 unless the caller has a draft with this id. The draft may still be gone once its
 // device is locked, so `change` has to look for it again.
-pub fn update_draft<T: Owned>(
+pub fn update_draft<T: Owned, E>(
   edit tx: Tx,
   caller: SignedIn<Text>,
   id: Int,
-  change: pure fn(edit Work, Layout, Str) -> T fails error.Error,
+  change: pure fn(edit Work, Layout, Str) -> T fails E | error.Error,
 ) -> T {
   // A draft never moves to another device, so this can be read before the lock.
   serial = error.found(tx.one<Text>("select device from {own_drafts(caller)} where id = {id}"))

@@ -1,0 +1,39 @@
+// Why a draft can't go ahead, channel by channel, and how that's sent.
+import json { Json }
+import server/http { Response }
+import server/row_ids
+import ./layouts { ChannelId, Unit }
+
+pub type Trouble = removed | unit_changed
+
+// `unit` is the channel's in the draft, and `new_unit` is the device's, if it has changed.
+pub data Reason is Json { channel: ChannelId, reason: Trouble, unit: Unit, new_unit: Unit? = none }
+
+pub table Code     | message: Str {
+  channels_changed | "channels were removed or changed units, so name each in drop, or discard the draft"
+}
+
+pub data Refusal { code: Code, reasons: List<Reason> }
+
+// A refusal is never kept for a repeated request, so it needs no row's id.
+pub Refusal is row_ids.Searchable { skip reasons }
+
+// A handler's reply. A refusal is a 409 in the form of every other error, with its reasons added.
+pub type Verdict<R> = done(R) | refused(Refusal)
+
+pub Verdict<R: http.Reply> is http.Reply {
+  fn respond(take self) -> Response {
+    match take self {
+      :done(reply) => http.Reply.respond(reply)
+      :refused(refusal) => http.json(409, refusal.body())
+    }
+  }
+}
+
+fn Refusal.body(self) -> Text {
+  json.object()
+    .put("error", @code.message)
+    .put("code", @code.name)
+    .put("reasons", @reasons)
+    .finish()
+}
