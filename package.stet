@@ -7,5 +7,5 @@ limits src/main.stet
 
   // One module reaches the tables. It needs db.unchecked to lock a device, which has no owner.
   only src/records may use server/tables, server/db_group
-  only src/records may use db.unchecked
+  only src/records may use db.unchecked, members_sql.member_names
   nobody may use other opt-outs

@@ -41,5 +41,20 @@ pub Migrations is db.Schema {
         create index draft_by_owner on draft (owner_id, id)
         """,
     ),
+    db.step(
+      "create_calibration",
+      """
+        create table calibration (
+          id bigserial primary key,
+          device text not null references device,
+          draft_id bigint not null unique,
+          technician_id text not null references st_member,
+          layout_version bigint not null,
+          units text not null,
+          channel_values text not null,
+          saved_at timestamptz not null default now());
+        create index calibration_by_device on calibration (device, id)
+        """,
+    ),
   ]
 }

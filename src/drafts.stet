@@ -1,4 +1,4 @@
-// A calibration draft, as a plain value.
+// A calibration draft as a plain value, and the rules for filling it in, rebasing it and saving it.
 import error
 import json { Json }
 import sql { Row }
@@ -113,4 +113,31 @@ pub fn Draft.rebase(edit self, current: Layout, drop: Set<ChannelId>) {
   @values.value.retain(
     (id, _) => previous.unit_of(id) is some(unit) and current.unit_of(id) == some(unit)
   )
+}
+
+// ## Saving
+
+pub data Calibration {
+  technician_id: Text,
+  layout: Layout,
+  values: json.AsText<Map<ChannelId, Value>>,
+}
+
+pub Calibration is Row { values as "channel_values" }
+
+pub fn Draft.to_calibration(self, current: Layout) -> Calibration {
+  claim succeeds
+    == (@layout == current and every id, _ in current.units.value { @values.value.has(id) })
+
+  if @layout != current {
+    fail Refusal { code: :stale_layout, reasons: @conflicts(current) }
+  }
+
+  var blanks = List<Reason>()
+  for channel, unit in @layout.units.value {
+    if @value_of(channel) is none { blanks.push(Reason { channel, reason: :blank, unit }) }
+  }
+
+  if not blanks.is_empty() { fail Refusal { code: :incomplete, reasons: blanks } }
+  Calibration { technician_id: @owner_id, layout: @layout, values: @values }
 }

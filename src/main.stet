@@ -9,6 +9,7 @@ import server/db { Db }
 import server/http
 import server/session
 import server/session_sql
+import ./calibration_routes
 import ./database
 import ./device_routes
 import ./draft_routes
@@ -18,6 +19,7 @@ fn add_routes(edit router: http.Router<Text>) {
   technicians.add_routes(edit router)
   device_routes.add_routes(edit router)
   draft_routes.add_routes(edit router)
+  calibration_routes.add_routes(edit router)
   router.health("/healthz", () => true)
 }
 

@@ -5,9 +5,10 @@ import sql
 import server/db { Tx }
 import server/db_group
 import server/http { SignedIn }
+import server/members_sql
 import server/row_ids
 import server/tables
-import ./drafts { Draft }
+import ./drafts { Calibration, Draft }
 import ./layouts { ChannelId, Layout }
 
 pub type Serial = Text where 1 <= it.size <= 100
@@ -34,6 +35,18 @@ pub Drafts is row_ids.Table {
 
 pub fn own_drafts(caller: SignedIn<Text>) -> sql.Rows<Drafts> { Drafts.readable(caller.owner()) }
 
+pub type Calibrations {}
+Calibrations is tables.Shared { name = "calibration" }
+
+pub Calibrations is row_ids.Table {
+  Key = Int
+  fn column() -> row_ids.Column { Calibrations.whole().ids_in("id") }
+}
+
+pub fn calibrations() -> sql.Rows<Calibrations> { Calibrations.rows().read_only() }
+
+pub fn technician_names() -> sql.Rows<members_sql.MemberName> { members_sql.member_names() }
+
 // ## Changing a device
 
 fn device_tables(edit layout: Layout?, edit group: db_group.Tables) {
@@ -54,12 +67,13 @@ pub fn report_layout(edit tx: Tx, serial: Serial, reported: Layout) {
 
 // ## Changing a draft
 
-// The rows that one draft's id names.
-pub data Work { draft: Draft? = none }
+// The rows that one draft's id names. Saving replaces the first with the second.
+pub data Work { draft: Draft? = none, calibration: Calibration? = none }
 
 fn Work.tables(edit self, edit group: db_group.Tables) {
   group.lock_by(["device"])
   group.row("draft (device, id)", edit @draft)
+  group.row("calibration (device, draft_id)", edit @calibration)
 }
 
 // Every change to a draft runs in here, so these claims are proved for each route. `change` is
@@ -83,6 +97,29 @@ fn keep_rules<T: Owned, E>(
     }
   }
 
+  // A calibration is saved only against the device's current layout, with every channel's value.
+  claim if succeeds and (old work).calibration is none and work.calibration is some(saved) {
+    saved.layout.version == current.version
+      and saved.layout.units == current.units
+      and every id, _ in current.units.value { saved.values.value.has(id) }
+  }
+
+  // What's saved is exactly the caller's own draft, under their name, and it uses the draft up.
+  claim if succeeds and (old work).calibration is none and work.calibration is some(saved) {
+    (old work).draft is some(draft)
+      and draft.owner_id == who
+      and saved.technician_id == who
+      and identical(saved.layout, draft.layout)
+      and identical(saved.values, draft.values)
+      and work.draft is none
+  }
+
+  // A saved calibration is final.
+  claim if succeeds and (old work).calibration is not none {
+    identical(work.calibration, (old work).calibration)
+  }
+
+  if work.calibration is not none { fail error.not_found("the draft has been saved") }
   if work.draft is some(draft) and draft.owner_id != who { fail error.not_found() }
   change(edit work, current, who)
 }

@@ -4,13 +4,15 @@ import server/http { Response }
 import server/row_ids
 import ./layouts { ChannelId, Unit }
 
-pub type Trouble = removed | unit_changed
+pub type Trouble = removed | unit_changed | blank
 
 // `unit` is the channel's in the draft, and `new_unit` is the device's, if it has changed.
 pub data Reason is Json { channel: ChannelId, reason: Trouble, unit: Unit, new_unit: Unit? = none }
 
 pub table Code     | message: Str {
   channels_changed | "channels were removed or changed units, so name each in drop, or discard the draft"
+  stale_layout     | "the device has reported a newer layout, so rebase the draft first"
+  incomplete       | "some channels have no value"
 }
 
 pub data Refusal { code: Code, reasons: List<Reason> }
