@@ -1,6 +1,7 @@
 // The tables.
 import server/db
 import server/db_group
+import server/db_rules
 import server/idempotency_sql
 import server/members_sql
 import server/session_sql
@@ -56,5 +57,14 @@ pub Migrations is db.Schema {
         create index calibration_by_device on calibration (device, id)
         """,
     ),
+    // The server keeps these rules itself. The database's own check also covers other programs, and
+    // a fault in the locking.
+    db_rules.on_insert(
+      "calibration_is_current",
+      "calibration",
+      "new.layout_version = (select layout_version from device where serial = new.device)",
+    ),
+    db_rules.on_update("calibration_is_never_changed", "calibration", "false"),
+    db_rules.on_delete("calibration_is_never_deleted", "calibration", "false"),
   ]
 }

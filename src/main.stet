@@ -13,7 +13,11 @@ import ./calibration_routes
 import ./database
 import ./device_routes
 import ./draft_routes
+import ./records
 import ./technicians
+
+// Nothing else writes to the database, so no route gets around the claims in records.stet.
+claim never uses Db.write except [records.report_layout, records.update_work, records.start_draft]
 
 fn add_routes(edit router: http.Router<Text>) {
   technicians.add_routes(edit router)

@@ -1,6 +1,7 @@
 // These tests run the real server beside an empty database, on a simulated network and clock.
 import json
 import keys { FakeKeys }
+import sql
 import server/db { Schema }
 import server/scenarios { Reply, TestClient, anonymous, as_user, day, kill, start, wait }
 import server/test_db
@@ -410,5 +411,31 @@ test "a device lists its own calibrations, with the last saved first" {
     expect "/drafts/{listed.int_at("items.1.draft_id")}" == newer
     expect ann.get("/devices/DL-2/calibrations").int_at("items.size") == 0
     expect ann.get("/devices/DL-3/calibrations").status() == 404
+  })
+}
+
+// Sends a statement to the database, as another program might.
+fn is_accepted(statement: sql.Statement) -> Bool {
+  with db.Pool = db.new_pool(), db.Db = test_db.of_scene() {
+    db.transaction(tx => tx.execute(statement)) catch _ { return false }
+  }
+
+  true
+}
+
+test "the database itself refuses a stale calibration, and a change to a saved one" {
+  with_server(() => {
+    ann = add_technician("ann")
+    _ = save(ann, draft_with(ann, "a:mV", "a=1/2"))
+    _ = report(ann, 2, "a:mV")
+    for version in [1, 2] {
+      expect (version == 2) == is_accepted("""
+        insert into calibration (device, draft_id, technician_id, layout_version, units, channel_values)
+        select device, 99, technician_id, {version}, units, channel_values from calibration
+        """)
+    }
+
+    expect not is_accepted("update calibration set layout_version = 2")
+    expect not is_accepted("delete from calibration")
   })
 }
