@@ -2,7 +2,10 @@
 import json
 import keys { FakeKeys }
 import sql
+import tasks
+import server/access_test { Customer }
 import server/db { Schema }
+import server/request_search
 import server/scenarios { Reply, TestClient, anonymous, as_user, day, kill, start, wait }
 import server/test_db
 
@@ -438,4 +441,129 @@ test "the database itself refuses a stale calibration, and a change to a saved o
     expect not is_accepted("update calibration set layout_version = 2")
     expect not is_accepted("delete from calibration")
   })
+}
+
+// ## Several benches at once
+// With `only: []` there are no faults, and each run puts the server's steps in another order.
+
+test "a save that races a report either comes first or is refused" {
+  with_server(() => {
+    (ann, bo) = (add_technician("ann"), add_technician("bo"))
+    draft = draft_with(ann, "a:mV", "a=1/2")
+    (saved, reported) =
+      simulate(only: [], () => tasks.all(() => save(ann, draft), () => report(bo, 2, "a:V")))
+    expect reported.status() == 204
+    if saved.status() == 201 {
+      expect sheet(saved) == "1 a:mV=1/2"
+    } else {
+      expect refusal(saved) == "409 stale_layout" and count_saved(ann) == 0
+    }
+  })
+}
+
+test "a draft that two benches save at once is saved once" {
+  with_server(() => {
+    benches = [add_technician("ann"), log_in("ann")]
+    draft = draft_with(benches[0], "a:mV", "a=1/2")
+    statuses = simulate(only: [], () => tasks.map_index(2, i => save(benches[i], draft).status()))
+    expect statuses.sorted() == [201, 404] and count_saved(benches[0]) == 1
+  })
+}
+
+test "entries from two benches at once are both kept" {
+  with_server(() => {
+    (benches, entries) = ([add_technician("ann"), log_in("ann")], ["a=1/2", "b=3/4"])
+    draft = draft_with(benches[0], "a:mV b:K", "")
+    _ = simulate(only: [], () => tasks.map_index(2, i => enter(benches[i], draft, 1, entries[i])))
+    expect sheet(benches[0].get(draft)) == "1 a:mV=1/2 b:K=3/4"
+  })
+}
+
+test "an entry that races a rebase is either carried over or refused" {
+  with_server(() => {
+    (first_bench, second_bench) = (add_technician("ann"), log_in("ann"))
+    draft = draft_with(first_bench, "a:mV b:K", "")
+    _ = report(first_bench, 2, "a:V b:K")
+    (entered, _) = simulate(only: [], () => {
+      tasks.all(
+        () => enter(first_bench, draft, 1, "a=1/2 b=3/4"),
+        () => rebase(second_bench, draft, ["a"]),
+      )
+    })
+
+    if entered.status() == 200 {
+      expect sheet(first_bench.get(draft)) == "2 a:V=null/null b:K=3/4"
+    } else {
+      expect refusal(entered) == "409 other_version"
+      expect sheet(first_bench.get(draft)) == "2 a:V=null/null b:K=null/null"
+    }
+  })
+}
+
+test "of a new device's first reports, the highest version stays" {
+  with_server(() => {
+    ann = add_technician("ann")
+    statuses =
+      simulate(only: [], () => tasks.map_index(2, i => report(ann, 2 - i, "a:mV").status()))
+    expect statuses[0] == 204 and ann.get("/devices/DL-1/layout").int_at("version") == 2
+  })
+}
+
+// ## Failures
+
+test "whatever fails during a save, a retry gets the one calibration" {
+  set_time_limit(5m)
+  with_server(() => {
+    ann = add_technician("ann")
+    draft = draft_with(ann, "a:mV", "a=1/2")
+    with_key = ann.with_header("idempotency-key", "save")
+    _ = simulate(() => save(with_key, draft))
+    expect sheet(save(with_key, draft)) == "1 a:mV=1/2"
+    expect count_saved(ann) == 1 and ann.get(draft).status() == 404
+  })
+}
+
+test "a refused save runs again when it's retried under the same key" {
+  with_server(() => {
+    ann = add_technician("ann")
+    draft = draft_with(ann, "a:mV", "")
+    with_key = ann.with_header("idempotency-key", "save")
+    expect refusal(save(with_key, draft)) == "409 incomplete"
+    _ = enter(ann, draft, 1, "a=1/2")
+    expect save(with_key, draft).status() == 201
+  })
+}
+
+// ## Every route
+
+fn set_up_technician(name: Str) -> Customer {
+  technician = add_technician(name)
+  for _ in 0..2 {
+    _ = save(technician, draft_with(technician, "a:mV", "a=1/2"))
+  }
+
+  for _ in 0..2 {
+    _ = rebase(technician, draft_with(technician, "a:mV", "a=1/2"))
+  }
+
+  _ = technician.get("/drafts?after={technician.get("/drafts?limit=1").text_at("next")}")
+  Customer {
+    people: [technician, log_in(name)],
+    staff: [log_in("admin")],
+    staff_only: ["/technicians"],
+  }
+}
+
+test "each route keeps technicians' drafts apart" {
+  set_time_limit(5m)
+  access_test.run(with_server, set_up_technician, [
+    :shared("/devices/*"),
+    :shared("/calibrations/*"),
+    :shared_input("POST /drafts", "device"),
+  ])
+}
+
+test "no sequence of requests gets a 500" (seed: request_search.Seed) {
+  set_time_limit(5m)
+  request_search.run(with_server, seed, set_up_technician)
 }
