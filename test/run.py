@@ -1,0 +1,138 @@
+#!/usr/bin/env python3
+# Runs two copies of the built server on one database, as two benches. The test runner gives it the
+# program's path in PROGRAM, a free port in PORT and an empty database in DATABASE_URL.
+import http.client
+import json
+import os
+import socket
+import subprocess
+import time
+from concurrent.futures import ThreadPoolExecutor
+
+PORTS = [int(os.environ["PORT"]), int(os.environ["PORT"]) + 1]
+MAX_CHANNELS = 4096
+ADMIN = {"name": "admin", "password": "secret of admin"}
+ANN = {"name": "ann", "password": "secret of ann"}
+servers = []
+
+
+def start(port):
+    settings = {"PORT": str(port), "ADMIN_NAME": ADMIN["name"], "ADMIN_PASSWORD": ADMIN["password"]}
+    server = subprocess.Popen([os.environ["PROGRAM"]], env={**os.environ, **settings})
+    servers.append(server)
+    deadline = time.monotonic() + 60
+    while server.poll() is None and time.monotonic() < deadline:
+        try:
+            socket.create_connection(("127.0.0.1", port)).close()
+            return
+        except ConnectionRefusedError:
+            time.sleep(0.05)
+    raise AssertionError("the server didn't start")
+
+
+def stop_all():
+    while servers:
+        server = servers.pop()
+        server.kill()
+        server.wait()
+
+
+class Bench:
+    """A session with one copy of the server."""
+
+    def __init__(self, port, login):
+        self.port = port
+        self.headers = {"Content-Type": "application/json"}
+        self.headers["Authorization"] = "Bearer " + self.expect(200, "POST", "/login", login)["token"]
+
+    def call(self, method, path, body=None):
+        connection = http.client.HTTPConnection("127.0.0.1", self.port, timeout=60)
+        connection.request(method, path, None if body is None else json.dumps(body), self.headers)
+        response = connection.getresponse()
+        text = response.read()
+        connection.close()
+        return response.status, json.loads(text) if text else None
+
+    def expect(self, wanted, method, path, body=None):
+        status, reply = self.call(method, path, body)
+        assert status == wanted, (method, path, status, str(reply)[:300])
+        return reply
+
+    def start_draft(self, serial, version, values):
+        draft = "/drafts/%d" % self.expect(201, "POST", "/drafts", {"device": serial})["id"]
+        self.expect(200, "PATCH", draft, {"layout_version": version, "values": values})
+        return draft
+
+
+def layout(version, units):
+    return {"version": version, "channels": [{"id": id, "unit": unit} for id, unit in units.items()]}
+
+
+def values_in(reply):
+    return {c["id"]: {"offset": c["offset"], "gain": c["gain"]} for c in reply["channels"]}
+
+
+def largest_draft_outlasts_a_kill():
+    serial, ids = "S" * 100, ["%064d" % n for n in range(MAX_CHANNELS)]
+    path = f"/devices/{serial}/layout"
+    values = {id: {"offset": -(n + 1) / 7e300, "gain": (n + 1) * 1e300 / 7} for n, id in enumerate(ids)}
+    units = {id: "u" * 32 for id in ids}
+
+    first = Bench(PORTS[0], ANN)
+    first.expect(400, "PUT", path, layout(1, {**units, "one too many": "V"}))
+    first.expect(204, "PUT", path, layout(1, units))
+    draft = first.start_draft(serial, 1, values)
+    first.expect(204, "POST", "/logout")
+
+    stop_all()
+    for port in PORTS:
+        start(port)
+
+    second = Bench(PORTS[1], ANN)
+    assert values_in(second.expect(200, "GET", draft)) == values
+
+    changed = ids[1:]
+    second.expect(204, "PUT", path, layout(2, {**units, **{id: "v" * 32 for id in changed}}))
+    for action in ["/save", "/rebase"]:
+        reasons = second.expect(409, "POST", draft + action, {})["reasons"]
+        assert [reason["channel"] for reason in reasons] == changed
+
+    second.expect(200, "POST", draft + "/rebase", {"drop": changed})
+    assert [reason["channel"] for reason in second.expect(409, "POST", draft + "/save")["reasons"]] == changed
+    second.expect(200, "PATCH", draft, {"layout_version": 2, "values": {id: values[id] for id in changed}})
+    saved = second.expect(201, "POST", draft + "/save")
+    assert values_in(saved) == values
+    assert second.expect(200, "GET", "/calibrations/%d" % saved["id"]) == saved
+
+
+def saves_race_reports_across_copies():
+    benches = [Bench(port, ANN) for port in PORTS]
+    path, calibrations = "/devices/DL-1/layout", "/devices/DL-1/calibrations"
+    benches[0].expect(204, "PUT", path, layout(1, {"a": "mV"}))
+    saved_drafts = []
+
+    def report_and_list(version):
+        benches[1].expect(204, "PUT", path, layout(version, {"a": "mV"}))
+        return benches[1].expect(200, "GET", calibrations)
+
+    with ThreadPoolExecutor(3) as pool:
+        for version in range(1, 41):
+            draft = benches[0].start_draft("DL-1", version, {"a": {"offset": version, "gain": 1}})
+            saves = [pool.submit(bench.call, "POST", draft + "/save") for bench in benches]
+            listed = pool.submit(report_and_list, version + 1)
+            statuses = sorted(save.result()[0] for save in saves)
+            assert statuses in ([201, 404], [409, 409]), statuses
+            if 201 in statuses:
+                saved_drafts.insert(0, draft)
+
+            # Once the report has been answered, nothing more is saved against the older layout.
+            assert ["/drafts/%d" % item["draft_id"] for item in listed.result()["items"]] == saved_drafts
+
+
+try:
+    start(PORTS[0])
+    Bench(PORTS[0], ADMIN).expect(201, "POST", "/technicians", ANN)
+    largest_draft_outlasts_a_kill()
+    saves_race_reports_across_copies()
+finally:
+    stop_all()
