@@ -20,3 +20,21 @@
 5. Ending a session never discards my draft.
 6. What's saved is what I entered, and it never changes afterward.
 7. A device's layout never goes back, and one version never means two sets of channels.
+
+## Other rules
+- A session ends 12 hours after signing in. A draft never expires.
+- A technician may have several drafts for one device. Saving one leaves the others open.
+- Someone else's draft gets 404, even for an admin. So does a draft that's been saved, and its
+  calibration has its `draft_id`.
+- Every technician can read every device's layout and calibrations.
+- Serials, channel ids and units are compared exactly, so `mV` isn't `MV`. Units are never converted.
+- A report of an older version gets 409, and so does the current version with other channels. The
+  current version with the same channels, in any order, is accepted and changes nothing.
+- An offset and a gain are entered together. Each is a finite double, and may be zero or negative.
+- A stale draft can still be edited, against its own layout.
+- A newer version needs a rebase even if its channels are the same.
+- A rebase compares the draft's layout with the current one, and ignores versions in between.
+- A removed or changed channel refuses a rebase even if it's blank. Naming any other channel in
+  `drop` does nothing.
+- A layout has 0 to 4,096 channels, each with its own id of 1 to 64 bytes and a unit of up to 32. A
+  serial has 1 to 100 bytes, a version is 0 or more, and a request's body is at most 2 MB.
