@@ -53,8 +53,35 @@ pub spec fn is_unchanged(channel: Str, from: Layout, to: Layout) -> Bool {
   from.units.value.has(channel) and from.units.value.get(channel) == to.units.value.get(channel)
 }
 
+// Whether a reason tells the truth about what became of its channel, and about both units.
+pub spec fn is_true_conflict(listed: Reason, from: Layout, to: Layout) -> Bool {
+  from.units.value.get(listed.channel) == some(listed.unit)
+    and to.units.value.get(listed.channel) == listed.new_unit
+    and match listed.reason {
+      :removed => listed.new_unit is none
+      :unit_changed => listed.new_unit is some(new_unit) and new_unit != listed.unit
+      :blank => false
+    }
+}
+
+pub spec fn names_each_once(reasons: [Reason]) -> Bool {
+  every i in 0..reasons.size {
+    every j in 0..i { reasons[i].channel != reasons[j].channel }
+  }
+}
+
+// Whether the reasons are just the channels that were removed or changed units.
+pub spec fn lists_conflicts(reasons: [Reason], from: Layout, to: Layout) -> Bool {
+  names_each_once(reasons)
+    and (every listed in reasons { is_true_conflict(listed, from, to) })
+    and every id, _ in from.units.value {
+      is_unchanged(id, from, to) or reasons.any(listed => listed.channel == id)
+    }
+}
+
 // Lists the draft's channels that `current` has removed, or given another unit.
 fn Draft.conflicts(self, current: Layout) -> List<Reason> {
+  claim lists_conflicts(result, @layout, current)
   claim every id: ChannelId {
     result.any(listed => listed.channel == id)
       == (@layout.units.value.has(id) and not is_unchanged(id, @layout, current))
@@ -81,6 +108,12 @@ pub fn Draft.rebase(edit self, current: Layout, drop: Set<ChannelId>) {
   }
 
   claim if fails { identical(self, old self) }
+  claim if fails {
+    fails Refusal(refusal)
+      and refusal.code == :channels_changed
+      and lists_conflicts(refusal.reasons, @layout, current)
+  }
+
   claim every id: ChannelId {
     if fails Refusal(refusal) {
       refusal.reasons.any(listed => listed.channel == id)
@@ -125,9 +158,35 @@ pub data Calibration {
 
 pub Calibration is Row { values as "channel_values" }
 
+// Whether the reasons are just the draft's blank channels, each with its unit.
+pub spec fn lists_blanks(reasons: [Reason], draft: Draft) -> Bool {
+  names_each_once(reasons)
+    and (every listed in reasons {
+      listed.reason == :blank
+        and draft.layout.units.value.get(listed.channel) == some(listed.unit)
+        and listed.new_unit is none
+        and not draft.values.value.has(listed.channel)
+    })
+    and every id, _ in draft.layout.units.value {
+      draft.values.value.has(id) or reasons.any(listed => listed.channel == id)
+    }
+}
+
+// A stale draft is told to rebase, and what that will cost, even if it has blank channels too.
+pub spec fn explains_unsaved(refusal: Refusal, draft: Draft, current: Layout) -> Bool {
+  if draft.layout == current {
+    refusal.code == :incomplete and lists_blanks(refusal.reasons, draft)
+  } else {
+    refusal.code == :stale_layout and lists_conflicts(refusal.reasons, draft.layout, current)
+  }
+}
+
 pub fn Draft.to_calibration(self, current: Layout) -> Calibration {
   claim succeeds
     == (@layout == current and every id, _ in current.units.value { @values.value.has(id) })
+  claim if fails {
+    fails Refusal(refusal) and explains_unsaved(refusal, self, current)
+  }
 
   if @layout != current {
     fail Refusal { code: :stale_layout, reasons: @conflicts(current) }

@@ -391,6 +391,22 @@ test "a stale draft has to be rebased, even if no channel changed" {
   })
 }
 
+test "a draft that's both stale and incomplete is told what a rebase will cost" {
+  with_server(() => {
+    ann = add_technician("ann")
+    draft = draft_with(ann, "a:mV b:K c:V", "a=1/2")
+    _ = report(ann, 2, "a: c:V")
+    reasons = [
+      `{"channel":"a","reason":"unit_changed","unit":"mV","new_unit":""}`,
+      `{"channel":"b","reason":"removed","unit":"K"}`,
+    ]
+
+    reply = save(ann, draft)
+    expect refusal(reply) == "409 stale_layout"
+    expect reply.json_at("reasons") == "[{reasons.join(",")}]"
+  })
+}
+
 test "a changed channel has to be measured again before a save" {
   with_server(() => {
     ann = add_technician("ann")
