@@ -18,11 +18,7 @@ pub fn add_routes(edit router: http.Router<Text>) {
 }
 
 fn save_draft(caller: SignedIn<Text>, edit tx: Tx, id: Int) -> Verdict<Created<CalibrationView>> {
-  records.update_draft(edit tx, caller, id, (work, current, _) => {
-    draft = work.draft else fail error.not_found()
-    work.calibration = draft.to_calibration(current)
-    work.draft = none
-  }) catch Refusal(refusal) {
+  records.update_draft(edit tx, caller, id, :save) catch Refusal(refusal) {
     return :refused(refusal)
   }
 

@@ -81,20 +81,14 @@ fn start_draft(caller: SignedIn<Text>, edit tx: Tx, new: NewDraft) -> Created<Dr
 
 data Entries is Json { layout_version: Version, values: Map<ChannelId, Value?> }
 
-fn enter_values(caller: SignedIn<Text>, edit tx: Tx, id: Int, entries: Entries) -> DraftView {
-  records.update_draft(edit tx, caller, id, (work, _, _) => {
-    edit draft = work.draft else fail error.not_found()
-    draft.enter(entries.layout_version, entries.values)
-  })
-
+fn enter_values(caller: SignedIn<Text>, edit tx: Tx, id: Int, take entries: Entries) -> DraftView {
+  action = records.Action.enter(entries.layout_version, entries.values)
+  records.update_draft(edit tx, caller, id, action) catch Refusal(_) { refusals.unexpected() }
   show_draft(caller, edit tx, id)
 }
 
 fn discard_draft(caller: SignedIn<Text>, edit tx: Tx, id: Int) {
-  records.update_draft(edit tx, caller, id, (work, _, _) => {
-    if work.draft is none { fail error.not_found() }
-    work.draft = none
-  })
+  records.update_draft(edit tx, caller, id, :discard) catch Refusal(_) { refusals.unexpected() }
 }
 
 data Rebase is Json { drop: Set<ChannelId> = Set() }
@@ -103,12 +97,9 @@ fn rebase_draft(
   caller: SignedIn<Text>,
   edit tx: Tx,
   id: Int,
-  rebase: Rebase,
+  take rebase: Rebase,
 ) -> Verdict<DraftView> {
-  records.update_draft(edit tx, caller, id, (work, current, _) => {
-    edit draft = work.draft else fail error.not_found()
-    draft.rebase(current, rebase.drop)
-  }) catch Refusal(refusal) {
+  records.update_draft(edit tx, caller, id, :rebase(rebase.drop)) catch Refusal(refusal) {
     return :refused(refusal)
   }
 

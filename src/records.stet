@@ -8,8 +8,9 @@ import server/http { SignedIn }
 import server/members_sql
 import server/row_ids
 import server/tables
-import ./drafts { Calibration, Draft }
-import ./layouts { ChannelId, Layout }
+import ./drafts { Calibration, Draft, Value }
+import ./layouts { ChannelId, Layout, Version }
+import ./refusals { Refusal }
 
 pub type Serial = Text where 1 <= it.size <= 100
 
@@ -67,8 +68,16 @@ pub fn report_layout(edit tx: Tx, serial: Serial, reported: Layout) {
 
 // ## Changing a draft
 
+// What a technician has asked for. `seen` is the layout version that they were looking at.
+pub type Action =
+  | start
+  | enter(seen: Version, entries: Map<ChannelId, Value?>)
+  | rebase(drop: Set<ChannelId>)
+  | save
+  | discard
+
 // The rows that one draft's id names. Saving replaces the first with the second.
-pub data Work { draft: Draft? = none, calibration: Calibration? = none }
+data Work { draft: Draft? = none, calibration: Calibration? = none }
 
 fn Work.tables(edit self, edit group: db_group.Tables) {
   group.lock_by(["device"])
@@ -76,17 +85,37 @@ fn Work.tables(edit self, edit group: db_group.Tables) {
   group.row("calibration (device, draft_id)", edit @calibration)
 }
 
-// Every change to a draft runs in here, so these claims are proved for each route. `change` is
-// given the rows, the device's current layout and the caller's id.
-fn keep_rules<T: Owned, E>(
-  edit work: Work,
-  current: Layout,
-  who: Str,
-  change: pure fn(edit Work, Layout, Str) -> T fails E | error.Error,
-) -> T {
+// Every change to a draft is made here, so these claims hold for each route, and for any action
+// that's added later. `current` is the device's layout, and `who` is the caller's id.
+fn keep_rules(edit work: Work, current: Layout, who: Str, action: Action) {
   // Nobody but its owner does anything with a draft, and it never changes hands.
   claim if succeeds and (old work).draft is some(draft) { draft.owner_id == who }
   claim if succeeds and work.draft is some(draft) { draft.owner_id == who }
+
+  // A new draft is blank, and has the device's current layout.
+  claim if succeeds and (old work).draft is none and work.draft is some(new) {
+    action is :start and identical(new.layout, current) and new.values.value.is_empty()
+  }
+
+  // A rebase moves a draft to the current layout, and nothing else moves it.
+  claim if succeeds and (old work).draft is some(was) and work.draft is some(now) {
+    if action is :rebase(_) {
+      identical(now.layout, current)
+    } else {
+      identical(now.layout, was.layout)
+    }
+  }
+
+  // A value is what was last entered. A rebase keeps exactly those of the unchanged channels.
+  claim every id: ChannelId {
+    if succeeds and (old work).draft is some(was) and work.draft is some(now) {
+      identical(now.value_of(id), match action {
+        :enter(_, entries) => entries.get(id) else was.value_of(id)
+        :rebase(_) if not drafts.is_unchanged(id, was.layout, current) => none
+        else => was.value_of(id)
+      })
+    }
+  }
 
   // A value is never carried to a layout where its channel is missing or has another unit.
   claim every id: ChannelId {
@@ -96,6 +125,13 @@ fn keep_rules<T: Owned, E>(
         or drafts.is_unchanged(id, was.layout, now.layout)
     }
   }
+
+  // A draft lasts until it's discarded or saved.
+  claim if succeeds and (old work).draft is not none {
+    (work.draft is none) == (action is :discard | :save)
+  }
+
+  claim if succeeds { (work.calibration is not none) == (action is :save) }
 
   // A calibration is saved only against the device's current layout, with every channel's value.
   claim if succeeds and (old work).calibration is none and work.calibration is some(saved) {
@@ -119,21 +155,65 @@ fn keep_rules<T: Owned, E>(
     identical(work.calibration, (old work).calibration)
   }
 
+  // A valid request is never refused, and an invalid one always is.
+  claim succeeds == is_valid(old work, current, who, action)
+
+  // Only a rebase or a save is refused with reasons, and those tell the owner exactly why.
+  claim if fails Refusal(_) { action is :rebase(_) | :save }
+  claim if fails
+      and (old work).calibration is none
+      and (old work).draft is some(was)
+      and was.owner_id == who {
+    match action {
+      :rebase(_) => fails Refusal(refusal)
+        and refusal.code == :channels_changed
+        and drafts.lists_conflicts(refusal.reasons, was.layout, current)
+      :save => fails Refusal(refusal) and drafts.explains_unsaved(refusal, was, current)
+      else => true
+    }
+  }
+
   if work.calibration is not none { fail error.not_found("the draft has been saved") }
-  if work.draft is some(draft) and draft.owner_id != who { fail error.not_found() }
-  change(edit work, current, who)
+  if action is :start and work.draft is none {
+    work.draft = Draft.blank(who, current)
+    return
+  }
+
+  edit draft = work.draft else fail error.not_found()
+  if draft.owner_id != who { fail error.not_found() }
+  match action {
+    :start => fail error.conflict("the draft has already been started")
+    :enter(seen, entries) => draft.enter(seen, entries)
+    :rebase(drop) => draft.rebase(current, drop)
+    :save => {
+      work.calibration = draft.to_calibration(current)
+      work.draft = none
+    }
+    :discard => work.draft = none
+  }
+}
+
+spec fn is_valid(work: Work, current: Layout, who: Str, action: Action) -> Bool {
+  if work.calibration is not none { return false }
+  draft = work.draft else return action is :start
+  units = draft.layout.units.value
+  draft.owner_id == who and match action {
+    :start => false
+    :enter(seen, entries) => seen == draft.layout.version
+      and every id, _ in entries { units.has(id) }
+    :rebase(drop) => every id, _ in units {
+      drafts.is_unchanged(id, draft.layout, current) or drop.has(id)
+    }
+    :save => draft.layout == current
+      and every id, _ in current.units.value { draft.values.value.has(id) }
+    :discard => true
+  }
 }
 
 data Locked { layout: Layout? = none, work: Work = Work {} }
 
-fn update_work<T: Owned, E>(
-  edit tx: Tx,
-  caller: SignedIn<Text>,
-  serial: Str,
-  id: Int,
-  change: pure fn(edit Work, Layout, Str) -> T fails E | error.Error,
-) -> T {
-  (outcome, _) = db_group.update_several(
+fn update_work(edit tx: Tx, caller: SignedIn<Text>, serial: Str, id: Int, action: Action) {
+  _ = db_group.update_several(
     edit tx,
     Locked {},
     (locked, groups) => {
@@ -142,32 +222,22 @@ fn update_work<T: Owned, E>(
     },
     locked => {
       current = locked.layout else fail error.not_found("no device with that serial has reported")
-      keep_rules(edit locked.work, current, caller.id, change)
+      keep_rules(edit locked.work, current, caller.id, action)
     },
   )
-
-  outcome
 }
 
 // Returns the new draft's id.
 pub fn start_draft(edit tx: Tx, caller: SignedIn<Text>, serial: Serial) -> Int {
   id = db_group.next_id(edit tx, "draft (id)")
-  update_work(edit tx, caller, serial, id, (work, current, who) => {
-    work.draft = Draft.blank(who, current)
-  })
-
+  update_work(edit tx, caller, serial, id, :start) catch Refusal(_) { refusals.unexpected() }
   id
 }
 
-// Fails with 404 unless the caller has a draft with this id. The draft may still be gone once its
-// device is locked, so `change` has to look for it again.
-pub fn update_draft<T: Owned, E>(
-  edit tx: Tx,
-  caller: SignedIn<Text>,
-  id: Int,
-  change: pure fn(edit Work, Layout, Str) -> T fails E | error.Error,
-) -> T {
+// Fails with 404 unless the caller has a draft with this id, and still has it once its device is
+// locked.
+pub fn update_draft(edit tx: Tx, caller: SignedIn<Text>, id: Int, action: Action) {
   // A draft never moves to another device, so this can be read before the lock.
   serial = error.found(tx.one<Text>("select device from {own_drafts(caller)} where id = {id}"))
-  update_work(edit tx, caller, serial, id, change)
+  update_work(edit tx, caller, serial, id, action)
 }

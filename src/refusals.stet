@@ -20,6 +20,9 @@ pub data Refusal { code: Code, reasons: List<Reason> }
 // A refusal is never kept for a repeated request, so it needs no row's id.
 pub Refusal is row_ids.Searchable { skip reasons }
 
+// For an action that records.keep_rules is proved never to refuse with reasons.
+pub fn unexpected() { panic("only a rebase or a save is refused with reasons") }
+
 // A handler's reply. A refusal is a 409 in the form of every other error, with its reasons added.
 pub type Verdict<R> = done(R) | refused(Refusal)
 
