@@ -72,9 +72,17 @@ fn list_drafts(caller: SignedIn<Text>, paging: owned.Wanted<100>) -> Page<DraftS
   db.page<DraftSummary>(rows, "id", paging.page())
 }
 
+// Each handler below claims that it does what was asked, to the draft that was named, and no more.
+
 data NewDraft is Json { device: Serial }
 
 fn start_draft(caller: SignedIn<Text>, edit tx: Tx, new: NewDraft) -> Created<DraftView> {
+  claim before records.update_work(_, _, serial, _, action) {
+    serial == new.device and action is :start
+  }
+
+  claim if succeeds { records.update_work returned _ }
+
   id = records.start_draft(edit tx, caller, new.device)
   Created(show_draft(caller, edit tx, id))
 }
@@ -82,12 +90,27 @@ fn start_draft(caller: SignedIn<Text>, edit tx: Tx, new: NewDraft) -> Created<Dr
 data Entries is Json { layout_version: Version, values: Map<ChannelId, Value?> }
 
 fn enter_values(caller: SignedIn<Text>, edit tx: Tx, id: Int, take entries: Entries) -> DraftView {
+  claim before records.update_work(_, _, _, changed, asked) {
+    changed == id
+      and asked is :enter(seen, values)
+      and seen == entries.layout_version
+      and identical(values, entries.values)
+  }
+
+  claim if succeeds { records.update_work returned _ }
+
   action = records.Action.enter(entries.layout_version, entries.values)
   records.update_draft(edit tx, caller, id, action) catch Refusal(_) { refusals.unexpected() }
   show_draft(caller, edit tx, id)
 }
 
 fn discard_draft(caller: SignedIn<Text>, edit tx: Tx, id: Int) {
+  claim before records.update_work(_, _, _, changed, action) {
+    changed == id and action is :discard
+  }
+
+  claim if succeeds { records.update_work returned _ }
+
   records.update_draft(edit tx, caller, id, :discard) catch Refusal(_) { refusals.unexpected() }
 }
 
@@ -99,6 +122,12 @@ fn rebase_draft(
   id: Int,
   take rebase: Rebase,
 ) -> Verdict<DraftView> {
+  claim before records.update_work(_, _, _, changed, action) {
+    changed == id and action is :rebase(drop) and identical(drop, rebase.drop)
+  }
+
+  claim if succeeds { records.is_true_verdict(result) }
+
   records.update_draft(edit tx, caller, id, :rebase(rebase.drop)) catch Refusal(refusal) {
     return :refused(refusal)
   }

@@ -19,6 +19,15 @@ import ./technicians
 // Nothing else writes to the database, so no route gets around the claims in records.stet.
 claim never uses Db.write except [records.report_layout, records.update_work, records.start_draft]
 
+// Only these handlers change a draft, and each claims which action it takes.
+claim never uses records.update_work except [
+  draft_routes.start_draft,
+  draft_routes.enter_values,
+  draft_routes.discard_draft,
+  draft_routes.rebase_draft,
+  calibration_routes.save_draft,
+]
+
 fn add_routes(edit router: http.Router<Text>) {
   technicians.add_routes(edit router)
   device_routes.add_routes(edit router)

@@ -2,7 +2,7 @@
 // device take turns, across all copies of the server.
 import error
 import sql
-import server/db { Tx }
+import server/db { Db, Tx }
 import server/db_group
 import server/http { SignedIn }
 import server/members_sql
@@ -10,7 +10,7 @@ import server/row_ids
 import server/tables
 import ./drafts { Calibration, Draft, Value }
 import ./layouts { ChannelId, Layout, Version }
-import ./refusals { Refusal }
+import ./refusals { Refusal, Verdict }
 
 pub type Serial = Text where 1 <= it.size <= 100
 
@@ -55,6 +55,8 @@ fn device_tables(edit layout: Layout?, edit group: db_group.Tables) {
 }
 
 pub fn report_layout(edit tx: Tx, serial: Serial, reported: Layout) {
+  claim never uses Db.write except [db_group.update]
+
   unknown: Layout? = none
   _ = db_group.update(
     edit tx,
@@ -62,7 +64,15 @@ pub fn report_layout(edit tx: Tx, serial: Serial, reported: Layout) {
     unknown,
     device_tables,
     _ => true,
-    current => { layouts.take_report(edit current, reported) },
+    current => {
+      // The row that's stored has the reported layout, and only ever gives way to a higher version.
+      claim if succeeds { current == some(reported) }
+      claim if old current is some(known) {
+        current is some(now) and (now.version > known.version or identical(now, known))
+      }
+
+      layouts.take_report(edit current, reported)
+    },
   )
 }
 
@@ -213,6 +223,10 @@ spec fn is_valid(work: Work, current: Layout, who: Str, action: Action) -> Bool 
 data Locked { layout: Layout? = none, work: Work = Work {} }
 
 fn update_work(edit tx: Tx, caller: SignedIn<Text>, serial: Str, id: Int, action: Action) {
+  claim never uses Db.write except [db_group.update_several]
+  claim before keep_rules(_, _, who, done) { who == caller.id and identical(done, action) }
+  claim if succeeds { keep_rules returned _ }
+
   _ = db_group.update_several(
     edit tx,
     Locked {},
@@ -221,6 +235,17 @@ fn update_work(edit tx: Tx, caller: SignedIn<Text>, serial: Str, id: Int, action
       groups.add(db_group.key([serial, "{id}"]), edit locked.work, Work.tables, _ => true)
     },
     locked => {
+      // `keep_rules` gets the rows as they were loaded, and they're stored as it left them.
+      claim before keep_rules(work, layout, _, _) {
+        identical(work, (old locked).work) and identical(some(layout), (old locked).layout)
+      }
+
+      claim if succeeds {
+        any keep_rules(left, _, _, _) returned _ { identical(left, locked.work) }
+      }
+
+      claim identical(locked.layout, (old locked).layout)
+
       current = locked.layout else fail error.not_found("no device with that serial has reported")
       keep_rules(edit locked.work, current, caller.id, action)
     },
@@ -229,6 +254,8 @@ fn update_work(edit tx: Tx, caller: SignedIn<Text>, serial: Str, id: Int, action
 
 // Returns the new draft's id.
 pub fn start_draft(edit tx: Tx, caller: SignedIn<Text>, serial: Serial) -> Int {
+  claim never uses Db.write except [db_group.next_id, update_work]
+
   id = db_group.next_id(edit tx, "draft (id)")
   update_work(edit tx, caller, serial, id, :start) catch Refusal(_) { refusals.unexpected() }
   id
@@ -240,4 +267,14 @@ pub fn update_draft(edit tx: Tx, caller: SignedIn<Text>, id: Int, action: Action
   // A draft never moves to another device, so this can be read before the lock.
   serial = error.found(tx.one<Text>("select device from {own_drafts(caller)} where id = {id}"))
   update_work(edit tx, caller, serial, id, action)
+}
+
+// Whether a handler's reply tells what came of its action, with any refusal passed on untouched.
+pub spec fn is_true_verdict<R>(verdict: Verdict<R>) -> Bool {
+  match verdict {
+    :done(_) => keep_rules returned _
+    :refused(sent) => any keep_rules(_, _, _, _) failed Refusal(refusal) {
+      identical(sent, refusal)
+    }
+  }
 }
