@@ -22,7 +22,8 @@
 7. A device's layout never goes back, and one version never means two sets of channels.
 
 ## Other rules
-- A session ends 12 hours after signing in. A draft never expires.
+- A session ends 12 hours after signing in. A technician may have 20, and one more ends the least
+  recently used. A draft never expires.
 - A technician may have several drafts for one device. Saving one leaves the others open.
 - Someone else's draft gets 404, even for an admin. So does a draft that's been saved, and its
   calibration has its `draft_id`.

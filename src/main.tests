@@ -6,7 +6,9 @@ import tasks
 import server/access_test { Customer }
 import server/db { Schema }
 import server/request_search
-import server/scenarios { Reply, TestClient, anonymous, as_user, day, kill, start, wait }
+import server/scenarios {
+  Reply, TestClient, anonymous, as_user, day, kill, move_clock, start, wait,
+}
 import server/test_db
 
 with scenarios
@@ -62,6 +64,20 @@ test "signing out ends that session and no other" {
     expect first_bench.post("/logout", "").status() == 204
     expect first_bench.post("/logout", "").status() == 401
     expect second_bench.post("/logout", "").status() == 204
+  })
+}
+
+test "a session ends 12 hours after signing in, whether or not it's in use" {
+  with_server(() => {
+    (busy, idle) = (add_technician("ann"), log_in("ann"))
+    for pause in [6h, 5h + 59m] {
+      move_clock(pause)
+      expect busy.get("/drafts").status() == 200
+    }
+
+    expect idle.get("/drafts").status() == 200
+    move_clock(61s)
+    expect busy.get("/drafts").status() == 401 and idle.get("/drafts").status() == 401
   })
 }
 
@@ -244,7 +260,7 @@ test "only its owner changes or discards a draft" {
   })
 }
 
-type SessionEnd = sign_out | expiry | new_password
+type SessionEnd = sign_out | expiry | new_password | crowded_out
 
 test "a draft is resumed at another bench, however the session ended" {
   ending = each(SessionEnd.all)
@@ -266,12 +282,42 @@ test "a draft is resumed at another bench, however the session ended" {
           `{"password":"secret of ann","new_password":"another secret"}`,
         )
       }
+      :crowded_out => for _ in 0..20 {
+        wait(2m)  // Signing in has a rate limit.
+        _ = log_in("ann")
+      }
     }
 
     expect first_bench.get(draft).status() == 401
     second_bench = as_user("ann").with_login(try_login("ann", password))
     expect "/drafts/{second_bench.get("/drafts").int_at("items.0.id")}" == draft
     expect sheet(enter(second_bench, draft, 1, "b=3/4")) == "1 a:mV=1/2 b:K=3/4"
+  })
+}
+
+test "a draft never expires" {
+  with_server(() => {
+    draft = draft_with(add_technician("ann"), "a:mV", "a=1/2")
+    move_clock(day * 3_650)
+    wait(2h)  // The server clears out old sessions and keys.
+    expect sheet(log_in("ann").get(draft)) == "1 a:mV=1/2"
+  })
+}
+
+// The library deletes sessions by its own SQL, which no claim sees.
+test "no cascade or trigger of the database's can discard a draft" {
+  with_server(() => {
+    _ = draft_with(add_technician("ann"), "a:mV", "a=1/2")
+    references = test_db.rows("""
+      select confrelid::regclass::text || ' ' || confdeltype::text from pg_constraint
+      where conrelid = 'draft'::regclass and contype = 'f' order by 1
+      """)
+    expect references.map(row => row[0] else "") == ["device a", "st_member a"]  // a: no action
+    expect test_db.rows("""
+      select tgname::text from pg_trigger
+      where tgrelid in ('st_session'::regclass, 'st_member'::regclass) and not tgisinternal
+      """)
+      .is_empty()
   })
 }
 

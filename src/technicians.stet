@@ -6,6 +6,7 @@ import server/http { Anyone, NoLimit, Request, Response, SignedIn, Staff }
 import server/members
 import server/members_sql
 import server/verbs { Verbs }
+import ./records
 
 // Benches are shared, so a session that someone forgets to end doesn't last until the next day.
 const accounts = members_sql.Accounts { options: members.Options { lifetime: 12h } }
@@ -13,6 +14,9 @@ const accounts = members_sql.Accounts { options: members.Options { lifetime: 12h
 pub const admin_role = 1
 
 pub fn add_routes(edit router: http.Router<Text>) {
+  // Ending a session never discards a draft: none of these routes can reach one to change it.
+  claim never uses records.update_work
+
   router.with(members.slow, group => {
     group.write("POST /technicians", add_technician)
     group.write("POST /login", log_in)
@@ -23,6 +27,8 @@ pub fn add_routes(edit router: http.Router<Text>) {
 }
 
 pub fn identify(request: http.SignInRequest) -> auth.SignIn<Text> {
+  claim never uses records.update_work  // Nor can finding that a session has expired.
+
   members_sql.identify_caller(request, accounts)
 }
 
