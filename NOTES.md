@@ -10,6 +10,9 @@
   a version can't be taken back.
 - **Who makes accounts?** Here an admin does, and so knows a technician's password until they change
   it. SPEC.md doesn't ask for a way to close an account or reset a password, and there's none.
+- **May others know how many drafts there have been?** Draft ids count up across all technicians, so
+  a gap in mine shows that someone started one, though not who, for which device or what's in it.
+  SPEC.md doesn't ask for that to be hidden, and hiding it would take random ids.
 
 ## Rules that must always hold
 1. A calibration is saved only against the device's current layout, with a value for every channel.

@@ -9,6 +9,7 @@ import server/db { Db }
 import server/http
 import server/session
 import server/session_sql
+import server/tables
 import ./calibration_routes
 import ./database
 import ./device_routes
@@ -27,6 +28,13 @@ claim never uses records.update_work except [
   draft_routes.rebase_draft,
   calibration_routes.save_draft,
 ]
+
+// Nobody else sees a draft. A statement can only read drafts through `own_drafts`, and the two
+// functions that can reach any row return nothing.
+claim never uses tables.OfMember.readable except [records.own_drafts]
+claim never uses tables.OfMember.writable
+claim never uses tables.OfMember.whole except [records.Drafts.column]
+claim never uses db.unchecked except [records.report_layout, records.update_work]
 
 fn add_routes(edit router: http.Router<Text>) {
   technicians.add_routes(edit router)

@@ -10,6 +10,7 @@ import server/scenarios {
   Reply, TestClient, anonymous, as_user, day, kill, move_clock, start, wait,
 }
 import server/test_db
+import server/two_worlds
 
 with scenarios
 
@@ -593,6 +594,50 @@ test "a refused save runs again when it's retried under the same key" {
     expect refusal(save(with_key, draft)) == "409 incomplete"
     _ = enter(ann, draft, 1, "a=1/2")
     expect save(with_key, draft).status() == 201
+  })
+}
+
+// ## What others can learn
+// Each scene is played in two worlds, and Bo and the admin have to get the same replies in both.
+
+// Sends the writes whose inputs `two_worlds` can't make up, or that have to agree with each other.
+fn pry(client: TestClient, draft: Str) {
+  for version in [1, 2] {
+    for values in ["a=1/2", "z=1/2"] { _ = enter(client, draft, version, values) }
+  }
+
+  _ = (rebase(client, draft), rebase(client, draft, ["a"]))
+  _ = (save(client, draft), client.delete(draft))
+  _ = client.post("/password", `{"password":"a wrong guess","new_password":"another secret"}`)
+}
+
+test "no reply to anyone else depends on what's in a draft" {
+  set_time_limit(5m)
+  two_worlds.run(with_server, worlds => {
+    (ann, outsiders) = (add_technician("ann"), [add_technician("bo"), log_in("admin")])
+    draft = draft_with(ann, "a:mV b:K", "b=3/4")
+    _ = (draft_with(outsiders[0], "a:mV b:K", "a=7/8"), report(ann, 2, "a:V b:K"))
+    _ = worlds.secretly_either(
+      owner: ann,
+      outsiders: outsiders,
+      () => enter(ann, draft, 1, "a=1/2 b=5/6"),
+      () => rebase(ann, draft, ["a"]),
+    )
+
+    for outsider in outsiders { pry(outsider, draft) }
+    worlds.also_get([draft, "/drafts?limit=1"])
+  })
+}
+
+test "nobody else can tell whether a draft is still open" {
+  set_time_limit(5m)
+  two_worlds.run(with_server, worlds => {
+    (ann, outsiders) = (add_technician("ann"), [add_technician("bo"), log_in("admin")])
+    draft = draft_with(ann, "a:mV b:K", "b=3/4")
+    _ = (draft_with(outsiders[0], "a:mV b:K", "a=7/8"), report(ann, 2, "a:V b:K"))
+    _ = worlds.secretly(owner: ann, outsiders: outsiders, () => ann.delete(draft))
+    for outsider in outsiders { pry(outsider, draft) }
+    worlds.also_get([draft, "/drafts?limit=1"])
   })
 }
 

@@ -34,7 +34,15 @@ pub Drafts is row_ids.Table {
   fn column() -> row_ids.Column { Drafts.whole().ids_in("id") }
 }
 
-pub fn own_drafts(caller: SignedIn<Text>) -> sql.Rows<Drafts> { Drafts.readable(caller.owner()) }
+pub fn own_drafts(caller: SignedIn<Text>) -> sql.Rows<Drafts> {
+  claim if succeeds {
+    any tables.OfMember.readable<Drafts>(member, _) returned rows {
+      identical(result, rows) and identical(member, caller.owner())
+    }
+  }
+
+  Drafts.readable(caller.owner())
+}
 
 pub type Calibrations {}
 Calibrations is tables.Shared { name = "calibration" }
@@ -101,6 +109,13 @@ fn keep_rules(edit work: Work, current: Layout, who: Str, action: Action) {
   // Nobody but its owner does anything with a draft, and it never changes hands.
   claim if succeeds and (old work).draft is some(draft) { draft.owner_id == who }
   claim if succeeds and work.draft is some(draft) { draft.owner_id == who }
+
+  // Someone else's draft gets just the refusal that a missing one does, whatever is in it.
+  claim if action is not :start
+      and (old work).calibration is none
+      and not ((old work).draft is some(draft) and draft.owner_id == who) {
+    fails error.Error(refusal) and identical(refusal, error.not_found())
+  }
 
   // A new draft is blank, and has the device's current layout.
   claim if succeeds and (old work).draft is none and work.draft is some(new) {
