@@ -49,8 +49,12 @@ share a database. Serve it to other machines behind TLS. This walk-through needs
 | `DELETE /drafts/:id` | Discards the draft |
 | `GET /devices/:serial/calibrations`, `GET /calibrations/:id` | Lists a device's calibrations, latest first, or shows one |
 
-A list has up to 100 `items`, and a `next` to pass as `?after=` if there are more. A write to a draft
-may be retried safely under the same `Idempotency-Key` header. `GET /healthz` is a readiness check.
+A list has up to 100 `items`, and a `next` to pass as `?after=` if there are more. `GET /healthz` is a
+readiness check.
+
+For a day, a write to a draft may be retried safely under the same `Idempotency-Key` header. The
+repeat gets the first reply, or 409 `already_done` if that was over 1 MiB or showed a draft that's
+since gone. A write that was refused runs again.
 
 A refused rebase or save is a 409 that leaves the draft as it was. Its `code` is `channels_changed`,
 `stale_layout` or `incomplete`, and its `reasons` list the channels that are `removed`,

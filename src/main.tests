@@ -597,6 +597,133 @@ test "a refused save runs again when it's retried under the same key" {
   })
 }
 
+// ## Retries
+
+type Write = start | enter | rebase | discard | save
+
+// Returns the path of a stale draft, which is current if the write is a save.
+fn prepare(client: TestClient, write: Write) -> Text {
+  draft = draft_with(client, "a:mV b:K", "a=1/2 b=3/4")
+  if write != :save { _ = report(client, 2, "a:V b:K") }
+  draft
+}
+
+fn send(client: TestClient, write: Write, draft: Str) -> Reply {
+  match write {
+    :start => client.post("/drafts", `{"device":"DL-1"}`)
+    :enter => enter(client, draft, 1, "a=5/6")
+    :rebase => rebase(client, draft, ["a"])
+    :discard => client.delete(draft)
+    :save => save(client, draft)
+  }
+}
+
+// Returns the sheet of each of the caller's drafts, and then that of each calibration.
+fn all_sheets(client: TestClient) -> List<Text> {
+  var sheets = List<Text>()
+  for (list, kind) in [("/drafts", "drafts"), ("/devices/DL-1/calibrations", "calibrations")] {
+    listed = client.get(list)
+    for index in 0..listed.int_at("items.size") {
+      sheets.push("{kind} {sheet(client.get("/{kind}/{listed.int_at("items.{index}.id")}"))}")
+    }
+  }
+
+  sheets
+}
+
+// The status that a write gets after `prepare`, and the sheets once it's been done just once.
+fn done_once(write: Write) -> (Int, List<Text>) {
+  match write {
+    :start => (201, ["drafts 1 a:mV=1/2 b:K=3/4", "drafts 2 a:V=null/null b:K=null/null"])
+    :enter => (200, ["drafts 1 a:mV=5/6 b:K=3/4"])
+    :rebase => (200, ["drafts 2 a:V=null/null b:K=3/4"])
+    :discard => (204, [])
+    :save => (201, ["calibrations 1 a:mV=1/2 b:K=3/4"])
+  }
+}
+
+fn keyed(client: TestClient) -> TestClient { client.with_header("idempotency-key", "once") }
+
+test "a repeat of any write gets the first reply, even at another bench after a restart" {
+  write = each(Write.all)
+  with_server(() => {
+    ann = add_technician("ann")
+    draft = prepare(ann, write)
+    first = send(keyed(ann), write, draft)
+    kill()
+    start([])
+    repeat = send(keyed(log_in("ann")), write, draft)
+    expect repeat.status() == first.status() and repeat.body == first.body
+    expect (repeat.status(), all_sheets(ann)) == done_once(write)
+  })
+}
+
+test "a write that races its own repeat is done once" {
+  write = each(Write.all)
+  with_server(() => {
+    ann = add_technician("ann")
+    draft = prepare(ann, write)
+    replies = simulate(only: [], () => tasks.map_index(2, _ => send(keyed(ann), write, draft)))
+    expect replies[0].status() == replies[1].status() and replies[0].body == replies[1].body
+    expect (replies[0].status(), all_sheets(ann)) == done_once(write)
+  })
+}
+
+test "whatever fails during any other write, a retry does it once" {
+  set_time_limit(5m)
+  write = each(Write.start, :enter, :rebase, :discard)
+  with_server(() => {
+    ann = add_technician("ann")
+    draft = prepare(ann, write)
+    _ = simulate(() => send(keyed(ann), write, draft))
+    expect (send(keyed(ann), write, draft).status(), all_sheets(ann)) == done_once(write)
+  })
+}
+
+test "a late repeat of an entry or a rebase doesn't undo later work" {
+  with_server(() => {
+    ann = add_technician("ann")
+    draft = draft_with(ann, "a:mV", "")
+    _ = (enter(keyed(ann), draft, 1, "a=1/2"), enter(ann, draft, 1, "a=3/4"))
+    expect sheet(enter(keyed(ann), draft, 1, "a=1/2")) == "1 a:mV=1/2"
+    expect sheet(ann.get(draft)) == "1 a:mV=3/4"
+
+    // If it ran again, it would drop the value that was measured in volts.
+    with_key = ann.with_header("idempotency-key", "rebase")
+    _ = (report(ann, 2, "a:V"), rebase(with_key, draft, ["a"]), enter(ann, draft, 2, "a=5/6"))
+    _ = report(ann, 3, "a:K")
+    expect sheet(rebase(with_key, draft, ["a"])) == "2 a:V=null/null"
+    expect sheet(ann.get(draft)) == "2 a:V=5/6"
+  })
+}
+
+test "a repeat doesn't bring back a draft that's gone" {
+  write = each(Write.start, :enter, :rebase)
+  with_server(() => {
+    ann = add_technician("ann")
+    draft = prepare(ann, write)
+    expect ann.delete("/drafts/{send(keyed(ann), write, draft).int_at("id")}").status() == 204
+    before = all_sheets(ann)
+    expect refusal(send(keyed(ann), write, draft)) == "409 already_done"
+    expect all_sheets(ann) == before
+  })
+}
+
+test "a key is for one request of one technician, and lasts a day" {
+  with_server(() => {
+    (ann, bo) = (add_technician("ann"), add_technician("bo"))
+    _ = report(ann, 1, "a:mV")
+    draft = start_draft(keyed(ann))
+    expect refusal(keyed(ann).delete(draft)) == "409 key_reused"
+    expect start_draft(keyed(bo)) != draft and all_sheets(bo).size == 1
+
+    move_clock(day - 1m)
+    expect start_draft(keyed(log_in("ann"))) == draft
+    move_clock(2m)
+    expect start_draft(keyed(log_in("ann"))) != draft
+  })
+}
+
 // ## What others can learn
 // Each scene is played in two worlds, and Bo and the admin have to get the same replies in both.
 

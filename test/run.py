@@ -105,6 +105,19 @@ def largest_draft_outlasts_a_kill():
     assert second.expect(200, "GET", "/calibrations/%d" % saved["id"]) == saved
 
 
+def a_reply_too_large_to_keep_is_still_done_once():
+    bench = Bench(PORTS[0], ANN)
+    units = {"%04d" % n + '"' * 60: "\x01" * 32 for n in range(MAX_CHANNELS)}  # JSON escapes these.
+    bench.expect(204, "PUT", "/devices/escaped/layout", layout(1, units))
+
+    bench.headers["Idempotency-Key"] = "once"
+    draft = bench.expect(201, "POST", "/drafts", {"device": "escaped"})
+    assert len(json.dumps(draft, separators=(",", ":"))) > 1 << 20
+    assert bench.expect(409, "POST", "/drafts", {"device": "escaped"})["code"] == "already_done"
+    listed = bench.expect(200, "GET", "/drafts")["items"]
+    assert [item["id"] for item in listed if item["device"] == "escaped"] == [draft["id"]]
+
+
 def saves_race_reports_across_copies():
     benches = [Bench(port, ANN) for port in PORTS]
     path, calibrations = "/devices/DL-1/layout", "/devices/DL-1/calibrations"
@@ -133,6 +146,7 @@ try:
     start(PORTS[0])
     Bench(PORTS[0], ADMIN).expect(201, "POST", "/technicians", ANN)
     largest_draft_outlasts_a_kill()
+    a_reply_too_large_to_keep_is_still_done_once()
     saves_race_reports_across_copies()
 finally:
     stop_all()
