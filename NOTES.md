@@ -42,3 +42,4 @@
   `drop` does nothing.
 - A layout has 0 to 4,096 channels, each with its own id of 1 to 64 bytes and a unit of up to 32. A
   serial has 1 to 100 bytes, a version is 0 or more, and a request's body is at most 2 MB.
+- A serial, an id or a unit that has a NUL gets 400.

@@ -506,6 +506,163 @@ test "the database itself refuses a stale calibration, and a change to a saved o
   })
 }
 
+// ## Lists
+
+// Follows `next` to the end, and returns each page as one field of each of its items. `path` has a
+// query, even if that's empty.
+fn pages(client: TestClient, path: Str, field: Str) -> List<List<Text>> {
+  var found = List<List<Text>>(), reply = client.get(path)
+  loop {
+    items = json.parse(reply.body) catch _ { panic("a page is JSON") }
+    found.push(items.at("items").items().map(item => item.at(field).json()))
+    next = items.at("next").opt_text() else return found
+    expect found.size < 200
+    reply = client.get("{path}&after={next}")
+  }
+}
+
+type Listing = devices | drafts | calibrations
+
+test "the pages of a list give each item once, in order" {
+  listing = each(Listing.all)
+  with_server(() => {
+    (ann, bo) = (add_technician("ann"), add_technician("bo"))
+    for serial in ["DL-1", "DL-2"] { _ = report(ann, 1, "", serial) }
+
+    // Ann's and DL-1's rows are mixed in with others, and their ids go from one digit to three.
+    var wanted = List<Text>()
+    match listing {
+      :devices => {
+        odd = ["a b", "a&after=b", "a/b", "a+b", "a%", "a\"", "A", "é"]
+        serials = odd.map(serial => copy serial) + List.filled_by(92, n => "unit-{n}")
+        for serial in serials { _ = report(ann, 1, "", serial.percent_encode()) }
+        wanted = (serials + ["DL-1", "DL-2"]).sorted().map(serial => json.quote(serial))
+      }
+      :drafts => for n in 0..102 {
+        if n % 25 == 0 { _ = start_draft(bo) }
+        wanted.push(ann.post("/drafts", `{"device":"DL-1"}`).json_at("id"))
+      }
+      :calibrations => for n in 0..102 {
+        if n % 25 == 0 {
+          _ = save(bo, "/drafts/{bo.post("/drafts", `{"device":"DL-2"}`).int_at("id")}")
+        }
+
+        wanted.insert(0, save(ann, start_draft(ann)).json_at("id"))
+      }
+    }
+
+    (path, field) = match listing {
+      :devices => ("/devices?", "serial")
+      :drafts => ("/drafts?", "id")
+      :calibrations => ("/devices/DL-1/calibrations?", "id")
+    }
+
+    expect pages(ann, path, field) == [copy wanted[..100], copy wanted[100..]]
+    for limit in [1, 7, 51] {
+      expect pages(ann, "{path}limit={limit}", field) == wanted.chunks(limit).map(page => copy page)
+    }
+
+    for query in ["limit=0", "limit=101", "after=made-up"] {
+      expect ann.get("{path}{query}").status() == 400
+    }
+  })
+}
+
+test "a draft that's saved between two pages makes the list skip no other" {
+  with_server(() => {
+    ann = add_technician("ann")
+    paths = List.filled_by(3, _ => draft_with(ann, "a:mV", "a=1/2"))
+    next = ann.get("/drafts?limit=2").text_at("next")
+    expect save(ann, paths[0]).status() == 201 and save(ann, paths[1]).status() == 201
+    rest = ann.get("/drafts?limit=2&after={next}")
+    expect rest.int_at("items.size") == 1 and "/drafts/{rest.int_at("items.0.id")}" == paths[2]
+  })
+}
+
+// ## Limits
+
+// Returns text of `size` bytes. With "é" it has fewer characters, so a limit can't be on those.
+fn text_of(size: Size, letter: Str) -> Text {
+  letter.repeat(size / letter.size) + "x".repeat(size % letter.size)
+}
+
+test "an id, a unit and a serial may be as long as their limits, and not a byte longer" {
+  letter = each("a", "é")
+  with_server(() => {
+    ann = add_technician("ann")
+    (id, unit, serial) = (text_of(64, letter), text_of(32, letter), text_of(100, letter))
+    in_path = serial.percent_encode()
+    expect report(ann, 1, "{id}x:{unit}", in_path).status() == 400
+    expect report(ann, 1, "{id}:{unit}x", in_path).status() == 400
+    expect report(ann, 1, "{id}:{unit}", "{in_path}x").status() == 400
+    expect ann.get("/devices").int_at("items.size") == 0
+
+    expect report(ann, 1, "{id}:{unit}", in_path).status() == 204
+    for bad in ["", "{serial}x"] {
+      expect ann.post("/drafts", json.object().put("device", bad).finish()).status() == 400
+    }
+
+    draft =
+      "/drafts/{ann.post("/drafts", json.object().put("device", serial).finish()).int_at("id")}"
+    expect enter(ann, draft, 1, "{id}x=1/2").status() == 400
+    expect enter(ann, draft, 1, "{id}=1/2").status() == 200
+    expect rebase(ann, draft, ["{id}x"]).status() == 400
+    expect rebase(ann, draft, [id]).status() == 200
+
+    saved = save(ann, draft)
+    expect sheet(saved) == "1 {id}:{unit}=1/2" and saved.text_at("device") == serial
+  })
+}
+
+test "a body may have 2 MB, and not a byte more" {
+  with_server(() => {
+    (ann, body) = (add_technician("ann"), layout_json(1, "a:mV"))
+    expect ann.put("/devices/DL-1/layout", body.pad_end(2_000_001)).status() == 413
+    expect ann.put("/devices/DL-1/layout", body.pad_end(2_000_000)).status() == 204
+  })
+}
+
+test "the lowest and highest versions work, and so does a layout with no channels" {
+  with_server(() => {
+    ann = add_technician("ann")
+    expect report(ann, 0, "").status() == 204
+    expect sheet(save(ann, start_draft(ann))) == "0"
+
+    draft = start_draft(ann)
+    expect report(ann, Int.max_value(), "a:").status() == 204
+    _ = (rebase(ann, draft), enter(ann, draft, Int.max_value(), "a=1/2"))
+    expect sheet(save(ann, draft)) == "{Int.max_value()} a:=1/2"
+  })
+}
+
+// Postgres can't keep a NUL in text, and the library won't write one in JSON either.
+test "a NUL is refused in a serial, an id or a unit" {
+  with_server(() => {
+    ann = add_technician("ann")
+    expect report(ann, 1, "a:mV", serial: "DL%00").status() == 400
+    expect ann.post("/drafts", `{"device":"DL\u0000"}`).status() == 400
+    expect report(ann, 1, "a\0:mV").status() == 400 and report(ann, 1, "a:\0").status() == 400
+    expect ann.get("/devices").int_at("items.size") == 0
+
+    // This is a backslash and five more characters, which only looks like a NUL in JSON.
+    expect report(ann, 1, `a:\u0000`).status() == 204
+    expect ann.get("/devices/DL-1/layout").text_at("channels.0.unit") == `\u0000`
+  })
+}
+
+test "the extremes of a double are saved as they were entered" {
+  with_server(() => {
+    ann = add_technician("ann")
+    draft = draft_with(ann, "a:V b:V", "a=5e-324/1.7976931348623157e308 b=0/0")
+    _ = enter(ann, draft, 1, "b=-0.0/0")
+    saved = save(ann, draft)
+    for (at, entered) in [("0.offset", 5e-324), ("0.gain", F64.max_value()), ("1.offset", -0.0)] {
+      expect saved.json_at("channels.{at}").to_float().map(number => number.bits())
+        == entered.bits()
+    }
+  })
+}
+
 // ## Several benches at once
 // With `only: []` there are no faults, and each run puts the server's steps in another order.
 
