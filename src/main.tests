@@ -925,6 +925,161 @@ test "nobody else can tell whether a draft is still open" {
   })
 }
 
+// ## Against a plain model
+// The proofs stop at the rows and the replies. This goes from requests to replies, and shares no
+// code with the server.
+
+type Channel = a | b | c
+type Wiring = absent | volt | ohm
+type Person = ann | bo
+
+// `pick` chooses among the open drafts. A step is its owner's, unless it pries.
+type Step =
+  | report(units: [Wiring; 3])
+  | start(by: Person)
+  | fill(pick: u8)
+  | blank(pick: u8, channel: Channel)
+  | rebase(pick: u8, keep: Channel?)
+  | save(pick: u8)
+  | discard(pick: u8)
+  | pry(pick: u8)
+  | sign_out(by: Person)
+
+type Steps = List<Step> where it.size <= 24
+
+data ModelLine { channel: Channel, unit: Wiring, value: Text = "null/null" }
+data ModelSheet { version: Int, lines: List<ModelLine> }
+data ModelDraft { path: Text, owner: Person, sheet: ModelSheet, is_open: Bool = true }
+
+fn ModelSheet.text(self) -> Text {
+  "{@version}" + @lines.map(line => " {line.channel.name}:{line.unit.name}={line.value}").join("")
+}
+
+fn ModelSheet.line_like(self, other: ModelLine) -> ModelLine? {
+  copy @lines.first_where(line => line.channel == other.channel and line.unit == other.unit)
+}
+
+fn listed_channels(reply: Reply) -> List<Text> {
+  List.filled_by(reply.int_at("reasons.size"), n => reply.text_at("reasons.{n}.channel"))
+}
+
+// Takes one of the steps that name a draft. `device` is its current layout, as a blank sheet.
+fn take_step(
+  owner: TestClient,
+  edit draft: ModelDraft,
+  device: ModelSheet,
+  step: Step,
+  number: Int,
+) {
+  was = copy draft.sheet
+  lost = was.lines.filter(line => device.line_like(line) is none).map(line => line.channel)
+  blanks = was.lines.filter(line => line.value == "null/null").map(line => line.channel)
+  match step {
+    :fill(_) => {
+      for edit line in draft.sheet.lines { line.value = "{number}/{Int(line.channel)}" }
+      values = draft.sheet.lines.map(line => "{line.channel.name}={line.value}").join(" ")
+      expect enter(owner, draft.path, was.version, values).status() == 200
+    }
+    :blank(_, channel) => {
+      status = enter(owner, draft.path, was.version, "{channel.name}=null").status()
+      expect status == if was.lines.any(line => line.channel == channel) { 200 } else { 400 }
+      for edit line in draft.sheet.lines {
+        if line.channel == channel { line.value = "null/null" }
+      }
+    }
+    :rebase(_, keep) => {
+      reply = rebase(
+        owner,
+        draft.path,
+        Channel.all.filter(each => some(each) != keep).map(each => each.name),
+      )
+      if keep is some(kept) and lost.has(kept) {
+        expect refusal(reply) == "409 channels_changed" and listed_channels(reply) == names(lost)
+      } else {
+        expect reply.status() == 200
+        draft.sheet = ModelSheet {
+          version: device.version,
+          lines: device.lines.map(line => was.line_like(line) else copy line),
+        }
+      }
+    }
+    :save(_) => {
+      reply = save(owner, draft.path)
+      if was.version != device.version {
+        expect refusal(reply) == "409 stale_layout" and listed_channels(reply) == names(lost)
+      } else if not blanks.is_empty() {
+        expect refusal(reply) == "409 incomplete" and listed_channels(reply) == names(blanks)
+      } else {
+        expect sheet(reply) == was.text() and reply.text_at("technician") == draft.owner.name
+        draft.is_open = false
+      }
+    }
+    else => {
+      expect owner.delete(draft.path).status() == 204
+      draft.is_open = false
+    }
+  }
+}
+
+fn names(channels: [Channel]) -> List<Text> { channels.map(channel => copy channel.name) }
+
+test "the server agrees with a plain model" (steps: Steps) {
+  set_time_limit(5m)
+  with_server(() => {
+    var clients = [add_technician("ann"), add_technician("bo")]
+    var device = ModelSheet { version: 0, lines: [] }
+    var open = List<ModelDraft>()
+    var saved = List<Text>()
+    first: List<Step> = [:report([:volt, :volt, :absent]), :start(:ann), :fill(0)]
+    for number, step in first + steps {
+      match step {
+        :report(units) => {
+          // The order of the channels flips at each version.
+          var lines = Channel.all.map(channel => ModelLine { channel, unit: units[Int(channel)] })
+          lines.retain(line => line.unit != :absent)
+          if device.version % 2 == 1 { lines.reverse() }
+          device = ModelSheet { version: device.version + 1, lines }
+          channels = device.lines.map(line => "{line.channel.name}:{line.unit.name}").join(" ")
+          expect report(clients[number % 2], device.version, channels).status() == 204
+        }
+        :start(by) =>
+          open.push(ModelDraft { path: start_draft(clients[Int(by)]), owner: by, sheet: device })
+        :sign_out(by) => {
+          expect clients[Int(by)].post("/logout", "").status() == 204
+          wait(2m)  // Signing in has a rate limit.
+          clients[Int(by)] = log_in(by.name)
+        }
+        :pry(pick) => if not open.is_empty() {
+          draft = open[pick % open.size]
+          for write in [Write.enter, :rebase, :save, :discard] {
+            expect send(clients[1 - Int(draft.owner)], write, draft.path).status() == 404
+          }
+        }
+        :fill(pick)
+          | :blank(pick, _)
+          | :rebase(pick, _)
+          | :save(pick)
+          | :discard(pick) => if not open.is_empty() {
+            edit draft = open[pick % open.size]
+            take_step(clients[Int(draft.owner)], edit draft, device, step, number)
+            if step is :save(_) and not draft.is_open {
+              saved.insert(0, "calibrations {draft.sheet.text()}")
+            }
+
+            open.retain(each => each.is_open)
+          }
+      }
+
+      for person in Person.all {
+        own = open
+          .filter(draft => draft.owner == person)
+          .map(draft => "drafts {draft.sheet.text()}")
+        expect all_sheets(clients[Int(person)]) == own + saved
+      }
+    }
+  })
+}
+
 // ## Every route
 
 fn set_up_technician(name: Str) -> Customer {
