@@ -16,7 +16,12 @@ pub fn Draft.blank(owner_id: Str, layout: Layout) -> Draft {
   Draft { owner_id, layout, values: json.AsText(Map<ChannelId, Value>()) }
 }
 
-pub fn Draft.value_of(self, channel: Str) -> Value? { @values.value.get(channel) }
+pub fn Draft.value_of(self, channel: Str) -> Value? {
+  // The other claims see a draft's values through this, so they'd share a slip in it.
+  claim identical(result, @values.value.get(channel))
+
+  @values.value.get(channel)
+}
 
 // Sets each channel that `entries` names, or blanks it if its entry is none. `seen` is the layout
 // version that the technician was looking at. If the draft has since been rebased at another bench,

@@ -64,6 +64,7 @@ fn device_tables(edit layout: Layout?, edit group: db_group.Tables) {
 
 pub fn report_layout(edit tx: Tx, serial: Serial, reported: Layout) {
   claim never uses Db.write except [db_group.update]
+  claim db_group.update.calls.size <= 1
 
   unknown: Layout? = none
   _ = db_group.update(
@@ -239,6 +240,7 @@ data Locked { layout: Layout? = none, work: Work = Work {} }
 
 fn update_work(edit tx: Tx, caller: SignedIn<Text>, serial: Str, id: Int, action: Action) {
   claim never uses Db.write except [db_group.update_several]
+  claim db_group.update_several.calls.size <= 1
   claim before keep_rules(_, _, who, done) { who == caller.id and identical(done, action) }
   claim if succeeds { keep_rules returned _ }
 
