@@ -63,21 +63,42 @@ A refused rebase or save is a 409 that leaves the draft as it was. Its `code` is
     {"error":"…","code":"channels_changed","reasons":[{"channel":"a","reason":"unit_changed","unit":"mV","new_unit":"V"}]}
 
 ## What's proved, and what's tested
-Proved for every route that changes a draft (src/records.stet):
-- A calibration is saved only against the device's current layout, with a value for every channel.
-- It has exactly the values of the caller's own draft, and doesn't change afterward.
-- Nobody but its owner changes, discards or saves a draft.
+**Proved of every change to a draft** (`keep_rules` in src/records.stet, and src/drafts.stet):
+- A new draft is blank, and has the device's current layout.
+- An entry changes just the channels that it names, to just the values that it gives.
+- A rebase moves the draft to the current layout. It keeps exactly the values of channels whose id
+  and unit are unchanged, and leaves every other channel blank. It's refused just when a removed or
+  changed channel isn't in `drop`.
+- A save is accepted just when the draft has the device's current layout and a value for every
+  channel. The calibration has exactly the draft's values and owner, and doesn't change afterward.
+- A refused rebase or save has the right code. It lists just the removed and changed channels, or
+  for `incomplete` just the blank ones, each once and with its true reason and units.
+- Nobody but its owner changes, discards or saves a draft, and it lasts until they discard or save
+  it. An owner's valid action is never refused by these rules.
 
-Proved of the rules that the routes call (src/drafts.stet, src/layouts.stet):
-- A rebase keeps exactly the values of channels whose id and unit are unchanged, and leaves every
-  other channel blank.
-- A rebase is refused just when a removed or changed channel isn't in `drop`. It then lists exactly
-  the removed and changed channels, and leaves the draft alone.
-- A complete draft on the current layout is never refused a save.
-- A layout only gives way to a higher version.
+**Proved, or checked by the compiler, of the code around those rules** (src/main.stet, src/records.stet,
+src/technicians.stet and the handlers):
+- Only the five handlers that write to a draft can change one. Each takes just its own action, on
+  the draft that was named, and with the values or the `drop` that were sent. It passes on a refusal
+  untouched, and the rows go to be stored as the rules left them.
+- Signing out, changing a password and finding that a session has expired never run code that changes
+  a draft. That the library's own SQL for sessions leaves drafts alone is only tested.
+- A query can only ask for the caller's own drafts, and an action on someone else's is refused just
+  as on a missing one. That the library's SQL picks out just the caller's rows is only tested, and so
+  is that no reply depends on someone else's draft. Timing isn't tested, and a new draft's id does show
+  how many came before it (NOTES.md).
+- A device's layout only gives way to a higher version, and a change to a draft never alters it.
 
-The proofs are about the rows as they were loaded, and the caller that the session names. These are
-only tested: signing in, that a draft outlasts its session and is hidden from other technicians, the
-locking that orders a save and a report, retries after failures, and reading and writing JSON and
-rows. Postgres also checks at run time that a new calibration has the current version, and that none
+**Where the proofs stop.** They're about the rows as they were loaded, the caller that the session
+names, and a request once it's been read. They say nothing of a call that panics, of migrations or of
+other programs. These are only tested (src/main.tests and test/run.py):
+- Signing in, and a session's 12 hours.
+- Which handler a path runs, reading and writing JSON, and building a reply from rows. Generated runs
+  of requests are compared with a plain model.
+- Finding, loading and storing the rows, that a refused request stores nothing, and the locking that
+  orders a save and a report.
+- Retries of each write to a draft, after failures and in races.
+- The order of a refusal's reasons, the pages of each list, and the limits on sizes.
+
+**Checked at run time.** Postgres checks that a new calibration has the current version, and that none
 is changed or deleted.
