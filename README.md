@@ -90,8 +90,9 @@ src/technicians.stet and the handlers):
 - A device's layout only gives way to a higher version, and a change to a draft never alters it.
 
 **Where the proofs stop.** They're about the rows as they were loaded, the caller that the session
-names, and a request once it's been read. They say nothing of a call that panics, of migrations or of
-other programs. These are only tested (src/main.tests and test/run.py):
+names, and a request once it's been read. They trust what src/records.stet declares about each table
+and its owner, and say nothing of a call that panics, of migrations or of other programs. These are
+only tested (src/main.tests and test/run.py):
 - Signing in, and a session's 12 hours.
 - Which handler a path runs, reading and writing JSON, and building a reply from rows. Generated runs
   of requests are compared with a plain model.
