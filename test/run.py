@@ -8,6 +8,7 @@ import socket
 import subprocess
 import time
 from concurrent.futures import ThreadPoolExecutor
+from datetime import datetime
 
 PORTS = [int(os.environ["PORT"]), int(os.environ["PORT"]) + 1]
 MAX_CHANNELS = 4096
@@ -70,6 +71,10 @@ def layout(version, units):
 
 def values_in(reply):
     return {c["id"]: {"offset": c["offset"], "gain": c["gain"]} for c in reply["channels"]}
+
+
+def time_of(calibration):
+    return datetime.fromisoformat(calibration["saved_at"])
 
 
 def largest_draft_outlasts_a_kill():
@@ -142,11 +147,26 @@ def saves_race_reports_across_copies():
             assert ["/drafts/%d" % item["draft_id"] for item in listed.result()["items"]] == saved_drafts
 
 
+def saves_at_once_are_dated_in_the_order_that_they_are_listed():
+    benches = [Bench(port, ANN) for port in PORTS]
+    for serial in ["busy-%d" % n for n in range(3)]:
+        benches[0].expect(204, "PUT", f"/devices/{serial}/layout", layout(1, {"a": "mV"}))
+        drafts = [benches[0].start_draft(serial, 1, {"a": {"offset": n, "gain": 1}}) for n in range(100)]
+        with ThreadPoolExecutor(8) as pool:
+            list(pool.map(lambda n: benches[n % 2].expect(201, "POST", drafts[n] + "/save"), range(100)))
+
+        listed = benches[0].expect(200, "GET", f"/devices/{serial}/calibrations")["items"]
+        assert len(listed) == 100
+        for later, earlier in zip(listed, listed[1:]):
+            assert time_of(later) >= time_of(earlier), (later, earlier)
+
+
 try:
     start(PORTS[0])
     Bench(PORTS[0], ADMIN).expect(201, "POST", "/technicians", ANN)
     largest_draft_outlasts_a_kill()
     a_reply_too_large_to_keep_is_still_done_once()
     saves_race_reports_across_copies()
+    saves_at_once_are_dated_in_the_order_that_they_are_listed()
 finally:
     stop_all()
