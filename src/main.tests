@@ -3,6 +3,7 @@ import json
 import keys { FakeKeys }
 import sql
 import tasks
+import time
 import server/access_test { Customer }
 import server/db { Schema }
 import server/request_search
@@ -726,6 +727,35 @@ test "of a new device's first reports, the highest version stays" {
     statuses =
       simulate(only: [], () => tasks.map_index(2, i => report(ann, 2 - i, "a:mV").status()))
     expect statuses[0] == 204 and ann.get("/devices/DL-1/layout").int_at("version") == 2
+  })
+}
+
+// A save that has an idempotency key takes longer to reach its device, so others can overtake it.
+type Micros = Int where 0 <= it <= 20_000
+data TimedSave { delay: Micros, has_key: Bool }
+
+fn time_at(reply: Reply, path: Str) -> Moment {
+  time.parse(reply.text_at(path)) else panic("a reply's time is RFC 3339")
+}
+
+test "however saves overlap, each is dated during its request, and in the order of the list" (
+  saves: [TimedSave; 4],
+) {
+  set_time_limit(5m)
+  with_server(() => {
+    ann = add_technician("ann")
+    paths = saves.map(_ => draft_with(ann, "a:mV", "a=1/2"))
+    _ = tasks.map_index(saves.size, i => {
+      wait(1us * saves[i].delay)
+      sent_at = Clock.now()
+      bench = if saves[i].has_key { ann.with_header("idempotency-key", "{i}") } else { copy ann }
+      saved = save(bench, paths[i])
+      expect sent_at <= time_at(saved, "saved_at") <= Clock.now()
+    })
+
+    listed = ann.get("/devices/DL-1/calibrations")
+    times = List.filled_by(saves.size, i => time_at(listed, "items.{i}.saved_at"))
+    expect times.reversed().is_sorted()
   })
 }
 
