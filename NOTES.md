@@ -31,6 +31,8 @@
 - Someone else's draft gets 404, even for an admin. So does a draft that's been saved, and its
   calibration has its `draft_id`.
 - Every technician can read every device's layout and calibrations.
+- A calibration's `saved_at` is by the database's clock. A device's calibrations are listed by the
+  order of their saves, and their times follow it unless that clock is set back.
 - Serials, channel ids and units are compared exactly, so `mV` isn't `MV`. Units are never converted.
 - A report of an older version gets 409, and so does the current version with other channels. The
   current version with the same channels, in any order, is accepted and changes nothing.

@@ -99,7 +99,8 @@ only tested (src/main.tests and test/run.py):
 - Finding, loading and storing the rows, that a refused request stores nothing, and the locking that
   orders a save and a report.
 - Retries of each write to a draft, after failures and in races.
-- The order of a refusal's reasons, the pages of each list, and the limits on sizes.
+- The order of a refusal's reasons, a calibration's time, the pages of each list, and the limits on
+  sizes.
 
 **Checked at run time.** Postgres checks that a new calibration has the current version, and that none
 is changed or deleted.

@@ -66,5 +66,11 @@ pub Migrations is db.Schema {
     ),
     db_rules.on_update("calibration_is_never_changed", "calibration", "false"),
     db_rules.on_delete("calibration_is_never_deleted", "calibration", "false"),
+    // A calibration is dated while its device is locked, so times follow the saves, as ids do.
+    // `now()` is when the transaction began, which is before it waits for that lock.
+    db.step(
+      "date_calibration_under_lock",
+      "alter table calibration alter column saved_at set default clock_timestamp()",
+    ).ignorable(),
   ]
 }
