@@ -20,6 +20,7 @@ pub fn add_routes(edit router: http.Router<Text>) {
 fn save_draft(caller: SignedIn<Text>, edit tx: Tx, id: Int) -> Verdict<Created<CalibrationView>> {
   claim before records.update_work(_, _, _, changed, action) { changed == id and action is :save }
   claim if succeeds { records.is_true_verdict(result) }
+  claim if fails { fails error.Error(sent) and records.is_true_error(sent) }
 
   records.update_draft(edit tx, caller, id, :save) catch Refusal(refusal) {
     return :refused(refusal)

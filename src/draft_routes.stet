@@ -82,6 +82,7 @@ fn start_draft(caller: SignedIn<Text>, edit tx: Tx, new: NewDraft) -> Created<Dr
   }
 
   claim if succeeds { records.update_work returned _ }
+  claim if fails { fails error.Error(sent) and records.is_true_error(sent) }
 
   id = records.start_draft(edit tx, caller, new.device)
   Created(show_draft(caller, edit tx, id))
@@ -98,6 +99,7 @@ fn enter_values(caller: SignedIn<Text>, edit tx: Tx, id: Int, take entries: Entr
   }
 
   claim if succeeds { records.update_work returned _ }
+  claim if fails { fails error.Error(sent) and records.is_true_error(sent) }
 
   action = records.Action.enter(entries.layout_version, entries.values)
   records.update_draft(edit tx, caller, id, action) catch Refusal(_) { refusals.unexpected() }
@@ -110,6 +112,7 @@ fn discard_draft(caller: SignedIn<Text>, edit tx: Tx, id: Int) {
   }
 
   claim if succeeds { records.update_work returned _ }
+  claim if fails { fails error.Error(sent) and records.is_true_error(sent) }
 
   records.update_draft(edit tx, caller, id, :discard) catch Refusal(_) { refusals.unexpected() }
 }
@@ -127,6 +130,7 @@ fn rebase_draft(
   }
 
   claim if succeeds { records.is_true_verdict(result) }
+  claim if fails { fails error.Error(sent) and records.is_true_error(sent) }
 
   records.update_draft(edit tx, caller, id, :rebase(rebase.drop)) catch Refusal(refusal) {
     return :refused(refusal)

@@ -295,3 +295,9 @@ pub spec fn is_true_verdict<R>(verdict: Verdict<R>) -> Bool {
     }
   }
 }
+
+// Whether a handler's error is the very one that the rules gave, if they refused its action.
+pub spec fn is_true_error(sent: error.Error) -> Bool {
+  keep_rules never failed _
+    or any keep_rules(_, _, _, _) failed error.Error(refusal) { identical(sent, refusal) }
+}
