@@ -87,7 +87,8 @@ src/technicians.stet and the handlers):
   as on a missing one. That the library's SQL picks out just the caller's rows is only tested, and so
   is that no reply depends on someone else's draft. Timing isn't tested, and a new draft's id does show
   how many came before it (NOTES.md).
-- A device's layout only gives way to a higher version, and a change to a draft never alters it.
+- An accepted report leaves the device with just the version, channels and units that were sent. A
+  layout only gives way to a higher version, and a change to a draft never alters it.
 
 **Where the proofs stop.** They're about the rows as they were loaded, the caller that the session
 names, and a request once it's been read. They trust what src/records.stet declares about each table

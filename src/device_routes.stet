@@ -21,7 +21,17 @@ data Channel { id: ChannelId, unit: Unit }
 type Channels = List<Channel> where it.size <= max_channels
 data LayoutBody is Json { version: Version, channels: Channels }
 
+// Whether the layout has the report's version, and just its channels, each with its unit.
+spec fn is_as_reported(layout: Layout, body: LayoutBody) -> Bool {
+  units = layout.units.value
+  layout.version == body.version
+    and (every channel in body.channels { units.get(channel.id) == some(channel.unit) })
+    and every id, _ in units { body.channels.any(channel => channel.id == id) }
+}
+
 fn LayoutBody.to_layout(self) -> Layout {
+  claim if succeeds { is_as_reported(result, self) }
+
   var units = Map<ChannelId, Unit>()
   for channel in @channels {
     error.check(not units.has(channel.id), "two channels have the same id", "duplicate_channel")
@@ -33,6 +43,12 @@ fn LayoutBody.to_layout(self) -> Layout {
 
 // A device's first report is what adds it.
 fn report_layout(_: SignedIn<Text>, edit tx: Tx, serial: WithSlashes, body: LayoutBody) {
+  claim before records.report_layout(_, device, layout) {
+    device == serial.text and is_as_reported(layout, body)
+  }
+
+  claim if succeeds { records.report_layout returned _ }
+
   valid = error.check_field("serial", Serial.of(serial.text), "must have 1 to 100 bytes")
   records.report_layout(edit tx, valid, body.to_layout())
 }

@@ -65,6 +65,7 @@ fn device_tables(edit layout: Layout?, edit group: db_group.Tables) {
 pub fn report_layout(edit tx: Tx, serial: Serial, reported: Layout) {
   claim never uses Db.write except [db_group.update]
   claim db_group.update.calls.size <= 1
+  claim if succeeds { layouts.take_report returned _ }
 
   unknown: Layout? = none
   _ = db_group.update(
