@@ -5,14 +5,27 @@
   also says what a rebase keeps when there is one. Here the rebase is refused, lists every such
   channel and leaves the draft alone. The technician can then rebase again and name those channels
   in `drop`, which keeps the other values, or discard the draft.
+- **Should a rebase or a save say which draft the technician was looking at?** Here only an entry does.
+  Say bench 1 is told that channel `a` changed in version 2. At bench 2 the technician rebases and
+  measures `a` again, and then version 3 changes it once more. Bench 1's `drop` of `a` now blanks the
+  new value, though that second change was never listed. So rule 3 counts a name in `drop` as having
+  been told. Likewise, a save takes the values as they are now, even if another bench has just changed
+  them. Closing these would take a new required field, which today's clients don't send.
 - **How does a device report its layout?** Here the bench passes it on, under the session of any
   technician. Devices have no credentials of their own. Versions only rise, so a report with too high
-  a version can't be taken back.
+  a version can't be taken back. After one, the device's true reports are refused, and calibrations
+  can only be saved against the mistaken layout, even if it has no channels. An admin could be allowed
+  to withdraw a report, but rule 7 would have to give way.
 - **Who makes accounts?** Here an admin does, and so knows a technician's password until they change
-  it. SPEC.md doesn't ask for a way to close an account or reset a password, and there's none.
+  it. SPEC.md doesn't ask for a way to close an account or reset a password, and there's none. So
+  someone who has left can still sign in, and a forgotten password puts its drafts out of reach. An
+  admin who could reset one could also read and save those drafts.
 - **May others know how many drafts there have been?** Draft ids count up across all technicians, so
   a gap in mine shows that someone started one, though not who, for which device or what's in it.
   SPEC.md doesn't ask for that to be hidden, and hiding it would take random ids.
+- **Should there be a limit on what one technician stores?** Here there's none. Each draft has a copy
+  of its layout, so with 4,096 long channels, a request of 20 bytes stores about 400 KB, and a looping
+  script can add 10 MB a second. A quota would stop that, but SPEC.md gives no number.
 
 ## Rules that must always hold
 1. A calibration is saved only against the device's current layout, with a value for every channel.
@@ -26,7 +39,7 @@
 
 ## Other rules
 - A session ends 12 hours after signing in. A technician may have 20, and one more ends the least
-  recently used. A draft never expires.
+  recently used, to within a minute or two. A draft never expires.
 - A technician may have several drafts for one device. Saving one leaves the others open.
 - Someone else's draft gets 404, even for an admin. So does a draft that's been saved, and its
   calibration has its `draft_id`.
@@ -44,4 +57,5 @@
   `drop` does nothing.
 - A layout has 0 to 4,096 channels, each with its own id of 1 to 64 bytes and a unit of up to 32. A
   serial has 1 to 100 bytes, a version is 0 or more, and a request's body is at most 2 MB.
-- A serial, an id or a unit that has a NUL gets 400.
+- A report gets 400 if its serial, an id or a unit has a NUL. So does one whose serial has another
+  ASCII control character, or is `.` or `..` in whole or between slashes, since it's sent in the path.

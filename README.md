@@ -11,7 +11,13 @@ at any bench. If the device reports a newer layout, the draft has to be rebased 
     ADMIN_NAME=admin ADMIN_PASSWORD='choose a long secret' tmp/main
 
 It creates its tables, and listens on 127.0.0.1:8080 unless you set HOST or PORT. Several copies can
-share a database. Serve it to other machines behind TLS. This walk-through needs bash, curl and sed:
+share a database.
+
+Serve it to other machines behind a TLS proxy that sends X-Forwarded-For. Set HOSTS to the server's
+names, and set STET_BEHIND_PROXY=https. Without that, all benches count as one address, so anyone's
+wrong guesses at a technician's password hold up that technician's own sign-in.
+
+This walk-through needs bash, curl and sed:
 
     call() { curl -s -X "$1" "127.0.0.1:8080$2" -H "Authorization: Bearer $token" ${3:+--json "$3"}; echo; }
     log_in() { token=$(call POST /login "$1" | sed 's/.*"token":"\([^"]*\)".*/\1/'); }
@@ -97,6 +103,7 @@ only tested (src/main.tests and test/run.py):
 - Signing in, and a session's 12 hours.
 - Which handler a path runs, reading and writing JSON, and building a reply from rows. Generated runs
   of requests are compared with a plain model.
+- That a valid request gets as far as the rules, and isn't refused by the code around them.
 - Finding, loading and storing the rows, that a refused request stores nothing, and the locking that
   orders a save and a report.
 - Retries of each write to a draft, after failures and in races.

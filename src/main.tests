@@ -154,6 +154,18 @@ test "a serial may have a slash" {
   })
 }
 
+test "a serial that would make its path ambiguous is refused" {
+  with_server(() => {
+    ann = add_technician("ann")
+    for serial in ["%2E", "%2E%2E", "a%2F..%2Fb", "a%0A", "a%7F"] {
+      expect refusal(report(ann, 1, "a:mV", serial)) == "400 odd_path"
+    }
+
+    expect ann.get("/devices").int_at("items.size") == 0
+    expect report(ann, 1, "a:mV", serial: "1..2").status() == 204
+  })
+}
+
 // ## Drafts
 
 // Returns the path of a new draft for DL-1.
