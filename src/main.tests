@@ -404,6 +404,34 @@ test "a bench that missed a rebase can't enter a value in the old unit" {
   })
 }
 
+// Agrees to a refusal as a bench would, by sending back its channels and any versions that it gave.
+fn agree_to(client: TestClient, draft: Str, refused: Reply) -> Reply {
+  var body = json.object().put("drop", listed_channels(refused))
+  for field in ["layout_version", "device_layout_version"] {
+    if refused.contains(json.quote(field)) { body = body.put(field, refused.int_at(field)) }
+  }
+
+  client.post("{draft}/rebase", body.finish())
+}
+
+test "an old drop doesn't wipe a value that was measured since at another bench" {
+  with_server(() => {
+    (first_bench, second_bench) = (add_technician("ann"), log_in("ann"))
+    draft = draft_with(first_bench, "a:mV", "a=1/1")
+    _ = report(first_bench, 2, "a:V")
+    told = rebase(first_bench, draft)
+
+    expect agree_to(second_bench, draft, rebase(second_bench, draft)).status() == 200
+    _ = (enter(second_bench, draft, 2, "a=3/1"), report(second_bench, 3, "a:uV"))
+
+    late = agree_to(first_bench, draft, told)
+    expect sheet(first_bench.get(draft)) == "2 a:V=3/1"
+    expect refusal(late) == "409 channels_changed"
+    expect late.json_at("reasons")
+      == `[{"channel":"a","reason":"unit_changed","unit":"V","new_unit":"uV"}]`
+  })
+}
+
 // ## Saving
 
 fn save(client: TestClient, draft: Str) -> Reply { client.post("{draft}/save", "") }
