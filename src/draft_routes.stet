@@ -8,7 +8,7 @@ import server/owned
 import server/row_ids { Id }
 import server/verbs { Verbs }
 import ./drafts { Draft, Value }
-import ./layouts { ChannelId, Version }
+import ./layouts { ChannelId, Move, Version }
 import ./records { Drafts, Serial }
 import ./refusals { Refusal, Verdict }
 
@@ -117,7 +117,16 @@ fn discard_draft(caller: SignedIn<Text>, edit tx: Tx, id: Int) {
   records.update_draft(edit tx, caller, id, :discard) catch Refusal(_) { refusals.unexpected() }
 }
 
-data Rebase is Json { drop: Set<ChannelId> = Set() }
+// The versions are those of the refusal that `drop` answers.
+data Rebase is Json {
+  drop: Set<ChannelId> = Set(),
+  layout_version: Version? = none,
+  device_layout_version: Version? = none,
+}
+
+fn Rebase.seen(self) -> Move? {
+  Move { from: try @layout_version, to: try @device_layout_version }
+}
 
 fn rebase_draft(
   caller: SignedIn<Text>,
@@ -126,13 +135,20 @@ fn rebase_draft(
   take rebase: Rebase,
 ) -> Verdict<DraftView> {
   claim before records.update_work(_, _, _, changed, action) {
-    changed == id and action is :rebase(drop) and identical(drop, rebase.drop)
+    changed == id
+      and action is :rebase(seen, drop)
+      and identical(drop, rebase.drop)
+      and match (rebase.layout_version, rebase.device_layout_version) {
+        (some(from), some(to)) => seen == some(Move { from, to })
+        else => seen is none
+      }
   }
 
   claim if succeeds { records.is_true_verdict(result) }
   claim if fails { fails error.Error(sent) and records.is_true_error(sent) }
 
-  records.update_draft(edit tx, caller, id, :rebase(rebase.drop)) catch Refusal(refusal) {
+  asked = records.Action.rebase(rebase.seen(), rebase.drop)
+  records.update_draft(edit tx, caller, id, asked) catch Refusal(refusal) {
     return :refused(refusal)
   }
 

@@ -13,6 +13,9 @@ pub Layout is Row { version as "layout_version" }
 
 pub fn Layout.unit_of(self, channel: Str) -> Unit? { @units.value.get(channel) }
 
+// A rebase's move, from the draft's version to the device's.
+pub data Move { from: Version, to: Version }
+
 // Takes in what a device says that its layout is. A device that isn't known yet has none.
 pub fn take_report(edit current: Layout?, reported: Layout) {
   claim succeeds == match old current {

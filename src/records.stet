@@ -9,7 +9,7 @@ import server/members_sql
 import server/row_ids
 import server/tables
 import ./drafts { Calibration, Draft, Value }
-import ./layouts { ChannelId, Layout, Version }
+import ./layouts { ChannelId, Layout, Move, Version }
 import ./refusals { Refusal, Verdict }
 
 pub type Serial = Text where 1 <= it.size <= 100
@@ -88,11 +88,11 @@ pub fn report_layout(edit tx: Tx, serial: Serial, reported: Layout) {
 
 // ## Changing a draft
 
-// What a technician has asked for. `seen` is the layout version that they were looking at.
+// What a technician has asked for. `seen` is the version or the move that they were looking at.
 pub type Action =
   | start
   | enter(seen: Version, entries: Map<ChannelId, Value?>)
-  | rebase(drop: Set<ChannelId>)
+  | rebase(seen: Move?, drop: Set<ChannelId>)
   | save
   | discard
 
@@ -126,7 +126,7 @@ fn keep_rules(edit work: Work, current: Layout, who: Str, action: Action) {
 
   // A rebase moves a draft to the current layout, and nothing else moves it.
   claim if succeeds and (old work).draft is some(was) and work.draft is some(now) {
-    if action is :rebase(_) {
+    if action is :rebase(_, _) {
       identical(now.layout, current)
     } else {
       identical(now.layout, was.layout)
@@ -138,7 +138,7 @@ fn keep_rules(edit work: Work, current: Layout, who: Str, action: Action) {
     if succeeds and (old work).draft is some(was) and work.draft is some(now) {
       identical(now.value_of(id), match action {
         :enter(_, entries) => entries.get(id) else was.value_of(id)
-        :rebase(_) if not drafts.is_unchanged(id, was.layout, current) => none
+        :rebase(_, _) if not drafts.is_unchanged(id, was.layout, current) => none
         else => was.value_of(id)
       })
     }
@@ -150,6 +150,20 @@ fn keep_rules(edit work: Work, current: Layout, who: Str, action: Action) {
       identical(now.layout, was.layout)
         or now.value_of(id) is none
         or drafts.is_unchanged(id, was.layout, now.layout)
+    }
+  }
+
+  // A draft only loses a channel, or its unit, if its owner named that channel for just this move.
+  claim every id: ChannelId {
+    if succeeds
+        and (old work).draft is some(was)
+        and work.draft is some(now)
+        and was.layout.units.value.has(id)
+        and now.layout.units.value.get(id) != was.layout.units.value.get(id) {
+      action is :rebase(some(seen), drop)
+        and drop.has(id)
+        and seen.from == was.layout.version
+        and seen.to == now.layout.version
     }
   }
 
@@ -186,13 +200,13 @@ fn keep_rules(edit work: Work, current: Layout, who: Str, action: Action) {
   claim succeeds == is_valid(old work, current, who, action)
 
   // Only a rebase or a save is refused with reasons, and those tell the owner exactly why.
-  claim if fails Refusal(_) { action is :rebase(_) | :save }
+  claim if fails Refusal(_) { action is :rebase(_, _) | :save }
   claim if fails
       and (old work).calibration is none
       and (old work).draft is some(was)
       and was.owner_id == who {
     match action {
-      :rebase(_) => fails Refusal(refusal)
+      :rebase(_, _) => fails Refusal(refusal)
         and refusal.code == :channels_changed
         and drafts.lists_conflicts(refusal.reasons, was.layout, current)
       :save => fails Refusal(refusal) and drafts.explains_unsaved(refusal, was, current)
@@ -211,7 +225,7 @@ fn keep_rules(edit work: Work, current: Layout, who: Str, action: Action) {
   match action {
     :start => fail error.conflict("the draft has already been started")
     :enter(seen, entries) => draft.enter(seen, entries)
-    :rebase(drop) => draft.rebase(current, drop)
+    :rebase(_, drop) => draft.rebase(current, drop)
     :save => {
       work.calibration = draft.to_calibration(current)
       work.draft = none
@@ -228,7 +242,7 @@ spec fn is_valid(work: Work, current: Layout, who: Str, action: Action) -> Bool 
     :start => false
     :enter(seen, entries) => seen == draft.layout.version
       and every id, _ in entries { units.has(id) }
-    :rebase(drop) => every id, _ in units {
+    :rebase(_, drop) => every id, _ in units {
       drafts.is_unchanged(id, draft.layout, current) or drop.has(id)
     }
     :save => draft.layout == current
