@@ -5,12 +5,6 @@
   also says what a rebase keeps when there is one. Here the rebase is refused, lists every such
   channel and leaves the draft alone. The technician can then rebase again and name those channels
   in `drop`, which keeps the other values, or discard the draft.
-- **Should a rebase or a save say which draft the technician was looking at?** Here only an entry does.
-  Say bench 1 is told that channel `a` changed in version 2. At bench 2 the technician rebases and
-  measures `a` again, and then version 3 changes it once more. Bench 1's `drop` of `a` now blanks the
-  new value, though that second change was never listed. So rule 3 counts a name in `drop` as having
-  been told. Likewise, a save takes the values as they are now, even if another bench has just changed
-  them. Closing these would take a new required field, which today's clients don't send.
 - **How does a device report its layout?** Here the bench passes it on, under the session of any
   technician. Devices have no credentials of their own. Versions only rise, so a report with too high
   a version can't be taken back. After one, the device's true reports are refused, and calibrations
@@ -31,7 +25,8 @@
 1. A calibration is saved only against the device's current layout, with a value for every channel.
 2. A rebase keeps exactly the values of channels whose id and unit are unchanged, and never makes one
    up.
-3. A rebase never loses a value without telling me: every removed or changed channel is listed.
+3. A rebase never loses a value without telling me: every removed or changed channel is listed. It
+   drops a channel only if I named it for just that move, from that version to that one.
 4. My draft is mine. Nobody else can see, change, discard or save it.
 5. Ending a session never discards my draft.
 6. What's saved is what I entered, and it never changes afterward.
@@ -55,6 +50,9 @@
 - A rebase compares the draft's layout with the current one, and ignores versions in between.
 - A removed or changed channel refuses a rebase even if it's blank. Naming any other channel in
   `drop` does nothing.
+- A `drop` whose versions are out of date counts as empty, so its rebase still goes ahead if no
+  channel was removed or changed.
+- A save takes the draft's values as they are then, whichever of its owner's benches entered them.
 - A layout has 0 to 4,096 channels, each with its own id of 1 to 64 bytes and a unit of up to 32. A
   serial has 1 to 100 bytes, a version is 0 or more, and a request's body is at most 2 MB.
 - A report gets 400 if its serial, an id or a unit has a NUL. So does one whose serial has another

@@ -34,8 +34,8 @@ This walk-through needs bash, curl and sed:
     # The next day, channel a is in volts.
     log_in '{"name":"ann","password":"a secret for ann"}'
     call PUT /devices/DL-1/layout '{"version":2,"channels":[{"id":"a","unit":"V"},{"id":"b","unit":"K"}]}'
-    call POST /drafts/1/rebase '{}'              # refused, with channel a as the reason
-    call POST /drafts/1/rebase '{"drop":["a"]}'  # b keeps its value, and a is blank
+    call POST /drafts/1/rebase '{}'  # refused, with channel a as the reason
+    call POST /drafts/1/rebase '{"drop":["a"],"layout_version":1,"device_layout_version":2}'  # b keeps its value
     call PATCH /drafts/1 '{"layout_version":2,"values":{"a":{"offset":0.0005,"gain":1.002}}}'
     call POST /drafts/1/save
 
@@ -66,7 +66,12 @@ A refused rebase or save is a 409 that leaves the draft as it was. Its `code` is
 `stale_layout` or `incomplete`, and its `reasons` list the channels that are `removed`,
 `unit_changed` or `blank`:
 
-    {"error":"…","code":"channels_changed","reasons":[{"channel":"a","reason":"unit_changed","unit":"mV","new_unit":"V"}]}
+    {"error":"…","code":"channels_changed","layout_version":1,"device_layout_version":2,
+     "reasons":[{"channel":"a","reason":"unit_changed","unit":"mV","new_unit":"V"}]}
+
+The first two codes also give the draft's `layout_version` and the `device_layout_version`. Send both
+back with `drop`, or a `drop` that isn't empty gets 400 `versions_needed`. Unless both are still
+right, `drop` counts as empty, so it never agrees to a change that wasn't listed.
 
 ## What's proved, and what's tested
 **Proved of every change to a draft** (`keep_rules` in src/records.stet, and src/drafts.stet):
@@ -74,19 +79,20 @@ A refused rebase or save is a 409 that leaves the draft as it was. Its `code` is
 - An entry changes just the channels that it names, to just the values that it gives.
 - A rebase moves the draft to the current layout. It keeps exactly the values of channels whose id
   and unit are unchanged, and leaves every other channel blank. It's refused just when a removed or
-  changed channel isn't in `drop`.
+  changed channel isn't in a `drop` that was sent for just that move, from that version to that one.
 - A save is accepted just when the draft has the device's current layout and a value for every
   channel. The calibration has exactly the draft's values and owner, and doesn't change afterward.
 - A refused rebase or save has the right code. It lists just the removed and changed channels, or
-  for `incomplete` just the blank ones, each once and with its true reason and units.
+  for `incomplete` just the blank ones, each once and with its true reason and units. A stale
+  draft's refusal has its version and the device's.
 - Nobody but its owner changes, discards or saves a draft, and it lasts until they discard or save
   it. An owner's valid action is never refused by these rules.
 
 **Proved, or checked by the compiler, of the code around those rules** (src/main.stet, src/records.stet,
 src/technicians.stet and the handlers):
 - Only the five handlers that write to a draft can change one. Each takes just its own action, on
-  the draft that was named, and with the values or the `drop` that were sent. It passes on a refusal
-  untouched, and the rows go to be stored as the rules left them.
+  the draft that was named, and with the values, or the `drop` and its versions, that were sent. It
+  passes on a refusal untouched, and the rows go to be stored as the rules left them.
 - Signing out, changing a password and finding that a session has expired never run code that changes
   a draft. That the library's own SQL for sessions leaves drafts alone is only tested.
 - A query can only ask for the caller's own drafts, and an action on someone else's is refused just

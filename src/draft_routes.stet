@@ -147,7 +147,14 @@ fn rebase_draft(
   claim if succeeds { records.is_true_verdict(result) }
   claim if fails { fails error.Error(sent) and records.is_true_error(sent) }
 
-  asked = records.Action.rebase(rebase.seen(), rebase.drop)
+  move = rebase.seen()
+  error.check(
+    rebase.drop.is_empty() or move is not none,
+    "send the refusal's layout_version and device_layout_version with drop",
+    "versions_needed",
+  )
+
+  asked = records.Action.rebase(move, rebase.drop)
   records.update_draft(edit tx, caller, id, asked) catch Refusal(refusal) {
     return :refused(refusal)
   }

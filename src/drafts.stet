@@ -2,7 +2,7 @@
 import error
 import json { Json }
 import sql { Row }
-import ./layouts { ChannelId, Layout, Version }
+import ./layouts { ChannelId, Layout, Move, Version }
 import ./refusals { Reason, Refusal }
 
 pub type Finite = F64 where it.is_finite()
@@ -105,11 +105,17 @@ fn Draft.conflicts(self, current: Layout) -> List<Reason> {
   reasons
 }
 
+fn Draft.move_to(self, current: Layout) -> Move {
+  Move { from: @layout.version, to: current.version }
+}
+
 // Moves the draft to the device's current layout. It's refused, and lists every channel that was
-// removed or changed units, unless the technician has named them all in `drop`.
-pub fn Draft.rebase(edit self, current: Layout, drop: Set<ChannelId>) {
+// removed or changed units, unless the technician has named them all in `drop`. `seen` is the move
+// that they were told of. If either end has changed since, they haven't agreed to this one.
+pub fn Draft.rebase(edit self, current: Layout, seen: Move?, drop: Set<ChannelId>) {
   claim succeeds == every id, _ in (old @layout).units.value {
-    is_unchanged(id, old @layout, current) or drop.has(id)
+    is_unchanged(id, old @layout, current)
+      or (drop.has(id) and layouts.is_move(seen, old @layout, current))
   }
 
   claim if fails { identical(self, old self) }
@@ -117,6 +123,7 @@ pub fn Draft.rebase(edit self, current: Layout, drop: Set<ChannelId>) {
     fails Refusal(refusal)
       and refusal.code == :channels_changed
       and lists_conflicts(refusal.reasons, @layout, current)
+      and layouts.is_move(refusal.move, @layout, current)
   }
 
   claim every id: ChannelId {
@@ -142,9 +149,9 @@ pub fn Draft.rebase(edit self, current: Layout, drop: Set<ChannelId>) {
     drop.has(id) or identical(@value_of(id), (old self).value_of(id))
   }
 
-  reasons = @conflicts(current)
-  if reasons.any(listed => not drop.has(listed.channel)) {
-    fail Refusal { code: :channels_changed, reasons }
+  (move, reasons) = (@move_to(current), @conflicts(current))
+  if reasons.any(listed => seen != move or not drop.has(listed.channel)) {
+    fail Refusal { code: :channels_changed, reasons, move }
   }
 
   previous = replace(edit @layout, current)
@@ -180,9 +187,11 @@ pub spec fn lists_blanks(reasons: [Reason], draft: Draft) -> Bool {
 // A stale draft is told to rebase, and what that will cost, even if it has blank channels too.
 pub spec fn explains_unsaved(refusal: Refusal, draft: Draft, current: Layout) -> Bool {
   if draft.layout == current {
-    refusal.code == :incomplete and lists_blanks(refusal.reasons, draft)
+    refusal.code == :incomplete and lists_blanks(refusal.reasons, draft) and refusal.move is none
   } else {
-    refusal.code == :stale_layout and lists_conflicts(refusal.reasons, draft.layout, current)
+    refusal.code == :stale_layout
+      and lists_conflicts(refusal.reasons, draft.layout, current)
+      and layouts.is_move(refusal.move, draft.layout, current)
   }
 }
 
@@ -194,7 +203,7 @@ pub fn Draft.to_calibration(self, current: Layout) -> Calibration {
   }
 
   if @layout != current {
-    fail Refusal { code: :stale_layout, reasons: @conflicts(current) }
+    fail Refusal { code: :stale_layout, reasons: @conflicts(current), move: @move_to(current) }
   }
 
   var blanks = List<Reason>()

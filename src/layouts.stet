@@ -16,6 +16,10 @@ pub fn Layout.unit_of(self, channel: Str) -> Unit? { @units.value.get(channel) }
 // A rebase's move, from the draft's version to the device's.
 pub data Move { from: Version, to: Version }
 
+pub spec fn is_move(move: Move?, from: Layout, to: Layout) -> Bool {
+  move is some(given) and given.from == from.version and given.to == to.version
+}
+
 // Takes in what a device says that its layout is. A device that isn't known yet has none.
 pub fn take_report(edit current: Layout?, reported: Layout) {
   claim succeeds == match old current {

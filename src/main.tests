@@ -337,8 +337,16 @@ test "no cascade or trigger of the database's can discard a draft" {
 
 // ## Rebasing
 
-fn rebase(client: TestClient, draft: Str, drop: [Str] = []) -> Reply {
-  client.post("{draft}/rebase", json.object().put("drop", drop).finish())
+// `from` and `to` are the versions that `drop` is for.
+fn rebase(client: TestClient, draft: Str, drop: [Str] = [], from: Int = 1, to: Int = 2) -> Reply {
+  body =
+    json.object().put("drop", drop).put("layout_version", from).put("device_layout_version", to)
+  client.post("{draft}/rebase", body.finish())
+}
+
+// Returns the versions that a refusal gives.
+fn move_in(reply: Reply) -> (Int, Int) {
+  (reply.int_at("layout_version"), reply.int_at("device_layout_version"))
 }
 
 test "a rebase carries values over by id, and leaves new channels blank" {
@@ -404,14 +412,10 @@ test "a bench that missed a rebase can't enter a value in the old unit" {
   })
 }
 
-// Agrees to a refusal as a bench would, by sending back its channels and any versions that it gave.
+// Agrees to a refusal as a bench would, by sending back its channels and its versions.
 fn agree_to(client: TestClient, draft: Str, refused: Reply) -> Reply {
-  var body = json.object().put("drop", listed_channels(refused))
-  for field in ["layout_version", "device_layout_version"] {
-    if refused.contains(json.quote(field)) { body = body.put(field, refused.int_at(field)) }
-  }
-
-  client.post("{draft}/rebase", body.finish())
+  (channels, (from, to)) = (listed_channels(refused), move_in(refused))
+  rebase(client, draft, channels.map(channel => channel[..]), from, to)
 }
 
 test "an old drop doesn't wipe a value that was measured since at another bench" {
@@ -429,6 +433,55 @@ test "an old drop doesn't wipe a value that was measured since at another bench"
     expect refusal(late) == "409 channels_changed"
     expect late.json_at("reasons")
       == `[{"channel":"a","reason":"unit_changed","unit":"V","new_unit":"uV"}]`
+  })
+}
+
+test "a drop has to give the versions of the refusal that it answers" {
+  with_server(() => {
+    ann = add_technician("ann")
+    draft = draft_with(ann, "a:mV b:K", "a=1/1 b=2/1")
+    _ = report(ann, 2, "a:V b:K")
+    told = ann.post("{draft}/rebase", "\{}")
+    expect refusal(told) == "409 channels_changed" and move_in(told) == (1, 2)
+
+    for body in [
+      `{"drop":["a"]}`,
+      `{"drop":["b"]}`,
+      `{"drop":["a"],"layout_version":1}`,
+      `{"drop":["a"],"device_layout_version":2}`,
+      `{"drop":["a"],"layout_version":1,"device_layout_version":null}`,
+    ] {
+      expect refusal(ann.post("{draft}/rebase", body)) == "400 versions_needed"
+    }
+
+    expect sheet(rebase(ann, draft, ["a"], 1, 2)) == "2 a:V=null/null b:K=2/1"
+    _ = (enter(ann, draft, 2, "a=3/1"), report(ann, 3, "a:uV b:K"))
+    for (from, to) in [(1, 2), (1, 3), (2, 2), (2, 4), (3, 2)] {
+      reply = rebase(ann, draft, ["a"], from, to)
+      expect refusal(reply) == "409 channels_changed" and move_in(reply) == (2, 3)
+      expect reply.json_at("reasons")
+        == `[{"channel":"a","reason":"unit_changed","unit":"V","new_unit":"uV"}]`
+    }
+
+    expect sheet(ann.get(draft)) == "2 a:V=3/1 b:K=2/1"
+    expect sheet(rebase(ann, draft, ["a"], 2, 3)) == "3 a:uV=null/null b:K=2/1"
+  })
+}
+
+test "an old drop, or an empty one, doesn't stop a rebase that loses nothing" {
+  body = each(
+    `{"drop":["a"],"layout_version":1,"device_layout_version":2}`,
+    `{"drop":[]}`,
+    `{"layout_version":7}`,
+  )
+
+  with_server(() => {
+    ann = add_technician("ann")
+    draft = draft_with(ann, "a:mV", "a=1/1")
+    _ = report(ann, 2, "a:V")
+    expect refusal(ann.post("{draft}/rebase", "\{}")) == "409 channels_changed"
+    _ = report(ann, 3, "a:mV")
+    expect sheet(ann.post("{draft}/rebase", body)) == "3 a:mV=1/1"
   })
 }
 
@@ -462,7 +515,7 @@ test "a draft with a blank channel isn't saved" {
     ann = add_technician("ann")
     draft = draft_with(ann, "a:mV b:K", "a=1/2")
     reply = save(ann, draft)
-    expect refusal(reply) == "409 incomplete"
+    expect refusal(reply) == "409 incomplete" and not reply.contains("layout_version")
     expect reply.json_at("reasons") == `[{"channel":"b","reason":"blank","unit":"K"}]`
     expect count_saved(ann) == 0 and ann.get(draft).status() == 200
   })
@@ -490,7 +543,7 @@ test "a draft that's both stale and incomplete is told what a rebase will cost" 
     ]
 
     reply = save(ann, draft)
-    expect refusal(reply) == "409 stale_layout"
+    expect refusal(reply) == "409 stale_layout" and move_in(reply) == (1, 2)
     expect reply.json_at("reasons") == "[{reasons.join(",")}]"
   })
 }
@@ -761,6 +814,23 @@ test "an entry that races a rebase is either carried over or refused" {
   })
 }
 
+test "a drop that races a report never agrees to the new change" {
+  with_server(() => {
+    (ann, bo) = (add_technician("ann"), add_technician("bo"))
+    draft = draft_with(ann, "a:mV", "a=1/2")
+    _ = report(bo, 2, "a:V")
+    (rebased, _) = simulate(only: [], () => {
+      tasks.all(() => rebase(ann, draft, ["a"], 1, 2), () => report(bo, 3, "a:uV"))
+    })
+
+    if rebased.status() == 200 {
+      expect sheet(ann.get(draft)) == "2 a:V=null/null"
+    } else {
+      expect move_in(rebased) == (1, 3) and sheet(ann.get(draft)) == "1 a:mV=1/2"
+    }
+  })
+}
+
 test "of a new device's first reports, the highest version stays" {
   with_server(() => {
     ann = add_technician("ann")
@@ -915,7 +985,7 @@ test "a late repeat of an entry or a rebase doesn't undo later work" {
     expect sheet(enter(keyed(ann), draft, 1, "a=1/2")) == "1 a:mV=1/2"
     expect sheet(ann.get(draft)) == "1 a:mV=3/4"
 
-    // If it ran again, it would drop the value that was measured in volts.
+    // The repeat gets its first reply, and leaves the value that was measured in volts.
     with_key = ann.with_header("idempotency-key", "rebase")
     _ = (report(ann, 2, "a:V"), rebase(with_key, draft, ["a"]), enter(ann, draft, 2, "a=5/6"))
     _ = report(ann, 3, "a:K")
@@ -1003,13 +1073,16 @@ type Channel = a | b | c
 type Wiring = absent | volt | ohm
 type Person = ann | bo
 
+// Which of a rebase's versions is out of date, if either is.
+type Outdated = neither | from | to
+
 // `pick` chooses among the open drafts. A step is its owner's, unless it pries.
 type Step =
   | report(units: [Wiring; 3])
   | start(by: Person)
   | fill(pick: u8)
   | blank(pick: u8, channel: Channel)
-  | rebase(pick: u8, keep: Channel?)
+  | rebase(pick: u8, keep: Channel?, outdated: Outdated)
   | save(pick: u8)
   | discard(pick: u8)
   | pry(pick: u8)
@@ -1057,14 +1130,17 @@ fn take_step(
         if line.channel == channel { line.value = "null/null" }
       }
     }
-    :rebase(_, keep) => {
+    :rebase(_, keep, outdated) => {
       reply = rebase(
         owner,
         draft.path,
         Channel.all.filter(each => some(each) != keep).map(each => each.name),
+        if outdated == :from { was.version - 1 } else { was.version },
+        if outdated == :to { device.version - 1 } else { device.version },
       )
-      if keep is some(kept) and lost.has(kept) {
+      if lost.any(channel => some(channel) == keep or outdated != :neither) {
         expect refusal(reply) == "409 channels_changed" and listed_channels(reply) == names(lost)
+        expect move_in(reply) == (was.version, device.version)
       } else {
         expect reply.status() == 200
         draft.sheet = ModelSheet {
@@ -1077,6 +1153,7 @@ fn take_step(
       reply = save(owner, draft.path)
       if was.version != device.version {
         expect refusal(reply) == "409 stale_layout" and listed_channels(reply) == names(lost)
+        expect move_in(reply) == (was.version, device.version)
       } else if not blanks.is_empty() {
         expect refusal(reply) == "409 incomplete" and listed_channels(reply) == names(blanks)
       } else {
@@ -1127,7 +1204,7 @@ test "the server agrees with a plain model" (steps: Steps) {
         }
         :fill(pick)
           | :blank(pick, _)
-          | :rebase(pick, _)
+          | :rebase(pick, _, _)
           | :save(pick)
           | :discard(pick) => if not open.is_empty() {
             edit draft = open[pick % open.size]

@@ -209,6 +209,7 @@ fn keep_rules(edit work: Work, current: Layout, who: Str, action: Action) {
       :rebase(_, _) => fails Refusal(refusal)
         and refusal.code == :channels_changed
         and drafts.lists_conflicts(refusal.reasons, was.layout, current)
+        and layouts.is_move(refusal.move, was.layout, current)
       :save => fails Refusal(refusal) and drafts.explains_unsaved(refusal, was, current)
       else => true
     }
@@ -225,7 +226,7 @@ fn keep_rules(edit work: Work, current: Layout, who: Str, action: Action) {
   match action {
     :start => fail error.conflict("the draft has already been started")
     :enter(seen, entries) => draft.enter(seen, entries)
-    :rebase(_, drop) => draft.rebase(current, drop)
+    :rebase(seen, drop) => draft.rebase(current, seen, drop)
     :save => {
       work.calibration = draft.to_calibration(current)
       work.draft = none
@@ -242,8 +243,9 @@ spec fn is_valid(work: Work, current: Layout, who: Str, action: Action) -> Bool 
     :start => false
     :enter(seen, entries) => seen == draft.layout.version
       and every id, _ in entries { units.has(id) }
-    :rebase(_, drop) => every id, _ in units {
-      drafts.is_unchanged(id, draft.layout, current) or drop.has(id)
+    :rebase(seen, drop) => every id, _ in units {
+      drafts.is_unchanged(id, draft.layout, current)
+        or (drop.has(id) and layouts.is_move(seen, draft.layout, current))
     }
     :save => draft.layout == current
       and every id, _ in current.units.value { draft.values.value.has(id) }

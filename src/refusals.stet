@@ -2,7 +2,7 @@
 import json { Json }
 import server/http { Response }
 import server/row_ids
-import ./layouts { ChannelId, Unit }
+import ./layouts { ChannelId, Move, Unit }
 
 pub type Trouble = removed | unit_changed | blank
 
@@ -15,7 +15,8 @@ pub table Code     | message: Str {
   incomplete       | "some channels have no value"
 }
 
-pub data Refusal { code: Code, reasons: List<Reason> }
+// If the draft is stale, `move` is the one that the reasons are about.
+pub data Refusal { code: Code, reasons: List<Reason>, move: Move? = none }
 
 // A refusal is never kept for a repeated request, so it needs no row's id.
 pub Refusal is row_ids.Searchable { skip reasons }
@@ -36,9 +37,10 @@ pub Verdict<R: http.Reply> is http.Reply {
 }
 
 fn Refusal.body(self) -> Text {
-  json.object()
-    .put("error", @code.message)
-    .put("code", @code.name)
-    .put("reasons", @reasons)
-    .finish()
+  var body = json.object().put("error", @code.message).put("code", @code.name)
+  if @move is some(move) {
+    body = body.put("layout_version", move.from).put("device_layout_version", move.to)
+  }
+
+  body.put("reasons", @reasons).finish()
 }

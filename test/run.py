@@ -99,10 +99,11 @@ def largest_draft_outlasts_a_kill():
     changed = ids[1:]
     second.expect(204, "PUT", path, layout(2, {**units, **{id: "v" * 32 for id in changed}}))
     for action in ["/save", "/rebase"]:
-        reasons = second.expect(409, "POST", draft + action, {})["reasons"]
-        assert [reason["channel"] for reason in reasons] == changed
+        refusal = second.expect(409, "POST", draft + action, {})
+        assert [reason["channel"] for reason in refusal["reasons"]] == changed
+        assert (refusal["layout_version"], refusal["device_layout_version"]) == (1, 2)
 
-    second.expect(200, "POST", draft + "/rebase", {"drop": changed})
+    second.expect(200, "POST", draft + "/rebase", {"drop": changed, "layout_version": 1, "device_layout_version": 2})
     assert [reason["channel"] for reason in second.expect(409, "POST", draft + "/save")["reasons"]] == changed
     second.expect(200, "PATCH", draft, {"layout_version": 2, "values": {id: values[id] for id in changed}})
     saved = second.expect(201, "POST", draft + "/save")
