@@ -1,25 +1,7 @@
 # Notes
 
 ## Open questions
-- **What does a removed or changed channel refuse?** SPEC.md calls it "a reason for refusal", and
-  also says what a rebase keeps when there is one. Here the rebase is refused, lists every such
-  channel and leaves the draft alone. The technician can then rebase again and name those channels
-  in `drop`, which keeps the other values, or discard the draft.
-- **How does a device report its layout?** Here the bench passes it on, under the session of any
-  technician. Devices have no credentials of their own. Versions only rise, so a report with too high
-  a version can't be taken back. After one, the device's true reports are refused, and calibrations
-  can only be saved against the mistaken layout, even if it has no channels. An admin could be allowed
-  to withdraw a report, but rule 7 would have to give way.
-- **Who makes accounts?** Here an admin does, and so knows a technician's password until they change
-  it. SPEC.md doesn't ask for a way to close an account or reset a password, and there's none. So
-  someone who has left can still sign in, and a forgotten password puts its drafts out of reach. An
-  admin who could reset one could also read and save those drafts.
-- **May others know how many drafts there have been?** Draft ids count up across all technicians, so
-  a gap in mine shows that someone started one, though not who, for which device or what's in it.
-  SPEC.md doesn't ask for that to be hidden, and hiding it would take random ids.
-- **Should there be a limit on what one technician stores?** Here there's none. Each draft has a copy
-  of its layout, so with 4,096 long channels, a request of 20 bytes stores about 400 KB, and a looping
-  script can add 10 MB a second. A quota would stop that, but SPEC.md gives no number.
+None.
 
 ## Rules that must always hold
 1. A calibration is saved only against the device's current layout, with a value for every channel.
@@ -30,26 +12,37 @@
 4. My draft is mine. Nobody else can see, change, discard or save it.
 5. Ending a session never discards my draft.
 6. What's saved is what I entered, and it never changes afterward.
-7. A device's layout never goes back, and one version never means two sets of channels.
+7. Only an admin's correction takes a layout back, and one version never means two sets of channels.
+8. A closed account can do nothing, and loses nothing.
 
 ## Other rules
+- An admin makes accounts. There's no password reset, since that would let an admin take over drafts.
+- An admin closes and reopens accounts, but can't close their own. Closing ends all of an account's
+  sessions for good. Its name stays taken and on its calibrations, and its drafts wait, hidden.
 - A session ends 12 hours after signing in. A technician may have 20, and one more ends the least
   recently used, to within a minute or two. A draft never expires.
 - A technician may have several drafts for one device. Saving one leaves the others open.
+- Draft ids may count up across technicians.
+- There's no quota on what a technician stores.
 - Someone else's draft gets 404, even for an admin. So does a draft that's been saved, and its
   calibration has its `draft_id`.
 - Every technician can read every device's layout and calibrations.
 - A calibration's `saved_at` is by the database's clock. A device's calibrations are listed by the
   order of their saves, and their times follow it unless that clock is set back.
 - Serials, channel ids and units are compared exactly, so `mV` isn't `MV`. Units are never converted.
-- A report of an older version gets 409, and so does the current version with other channels. The
-  current version with the same channels, in any order, is accepted and changes nothing.
+- Any technician may pass on a report.
+- A report below the current version gets `old_layout`, whatever its channels. The current version
+  with the same channels, in any order, is accepted and changes nothing.
+- A version that's been accepted for a device keeps its channels for good, even a mistaken one. In
+  data from before corrections, those are the versions of the device, its drafts and its calibrations.
+- A correction has to name the current version, and changes no draft or calibration.
 - An offset and a gain are entered together. Each is a finite double, and may be zero or negative.
 - A stale draft can still be edited, against its own layout.
-- A newer version needs a rebase even if its channels are the same.
+- A draft is stale whenever its version differs from the device's, even if its channels are the same.
+  It's rebased by the same rules whether the device's is higher or lower.
 - A rebase compares the draft's layout with the current one, and ignores versions in between.
-- A removed or changed channel refuses a rebase even if it's blank. Naming any other channel in
-  `drop` does nothing.
+- A rebase is refused until `drop` names the removed and changed channels, even those that are blank.
+  Naming any other channel does nothing.
 - A `drop` whose versions are out of date counts as empty, so its rebase still goes ahead if no
   channel was removed or changed.
 - A save takes the draft's values as they are then, whichever of its owner's benches entered them.
