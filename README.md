@@ -11,7 +11,8 @@ at any bench. If the device reports a newer layout, the draft has to be rebased 
     ADMIN_NAME=admin ADMIN_PASSWORD='choose a long secret' tmp/main
 
 It creates its tables, and listens on 127.0.0.1:8080 unless you set HOST or PORT. Several copies can
-share a database.
+share a database. When upgrading from a build that has no corrections, stop its copies first: once the
+new one has started, they can't take a new layout, or start again.
 
 Serve it to other machines behind a TLS proxy that sends X-Forwarded-For. Set HOSTS to the server's
 names, and set STET_BEHIND_PROXY=https. Without that, all benches count as one address, so anyone's

@@ -8,6 +8,12 @@ import server/session_sql
 
 pub type Migrations {}
 
+const is_accepted: Literal = """
+  exists (select 1 from accepted_layout accepted
+    where accepted.device = new.serial and accepted.layout_version = new.layout_version
+      and accepted.units::jsonb = new.units::jsonb)
+  """
+
 // At startup the server runs any of these that it hasn't run before. To change a table, add a step
 // at the end, and never edit one that has run.
 pub Migrations is db.Schema {
@@ -72,5 +78,31 @@ pub Migrations is db.Schema {
       "date_calibration_under_lock",
       "alter table calibration alter column saved_at set default clock_timestamp()",
     ).ignorable(),
+    // Every version that a device has had. An older build wouldn't add to this.
+    db.step(
+      "create_accepted_layout",
+      """
+        create table accepted_layout (
+          device text not null references device,
+          layout_version bigint not null,
+          units text not null,
+          primary key (device, layout_version))
+        """,
+    ).block_rollback(),
+    // These come before the fill, so an older copy that's still serving can't take a report that
+    // the fill would miss.
+    db_rules.on_insert("first_layout_is_accepted", "device", is_accepted),
+    db_rules.on_update("later_layout_is_accepted", "device", is_accepted),
+    // Until now a layout never went back, so the rows that share a version have the same channels.
+    db.step(
+      "fill_accepted_layout",
+      """
+        insert into accepted_layout (device, layout_version, units)
+        select distinct on (device, layout_version) device, layout_version, units from (
+          select serial as device, layout_version, units from device
+          union all select device, layout_version, units from draft
+          union all select device, layout_version, units from calibration) layouts
+        """,
+    ),
   ]
 }

@@ -20,30 +20,54 @@ pub spec fn is_move(move: Move?, from: Layout, to: Layout) -> Bool {
   move is some(given) and given.from == from.version and given.to == to.version
 }
 
-// Takes in what a device says that its layout is. A device that isn't known yet has none.
-pub fn take_report(edit current: Layout?, reported: Layout) {
-  claim succeeds == match old current {
-    none => true
-    some(known) => reported.version > known.version or reported == known
+// The channels that one version of a device was first accepted with.
+pub data Accepted is Row { units: json.AsText<Map<ChannelId, Unit>> }
+
+// The rows that a report concerns. A new device has no `current`, and a new version no `accepted`.
+pub data Known { current: Layout? = none, accepted: Accepted? = none }
+
+spec fn is_reused(known: Known, reported: Layout) -> Bool {
+  (known.accepted is some(first) and first.units != reported.units)
+    or (known.current is some(was) and was.version == reported.version and was != reported)
+}
+
+// Takes in what a device says that its layout is.
+pub fn take_report(edit known: Known, reported: Layout) {
+  claim succeeds == match (old known).current {
+    some(was) if reported.version < was.version => false
+    else => not is_reused(old known, reported)
   }
 
-  claim if succeeds { current == some(reported) }
+  claim if succeeds { known.current == some(reported) }
 
-  // A layout only ever gives way to a higher version, so a version never changes its meaning.
-  claim if old current is some(known) {
-    current is some(now) and (now.version > known.version or identical(now, known))
+  // A layout only ever gives way to a higher version.
+  claim if (old known).current is some(was) {
+    known.current is some(now) and (now.version > was.version or identical(now, was))
   }
 
-  if current is some(known) {
-    if reported == known { return }
-    if reported.version < known.version {
-      fail error.conflict("the device has already reported version {known.version}", "old_layout")
+  // A version is remembered with its channels, and never changes its meaning.
+  claim if succeeds {
+    known.accepted is some(first) and first.units == reported.units
+  }
+
+  claim if (old known).accepted is not none { identical(known.accepted, (old known).accepted) }
+
+  if known.current is some(current) {
+    if reported.version < current.version {
+      fail error.conflict("the device has already reported version {current.version}", "old_layout")
     }
 
-    if reported.version == known.version {
-      fail error.conflict("version {known.version} has other channels", "version_reused")
-    }
+    if reported.version == current.version and reported != current { fail reused(reported.version) }
   }
 
-  current = reported
+  match known.accepted {
+    some(first) => if first.units != reported.units { fail reused(reported.version) }
+    none => known.accepted = Accepted { units: reported.units }
+  }
+
+  if known.current != reported { known.current = reported }
+}
+
+fn reused(version: Version) -> error.Error {
+  error.conflict("version {version} has other channels", "version_reused")
 }

@@ -600,6 +600,78 @@ test "the database itself refuses a stale calibration, and a change to a saved o
   })
 }
 
+// ## Accepted versions
+
+fn accepted_versions() -> List<Text> {
+  test_db.rows("""
+    select device || ' ' || layout_version || ' ' || units from accepted_layout
+    order by device, layout_version
+    """)
+    .map(row => row[0] else "")
+}
+
+test "each accepted version is remembered for its own device, and a refused one isn't" {
+  with_server(() => {
+    ann = add_technician("ann")
+    _ = (report(ann, 1, "a:mV b:K"), report(ann, 1, "b:K a:mV"), report(ann, 3, "a:V"))
+    _ = (report(ann, 2, "a:K"), report(ann, 3, "a:K"), report(ann, 3, "a:K", serial: "DL-2"))
+    expect accepted_versions()
+      == [`DL-1 1 {"a":"mV","b":"K"}`, `DL-1 3 {"a":"V"}`, `DL-2 3 {"a":"K"}`]
+  })
+}
+
+test "the database itself refuses a layout that wasn't accepted" {
+  with_server(() => {
+    ann = add_technician("ann")
+    _ = (report(ann, 1, "a:mV b:K"), report(ann, 2, "a:V"))
+    (first, reordered) = (`{"a":"mV","b":"K"}`, `{"b":"K","a":"mV"}`)
+    expect not is_accepted("insert into device values ('DL-2', 1, {first})")
+    expect not is_accepted("update device set layout_version = 3")
+    expect not is_accepted("update device set layout_version = 1")
+    expect is_accepted("update device set layout_version = 1, units = {reordered}")
+  })
+}
+
+// Starts on what an older build left: DL-1 is on version 300, with drafts on 2 and 3, and
+// calibrations on 1 and 2.
+fn with_old_data(scene: fn()) {
+  settings: List<Str> = ["ADMIN_NAME=admin", "ADMIN_PASSWORD=secret of admin"]
+  inserts: List<Sql> = [
+    `insert into st_member (id, name, login_name, stamp) values ('m1', 'cy', 'cy', '')`,
+    `insert into device values ('DL-1', 1, '{"a":"mV"}'), ('DL-2', 1, '{}')`,
+    `
+      insert into calibration (device, draft_id, technician_id, layout_version, units, channel_values)
+      values ('DL-1', 101, 'm1', 1, '{"a":"mV"}', '{"a":{"offset":1,"gain":1}}')
+      `,
+    `update device set layout_version = 2, units = '{"a":"V"}' where serial = 'DL-1'`,
+    `
+      insert into calibration (device, draft_id, technician_id, layout_version, units, channel_values)
+      values ('DL-1', 102, 'm1', 2, '{"a":"V"}', '{"a":{"offset":1,"gain":1}}')
+      `,
+    `
+      insert into draft (device, owner_id, layout_version, units, channel_values)
+      values ('DL-1', 'm1', 2, '{"a":"V"}', '{}'), ('DL-1', 'm1', 3, '{"a":"uV"}', '{}')
+      `,
+    `update device set layout_version = 300, units = '{"x":"K"}' where serial = 'DL-1'`,
+  ]
+
+  test_db.run(main, database.Migrations.steps[..12], settings: settings, inserts: inserts, scene)
+}
+
+test "in older data, the accepted versions are those of devices, drafts and calibrations" {
+  with_old_data(() => {
+    expect accepted_versions() == [
+      `DL-1 1 {"a":"mV"}`,
+      `DL-1 2 {"a":"V"}`,
+      `DL-1 3 {"a":"uV"}`,
+      `DL-1 300 {"x":"K"}`,
+      `DL-2 1 {}`,
+    ]
+
+    expect report(log_in("admin"), 301, "x:K").status() == 204
+  })
+}
+
 // ## Lists
 
 // Follows `next` to the end, and returns each page as one field of each of its items. `path` has a

@@ -9,7 +9,7 @@ import server/members_sql
 import server/row_ids
 import server/tables
 import ./drafts { Calibration, Draft, Value }
-import ./layouts { ChannelId, Layout, Move, Version }
+import ./layouts { Accepted, ChannelId, Known, Layout, Move, Version }
 import ./refusals { Refusal, Verdict }
 
 pub type Serial = Text where 1 <= it.size <= 100
@@ -62,26 +62,40 @@ fn device_tables(edit layout: Layout?, edit group: db_group.Tables) {
   group.row("device (serial)", edit layout)
 }
 
+// A report loads just its own version, so it doesn't slow down as a device gets more of them.
+fn version_tables(edit accepted: Accepted?, edit group: db_group.Tables) {
+  group.lock_by(["device"])
+  group.row("accepted_layout (device, layout_version)", edit accepted)
+}
+
 pub fn report_layout(edit tx: Tx, serial: Serial, reported: Layout) {
-  claim never uses Db.write except [db_group.update]
-  claim db_group.update.calls.size <= 1
+  claim never uses Db.write except [db_group.update_several]
+  claim db_group.update_several.calls.size <= 1
   claim if succeeds { layouts.take_report returned _ }
 
-  unknown: Layout? = none
-  _ = db_group.update(
+  _ = db_group.update_several(
     edit tx,
-    db_group.key([serial]),
-    unknown,
-    device_tables,
-    _ => true,
-    current => {
+    Known {},
+    (known, groups) => {
+      version_key = db_group.key([serial, "{reported.version}"])
+      groups.add(db_group.key([serial]), edit known.current, device_tables, _ => true)
+      groups.add(version_key, edit known.accepted, version_tables, _ => true)
+    },
+    known => {
       // The row that's stored has the reported layout, and only ever gives way to a higher version.
-      claim if succeeds { current == some(reported) }
-      claim if old current is some(known) {
-        current is some(now) and (now.version > known.version or identical(now, known))
+      claim if succeeds { known.current == some(reported) }
+      claim if (old known).current is some(was) {
+        known.current is some(now) and (now.version > was.version or identical(now, was))
       }
 
-      layouts.take_report(edit current, reported)
+      // Its version is stored with the same channels, and those are never replaced.
+      claim if succeeds {
+        known.accepted is some(first) and first.units == reported.units
+      }
+
+      claim if (old known).accepted is not none { identical(known.accepted, (old known).accepted) }
+
+      layouts.take_report(edit known, reported)
     },
   )
 }
