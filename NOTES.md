@@ -35,7 +35,8 @@ None.
   with the same channels, in any order, is accepted and changes nothing.
 - A version that's been accepted for a device keeps its channels for good, even a mistaken one. In
   data from before corrections, those are the versions of the device, its drafts and its calibrations.
-- A correction has to name the current version, and changes no draft or calibration.
+- A correction has to name the current version, and changes no draft or calibration. It doesn't bar the
+  mistaken version, so the same mistaken report is accepted again, and needs another correction.
 - An offset and a gain are entered together. Each is a finite double, and may be zero or negative.
 - A stale draft can still be edited, against its own layout.
 - A draft is stale whenever its version differs from the device's, even if its channels are the same.

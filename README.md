@@ -2,7 +2,7 @@
 
 An HTTP service, on Postgres, where technicians keep calibration drafts for multichannel data
 loggers. A draft has an offset and a gain for each channel of one layout version, and can be resumed
-at any bench. If the device reports a newer layout, the draft has to be rebased before it's saved.
+at any bench. If the device's layout changes, the draft has to be rebased before it's saved.
 
 ## Running it
 `stet build` writes tmp/main. Give it a database, on Postgres 14 or later, and its first admin:
@@ -47,9 +47,10 @@ This walk-through needs bash, curl and sed:
 | `POST /password` | Takes `password` and `new_password`, ends the caller's sessions and begins a new one |
 | `POST /technicians` | Adds an account. Only an admin may |
 | `PUT /devices/:serial/layout` | Passes on a device's layout. The first report adds the device |
+| `POST /devices/:serial/correction` | Takes a report and the mistaken version that it `replaces`, and makes it current even if it's lower. Only an admin may |
 | `GET /devices`, `GET /devices/:serial/layout` | Lists the devices, or shows one's current layout |
 | `POST /drafts` | Starts a blank draft against the current layout |
-| `GET /drafts`, `GET /drafts/:id` | Shows the caller's drafts. One is stale if `device_layout_version` is above its `layout_version` |
+| `GET /drafts`, `GET /drafts/:id` | Shows the caller's drafts. One is stale if `device_layout_version` differs from its `layout_version` |
 | `PATCH /drafts/:id` | Sets the channels in `values`, or blanks those that are `null`. `layout_version` has to be the draft's |
 | `POST /drafts/:id/rebase` | Moves the draft to the current layout, if `drop` names every channel that was removed or changed units |
 | `POST /drafts/:id/save` | Turns the draft into a calibration |
@@ -58,6 +59,12 @@ This walk-through needs bash, curl and sed:
 
 A list has up to 100 `items`, and a `next` to pass as `?after=` if there are more. `GET /healthz` is a
 readiness check.
+
+A version that's been accepted for a device keeps its channels for good, even a mistaken one, and a
+report or a correction that gives it others gets 409 `version_reused`. **So a device has to skip a
+mistaken number:** if 300 was reported by mistake, it later goes from 299 to 301. A report below the
+current version gets 409 `old_layout`, and a correction whose `replaces` isn't the current version
+gets 409 `other_version`.
 
 For a day, a write to a draft may be retried safely under the same `Idempotency-Key` header. The
 repeat gets the first reply, or 409 `already_done` if that was over 1 MiB or showed a draft that's
@@ -100,14 +107,18 @@ src/technicians.stet and the handlers):
   as on a missing one. That the library's SQL picks out just the caller's rows is only tested, and so
   is that no reply depends on someone else's draft. Timing isn't tested, and a new draft's id does show
   how many came before it (NOTES.md).
-- An accepted report leaves the device with just the version, channels and units that were sent. A
-  layout only gives way to a higher version, and a change to a draft never alters it.
+- An accepted report or correction leaves the device with just the version, channels and units that
+  were sent. A layout only goes back by a correction that names the current version, and a
+  change to a draft never alters it.
+- An accepted version is stored with its channels, which are never replaced, and a report or a
+  correction that gives it others is refused. Finding the stored version is only tested, and so is
+  filling in those from before there were corrections.
 
 **Where the proofs stop.** They're about the rows as they were loaded, the caller that the session
 names, and a request once it's been read. They trust what src/records.stet declares about each table
 and its owner, and say nothing of a call that panics, of migrations or of other programs. These are
 only tested (src/main.tests and test/run.py):
-- Signing in, and a session's 12 hours.
+- Signing in, a session's 12 hours, and that the admins' routes refuse everyone else.
 - Which handler a path runs, reading and writing JSON, and building a reply from rows. Generated runs
   of requests are compared with a plain model.
 - That a valid request gets as far as the rules, and isn't refused by the code around them.
@@ -117,5 +128,5 @@ only tested (src/main.tests and test/run.py):
 - The order of a refusal's reasons, a calibration's time, the pages of each list, and the limits on
   sizes.
 
-**Checked at run time.** Postgres checks that a new calibration has the current version, and that none
-is changed or deleted.
+**Checked at run time.** Postgres checks that a new calibration has the current version, that none is
+changed or deleted, and that a device's layout is one of its stored versions, with the same channels.

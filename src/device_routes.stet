@@ -1,9 +1,10 @@
-// Benches pass on the layouts that devices report.
+// Benches pass on the layouts that devices report, and an admin corrects a mistaken one.
 import error
+import format
 import json { Json }
 import sql { Row }
 import server/db { Page, Tx }
-import server/http { SignedIn, WithSlashes }
+import server/http { SignedIn, Staff, WithSlashes }
 import server/owned
 import server/verbs { Verbs }
 import ./layouts { ChannelId, Layout, Unit, Version }
@@ -13,6 +14,7 @@ pub fn add_routes(edit router: http.Router<Text>) {
   router.read("GET /devices", list_devices)
   router.read("GET /devices/:serial*/layout", show_layout)
   router.change("PUT /devices/:serial*/layout", report_layout)
+  router.change("POST /devices/:serial*/correction", correct_layout)
 }
 
 const max_channels = 4_096
@@ -41,16 +43,34 @@ fn LayoutBody.to_layout(self) -> Layout {
   Layout { version: @version, units: json.AsText(units) }
 }
 
+fn checked_serial(serial: WithSlashes) -> Serial {
+  error.check_field("serial", Serial.of(serial.text), "must have 1 to 100 bytes")
+}
+
 // A device's first report is what adds it.
 fn report_layout(_: SignedIn<Text>, edit tx: Tx, serial: WithSlashes, body: LayoutBody) {
-  claim before records.report_layout(_, device, layout) {
-    device == serial.text and is_as_reported(layout, body)
+  claim before records.report_layout(_, device, layout, replaces) {
+    device == serial.text and is_as_reported(layout, body) and replaces is none
   }
 
   claim if succeeds { records.report_layout returned _ }
 
-  valid = error.check_field("serial", Serial.of(serial.text), "must have 1 to 100 bytes")
-  records.report_layout(edit tx, valid, body.to_layout())
+  records.report_layout(edit tx, checked_serial(serial), body.to_layout(), replaces: none)
+}
+
+data Correction is Json { replaces: Version, report: format.Flat<LayoutBody> }
+
+fn correct_layout(_: Staff<Text>, edit tx: Tx, serial: WithSlashes, body: Correction) {
+  claim before records.report_layout(_, device, layout, replaces) {
+    device == serial.text
+      and is_as_reported(layout, body.report.value)
+      and replaces == some(body.replaces)
+  }
+
+  claim if succeeds { records.report_layout returned _ }
+
+  valid = checked_serial(serial)
+  records.report_layout(edit tx, valid, body.report.value.to_layout(), body.replaces)
 }
 
 data LayoutView is Json { version: Version, channels: List<Channel> }

@@ -31,19 +31,29 @@ spec fn is_reused(known: Known, reported: Layout) -> Bool {
     or (known.current is some(was) and was.version == reported.version and was != reported)
 }
 
-// Takes in what a device says that its layout is.
-pub fn take_report(edit known: Known, reported: Layout) {
-  claim succeeds == match (old known).current {
-    some(was) if reported.version < was.version => false
-    else => not is_reused(old known, reported)
-  }
+// Whether a layout has stayed as it was, given way to a higher version, or been taken back by a
+// correction that named it.
+pub spec fn follows(before: Layout?, after: Layout?, replaces: Version?) -> Bool {
+  was = before else return true
+  now = after else return false
+  identical(now, was)
+    or now.version > was.version
+    or (now.version < was.version and replaces == some(was.version))
+}
+
+// Takes in what a device says that its layout is. A correction names the version that it
+// `replaces`.
+pub fn take_report(edit known: Known, reported: Layout, replaces: Version?) {
+  claim succeeds
+    == (not is_reused(old known, reported) and match ((old known).current, replaces) {
+      (none, none) => true
+      (none, some(_)) => false
+      (some(was), none) => reported.version >= was.version
+      (some(was), some(mistaken)) => mistaken == was.version
+    })
 
   claim if succeeds { known.current == some(reported) }
-
-  // A layout only ever gives way to a higher version.
-  claim if (old known).current is some(was) {
-    known.current is some(now) and (now.version > was.version or identical(now, was))
-  }
+  claim follows((old known).current, known.current, replaces)
 
   // A version is remembered with its channels, and never changes its meaning.
   claim if succeeds {
@@ -52,12 +62,19 @@ pub fn take_report(edit known: Known, reported: Layout) {
 
   claim if (old known).accepted is not none { identical(known.accepted, (old known).accepted) }
 
-  if known.current is some(current) {
-    if reported.version < current.version {
-      fail error.conflict("the device has already reported version {current.version}", "old_layout")
+  if replaces is some(mistaken) {
+    current = known.current else fail no_such_device()
+    if current.version != mistaken {
+      fail error.conflict("the device is at layout version {current.version}", "other_version")
     }
+  } else if known.current is some(current) and reported.version < current.version {
+    fail error.conflict("the device has already reported version {current.version}", "old_layout")
+  }
 
-    if reported.version == current.version and reported != current { fail reused(reported.version) }
+  if known.current is some(current)
+      and reported.version == current.version
+      and reported != current {
+    fail reused(reported.version)
   }
 
   match known.accepted {
@@ -70,4 +87,8 @@ pub fn take_report(edit known: Known, reported: Layout) {
 
 fn reused(version: Version) -> error.Error {
   error.conflict("version {version} has other channels", "version_reused")
+}
+
+pub fn no_such_device() -> error.Error {
+  error.not_found("no device with that serial has reported")
 }

@@ -29,6 +29,13 @@ claim never uses records.update_work except [
   calibration_routes.save_draft,
 ]
 
+// Only an admin takes a layout back. The first of these handlers claims that it never asks to, and
+// the second only runs for an admin.
+claim never uses records.report_layout except [
+  device_routes.report_layout,
+  device_routes.correct_layout,
+]
+
 // Nobody else sees a draft. A statement can only read drafts through `own_drafts`, and the two
 // functions that can reach any row return nothing.
 claim never uses tables.OfMember.readable except [records.own_drafts]

@@ -68,7 +68,8 @@ fn version_tables(edit accepted: Accepted?, edit group: db_group.Tables) {
   group.row("accepted_layout (device, layout_version)", edit accepted)
 }
 
-pub fn report_layout(edit tx: Tx, serial: Serial, reported: Layout) {
+// If `replaces` is given, this is a correction, which src/main.stet keeps to an admin's route.
+pub fn report_layout(edit tx: Tx, serial: Serial, reported: Layout, replaces: Version?) {
   claim never uses Db.write except [db_group.update_several]
   claim db_group.update_several.calls.size <= 1
   claim if succeeds { layouts.take_report returned _ }
@@ -82,11 +83,9 @@ pub fn report_layout(edit tx: Tx, serial: Serial, reported: Layout) {
       groups.add(version_key, edit known.accepted, version_tables, _ => true)
     },
     known => {
-      // The row that's stored has the reported layout, and only ever gives way to a higher version.
+      // The row that's stored has the reported layout, and only a correction takes it back.
       claim if succeeds { known.current == some(reported) }
-      claim if (old known).current is some(was) {
-        known.current is some(now) and (now.version > was.version or identical(now, was))
-      }
+      claim layouts.follows((old known).current, known.current, replaces)
 
       // Its version is stored with the same channels, and those are never replaced.
       claim if succeeds {
@@ -95,7 +94,7 @@ pub fn report_layout(edit tx: Tx, serial: Serial, reported: Layout) {
 
       claim if (old known).accepted is not none { identical(known.accepted, (old known).accepted) }
 
-      layouts.take_report(edit known, reported)
+      layouts.take_report(edit known, reported, replaces)
     },
   )
 }
@@ -294,7 +293,7 @@ fn update_work(edit tx: Tx, caller: SignedIn<Text>, serial: Str, id: Int, action
 
       claim identical(locked.layout, (old locked).layout)
 
-      current = locked.layout else fail error.not_found("no device with that serial has reported")
+      current = locked.layout else fail layouts.no_such_device()
       keep_rules(edit locked.work, current, caller.id, action)
     },
   )

@@ -11,7 +11,7 @@ pub data Reason is Json { channel: ChannelId, reason: Trouble, unit: Unit, new_u
 
 pub table Code     | message: Str {
   channels_changed | "channels were removed or changed units, so name each in drop, or discard the draft"
-  stale_layout     | "the device has reported a newer layout, so rebase the draft first"
+  stale_layout     | "the device has another layout now, so rebase the draft first"
   incomplete       | "some channels have no value"
 }
 

@@ -111,6 +111,19 @@ def largest_draft_outlasts_a_kill():
     assert second.expect(200, "GET", "/calibrations/%d" % saved["id"]) == saved
 
 
+def largest_correction_is_taken():
+    admin, path = Bench(PORTS[0], ADMIN), "/devices/" + "C" * 100
+    units = {"%04d" % n + '"' * 60: "\x01" * 32 for n in range(MAX_CHANNELS)}  # JSON escapes these.
+    admin.expect(204, "PUT", path + "/layout", layout(3, units))
+    admin.expect(204, "PUT", path + "/layout", layout(300, {id: "\x02" * 32 for id in units}))
+
+    correction = {"replaces": 300, **layout(3, dict(reversed(units.items())))}
+    admin.expect(400, "POST", path + "/correction", {**correction, **layout(4, {**units, "one too many": "V"})})
+    admin.expect(204, "POST", path + "/correction", correction)
+    assert admin.expect(200, "GET", path + "/layout")["channels"] == correction["channels"]
+    assert admin.expect(409, "PUT", path + "/layout", layout(300, units))["code"] == "version_reused"
+
+
 def a_reply_too_large_to_keep_is_still_done_once():
     bench = Bench(PORTS[0], ANN)
     units = {"%04d" % n + '"' * 60: "\x01" * 32 for n in range(MAX_CHANNELS)}  # JSON escapes these.
@@ -166,6 +179,7 @@ try:
     start(PORTS[0])
     Bench(PORTS[0], ADMIN).expect(201, "POST", "/technicians", ANN)
     largest_draft_outlasts_a_kill()
+    largest_correction_is_taken()
     a_reply_too_large_to_keep_is_still_done_once()
     saves_race_reports_across_copies()
     saves_at_once_are_dated_in_the_order_that_they_are_listed()
