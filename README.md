@@ -123,7 +123,7 @@ only tested (src/main.tests and test/run.py):
   of requests are compared with a plain model.
 - That a valid request gets as far as the rules, and isn't refused by the code around them.
 - Finding, loading and storing the rows, that a refused request stores nothing, and the locking that
-  orders a save and a report.
+  orders saves, rebases, reports and corrections.
 - Retries of each write to a draft, after failures and in races.
 - The order of a refusal's reasons, a calibration's time, the pages of each list, and the limits on
   sizes.

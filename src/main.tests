@@ -1041,6 +1041,46 @@ test "of a new device's first reports, the highest version stays" {
   })
 }
 
+test "a correction that races a report never undoes it" {
+  with_server(() => {
+    (ann, admin) = (add_technician("ann"), log_in("admin"))
+    _ = report(ann, 300, "x:K")
+    (corrected, reported) = simulate(only: [], () => {
+      tasks.all(() => correct(admin, 300, 3, "a:mV"), () => report(ann, 301, "a:V"))
+    })
+
+    expect corrected.status() == 204 or refusal(corrected) == "409 other_version"
+    expect reported.status() == 204 and layout_of(ann) == layout_json(301, "a:V")
+  })
+}
+
+test "of two corrections at once, only one is taken, and only its version is used up" {
+  with_server(() => {
+    admin = log_in("admin")
+    _ = report(admin, 300, "x:K")
+    replies = simulate(only: [], () => tasks.map_index(2, i => correct(admin, 300, i, "a:mV")))
+    taken = if replies[0].status() == 204 { 0 } else { 1 }
+    expect refusal(replies[1 - taken]) == "409 other_version"
+    expect layout_of(admin) == layout_json(taken, "a:mV")
+    expect correct(admin, taken, 1 - taken, "a:V").status() == 204
+  })
+}
+
+test "a save that races a correction either comes first or is refused" {
+  with_server(() => {
+    (ann, admin) = (add_technician("ann"), log_in("admin"))
+    draft = draft_with(ann, "a:mV", "a=1/2")
+    (saved, corrected) =
+      simulate(only: [], () => tasks.all(() => save(ann, draft), () => correct(admin, 1, 0, "a:V")))
+    expect corrected.status() == 204
+    if saved.status() == 201 {
+      expect sheet(saved) == "1 a:mV=1/2"
+    } else {
+      expect refusal(saved) == "409 stale_layout" and count_saved(ann) == 0
+    }
+  })
+}
+
 // A save that has an idempotency key takes longer to reach its device, so others can overtake it.
 type Micros = Int where 0 <= it <= 20_000
 data TimedSave { delay: Micros, has_key: Bool }
@@ -1277,9 +1317,12 @@ type Person = ann | bo
 // Which of a rebase's versions is out of date, if either is.
 type Outdated = neither | from | to
 
-// `pick` chooses among the open drafts. A step is its owner's, unless it pries.
+// `pick` chooses among the open drafts. A step is its owner's, unless it pries. A correction's
+// chooses among the accepted versions, and it has that version's own channels unless it gives
+// `units`.
 type Step =
   | report(units: [Wiring; 3])
+  | correct(pick: u8, units: [Wiring; 3]?)
   | start(by: Person)
   | fill(pick: u8)
   | blank(pick: u8, channel: Channel)
@@ -1301,6 +1344,34 @@ fn ModelSheet.text(self) -> Text {
 
 fn ModelSheet.line_like(self, other: ModelLine) -> ModelLine? {
   copy @lines.first_where(line => line.channel == other.channel and line.unit == other.unit)
+}
+
+// Returns a layout as a blank sheet. The order of the channels flips at each version.
+fn model_layout(version: Int, units: [Wiring; 3]) -> ModelSheet {
+  var lines = Channel.all.map(channel => ModelLine { channel, unit: units[Int(channel)] })
+  lines.retain(line => line.unit != :absent)
+  if version % 2 == 0 { lines.reverse() }
+  ModelSheet { version, lines }
+}
+
+fn ModelSheet.channels(self) -> Text {
+  @lines.map(line => "{line.channel.name}:{line.unit.name}").join(" ")
+}
+
+// Checks the reply to a report or a correction of `sent`, and follows it if it should be accepted.
+fn take_layout(
+  reply: Reply,
+  sent: ModelSheet,
+  edit device: ModelSheet,
+  edit accepted: List<ModelSheet>,
+) {
+  if accepted.any(earlier => earlier.version == sent.version and earlier.lines != sent.lines) {
+    expect refusal(reply) == "409 version_reused"
+  } else {
+    expect reply.status() == 204
+    accepted.push_unique(sent)
+    device = sent
+  }
 }
 
 fn listed_channels(reply: Reply) -> List<Text> {
@@ -1375,20 +1446,24 @@ test "the server agrees with a plain model" (steps: Steps) {
   set_time_limit(5m)
   with_server(() => {
     var clients = [add_technician("ann"), add_technician("bo")]
+    admin = log_in("admin")
     var device = ModelSheet { version: 0, lines: [] }
+    var accepted = List<ModelSheet>()
     var open = List<ModelDraft>()
     var saved = List<Text>()
     first: List<Step> = [:report([:volt, :volt, :absent]), :start(:ann), :fill(0)]
     for number, step in first + steps {
       match step {
         :report(units) => {
-          // The order of the channels flips at each version.
-          var lines = Channel.all.map(channel => ModelLine { channel, unit: units[Int(channel)] })
-          lines.retain(line => line.unit != :absent)
-          if device.version % 2 == 1 { lines.reverse() }
-          device = ModelSheet { version: device.version + 1, lines }
-          channels = device.lines.map(line => "{line.channel.name}:{line.unit.name}").join(" ")
-          expect report(clients[number % 2], device.version, channels).status() == 204
+          sent = model_layout(device.version + 1, units)
+          reply = report(clients[number % 2], sent.version, sent.channels())
+          take_layout(reply, sent, edit device, edit accepted)
+        }
+        :correct(pick, units) => {
+          earlier = copy accepted[pick % accepted.size]
+          sent = units.map(other => model_layout(earlier.version, other)) else earlier
+          reply = correct(admin, device.version, sent.version, sent.channels())
+          take_layout(reply, sent, edit device, edit accepted)
         }
         :start(by) =>
           open.push(ModelDraft { path: start_draft(clients[Int(by)]), owner: by, sheet: device })
