@@ -19,6 +19,8 @@ None.
 - An admin makes accounts. There's no password reset, since that would let an admin take over drafts.
 - An admin closes and reopens accounts, but can't close their own. Closing ends all of an account's
   sessions for good. Its name stays taken and on its calibrations, and its drafts wait, hidden.
+- An admin may close another admin, since they can leave too.
+- A closed account's wrong password gets 401, as anyone's does. Only the right one gets 403.
 - A session ends 12 hours after signing in. A technician may have 20, and one more ends the least
   recently used, to within a minute or two. A draft never expires.
 - A technician may have several drafts for one device. Saving one leaves the others open.

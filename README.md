@@ -46,6 +46,8 @@ This walk-through needs bash, curl and sed:
 | `POST /login`, `POST /logout` | Begins or ends a session. Every route below needs its token |
 | `POST /password` | Takes `password` and `new_password`, ends the caller's sessions and begins a new one |
 | `POST /technicians` | Adds an account. Only an admin may |
+| `POST /technicians/:name/close` | Ends an account's sessions, and signing in to it then gets 403. It keeps its name, drafts and calibrations. Only an admin may, and their own gets 409 `own_account` |
+| `POST /technicians/:name/reopen` | Lets it sign in again, with its old password. Only an admin may |
 | `PUT /devices/:serial/layout` | Passes on a device's layout. The first report adds the device |
 | `POST /devices/:serial/correction` | Takes a report and the mistaken version that it `replaces`, and makes it current even if it's lower. Only an admin may |
 | `GET /devices`, `GET /devices/:serial/layout` | Lists the devices, or shows one's current layout |
@@ -101,8 +103,9 @@ src/technicians.stet and the handlers):
 - Only the five handlers that write to a draft can change one. Each takes just its own action, on
   the draft that was named, and with the values, or the `drop` and its versions, that were sent. It
   passes on a refusal untouched, and the rows go to be stored as the rules left them.
-- Signing out, changing a password and finding that a session has expired never run code that changes
-  a draft. That the library's own SQL for sessions leaves drafts alone is only tested.
+- Signing out, changing a password, closing or reopening an account and finding that a session has
+  expired never run code that changes a draft. That the library's own SQL for accounts and sessions
+  leaves drafts alone is only tested.
 - A query can only ask for the caller's own drafts, and an action on someone else's is refused just
   as on a missing one. That the library's SQL picks out just the caller's rows is only tested, and so
   is that no reply depends on someone else's draft. Timing isn't tested, and a new draft's id does show
@@ -119,6 +122,8 @@ names, and a request once it's been read. They trust what src/records.stet decla
 and its owner, and say nothing of a call that panics, of migrations or of other programs. These are
 only tested (src/main.tests and test/run.py):
 - Signing in, a session's 12 hours, and that the admins' routes refuse everyone else.
+- Finding an account by its name, that a closed one can do nothing, and that it's as it was once it's
+  reopened.
 - Which handler a path runs, reading and writing JSON, and building a reply from rows. Generated runs
   of requests are compared with a plain model.
 - That a valid request gets as far as the rules, and isn't refused by the code around them.

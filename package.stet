@@ -8,4 +8,7 @@ limits src/main.stet
   // One module reaches the tables. It needs db.unchecked to lock a device, which has no owner.
   only src/records may use server/tables, server/db_group
   only src/records may use db.unchecked, members_sql.member_names
+
+  // An admin may close or reopen another admin's account, which the library's own rule refuses.
+  only src/technicians may use members.allowed_by_app
   nobody may use other opt-outs

@@ -7,6 +7,7 @@ import server/account
 import server/config
 import server/db { Db }
 import server/http
+import server/members
 import server/session
 import server/session_sql
 import server/tables
@@ -42,6 +43,16 @@ claim never uses tables.OfMember.readable except [records.own_drafts]
 claim never uses tables.OfMember.writable
 claim never uses tables.OfMember.whole except [records.Drafts.column]
 claim never uses db.unchecked except [records.report_layout, records.update_work]
+
+// An admin can close and reopen an account, but can't take it over or remove it.
+claim never uses members.allowed_by_app except [
+  technicians.close_account,
+  technicians.reopen_account,
+]
+
+claim never uses members.set_password
+claim never uses members.set_name
+claim never uses members.remove_account
 
 fn add_routes(edit router: http.Router<Text>) {
   technicians.add_routes(edit router)

@@ -801,6 +801,104 @@ test "in older data, the accepted versions are those of devices, drafts and cali
   })
 }
 
+// ## Closed accounts
+
+fn close(client: TestClient, name: Str) -> Reply { client.post("/technicians/{name}/close", "") }
+fn reopen(client: TestClient, name: Str) -> Reply { client.post("/technicians/{name}/reopen", "") }
+
+test "a closed account can do nothing, and is as it was once it's reopened" {
+  with_server(() => {
+    benches = [add_technician("ann"), log_in("ann")]
+    (bo, admin) = (add_technician("bo"), log_in("admin"))
+    saved = save(benches[0], draft_with(benches[0], "a:mV b:K", "a=1/2 b=3/4"))
+    draft = draft_with(benches[1], "a:mV b:K", "a=5/6")
+    left = benches[0].get(draft).body
+
+    expect close(anonymous(), "ann").status() == 401 and close(bo, "ann").status() == 403
+    expect benches[0].get(draft).status() == 200
+    for _ in 0..2 { expect close(admin, "ann").status() == 204 }
+    expect reopen(anonymous(), "ann").status() == 401 and reopen(bo, "ann").status() == 403
+
+    for bench in benches { expect bench.get(draft).status() == 401 }
+    expect try_login("ann", "secret of ann").status() == 403
+    expect try_login("ann", "a wrong guess").status() == 401
+    expect admin.post("/technicians", credentials("ann", "a new secret")).status() == 409
+    expect bo.get("/calibrations/{saved.int_at("id")}").body == saved.body
+    for other in [bo, admin] { expect other.get(draft).status() == 404 }
+
+    expect reopen(admin, "ANN").status() == 204
+    for bench in benches { expect bench.get(draft).status() == 401 }
+    expect log_in("ann").get(draft).body == left
+  })
+}
+
+test "an admin can't close their own account, or one that doesn't exist" {
+  with_server(() => {
+    (ann, admin) = (add_technician("ann"), log_in("admin"))
+    for name in ["admin", "Admin"] { expect refusal(close(admin, name)) == "409 own_account" }
+    expect close(admin, "nobody").status() == 404 and reopen(admin, "nobody").status() == 404
+
+    // A technician can't even learn which names exist.
+    for name in ["ann", "nobody"] {
+      expect close(ann, name).status() == 403 and reopen(ann, name).status() == 403
+    }
+
+    expect admin.get("/drafts").status() == 200
+  })
+}
+
+test "reopening an open account changes nothing" {
+  with_server(() => {
+    (ann, admin) = (add_technician("ann"), log_in("admin"))
+    expect reopen(admin, "ann").status() == 204 and reopen(admin, "admin").status() == 204
+    expect ann.get("/drafts").status() == 200 and admin.get("/drafts").status() == 200
+  })
+}
+
+test "a name closes just the account that it signs in to" {
+  (name, typed) = each(
+    ("ann", "ANN"),
+    ("ann", " ann "),
+    ("ann", "ann\u{a0}"),
+    ("ann", "an"),
+    ("ann", "a%"),
+    ("Zoë", "ZOË"),
+    ("Zoë", "Zoe\u{308}"),
+    ("Straße", "STRASSE"),
+    ("Ann Lee", "ann lee"),
+    ("Ann Lee", "ann  lee"),
+    ("a+b%41?", "A+B%41?"),
+  )
+
+  with_server(() => {
+    (technician, admin) = (add_technician(name), log_in("admin"))
+    is_match = try_login(typed, "secret of {name}").status() == 200
+    expect close(admin, typed.percent_encode()).status() == if is_match { 204 } else { 404 }
+    expect technician.get("/drafts").status() == if is_match { 401 } else { 200 }
+  })
+}
+
+// Restarts the server with another admin's name and password.
+fn add_admin(name: Str) -> TestClient {
+  kill()
+  start(["ADMIN_NAME={name}", "ADMIN_PASSWORD=secret of {name}"])
+  log_in(name)
+}
+
+test "an admin who has left is closed like anyone else, and a restart doesn't let them back" {
+  with_server(() => {
+    (leaver, successor) = (log_in("admin"), add_admin("dee"))
+    expect close(successor, "admin").status() == 204
+    expect reopen(leaver, "admin").status() == 401
+
+    kill()
+    start(["ADMIN_NAME=admin", "ADMIN_PASSWORD=secret of admin"])
+    expect try_login("admin", "secret of admin").status() == 403
+    expect reopen(successor, "admin").status() == 204
+    expect close(log_in("admin"), "dee").status() == 204
+  })
+}
+
 // ## Lists
 
 // Follows `next` to the end, and returns each page as one field of each of its items. `path` has a
@@ -1520,7 +1618,7 @@ fn set_up_technician(name: Str) -> Customer {
   Customer {
     people: [technician, log_in(name)],
     staff: [log_in("admin")],
-    staff_only: ["/technicians", "/devices/:serial*/correction"],
+    staff_only: ["/technicians/*", "/devices/:serial*/correction"],
   }
 }
 

@@ -1,7 +1,9 @@
 // Technicians' accounts and sessions.
+import error
 import json { Json }
 import server/account { Password }
 import server/auth
+import server/db { Tx }
 import server/http { Anyone, NoLimit, Request, Response, SignedIn, Staff }
 import server/members
 import server/members_sql
@@ -14,7 +16,8 @@ const accounts = members_sql.Accounts { options: members.Options { lifetime: 12h
 pub const admin_role = 1
 
 pub fn add_routes(edit router: http.Router<Text>) {
-  // Ending a session never discards a draft: none of these routes can reach one to change it.
+  // Ending a session or closing an account never discards a draft: none of these routes can reach
+  // one to change it.
   claim never uses records.update_work
 
   router.with(members.slow, group => {
@@ -24,6 +27,8 @@ pub fn add_routes(edit router: http.Router<Text>) {
   })
 
   router.write("POST /logout", log_out)
+  router.change_after("POST /technicians/:name/close", find_account, close_account)
+  router.change_after("POST /technicians/:name/reopen", find_account, reopen_account)
 }
 
 pub fn identify(request: http.SignInRequest) -> auth.SignIn<Text> {
@@ -42,6 +47,29 @@ fn add_technician(_: Staff<Text>, request: Request, new: NewTechnician) -> Respo
   members.sign_up(request, members.Login(new.name, new.password), accounts, (_, member) => {
     member.to_member().to_response(201)
   })
+}
+
+// Returns the account's id. The library looks names up outside a transaction, which is safe since
+// an account is never renamed or removed.
+fn find_account(_: Staff<Text>, take _: http.CallKey, name: Str) -> Text {
+  error.found(members_sql.by_name(name)).id
+}
+
+// These two don't use `members.as_staff`, since that wouldn't cover an admin who has left.
+
+fn close_account(admin: Staff<Text>, edit tx: Tx, id: Text) {
+  claim before members.disable(_, closed, _, _) { closed == id and closed != admin.id }
+  claim if succeeds { members.disable returned _ }
+
+  if id == admin.id {
+    fail error.conflict("you can't close your own account", "own_account")
+  }
+
+  members.disable(edit tx, id, members.allowed_by_app(), accounts)
+}
+
+fn reopen_account(_: Staff<Text>, edit tx: Tx, id: Text) {
+  members.enable(edit tx, id, members.allowed_by_app(), accounts)
 }
 
 fn log_in(_: Anyone<NoLimit>, request: Request) -> Response {
