@@ -1179,6 +1179,67 @@ test "a save that races a correction either comes first or is refused" {
   })
 }
 
+test "a save that races a closing either comes first or is refused" {
+  with_server(() => {
+    (ann, admin) = (add_technician("ann"), log_in("admin"))
+    draft = draft_with(ann, "a:mV", "a=1/2")
+    (saved, count_once_closed) = simulate(only: [], () => {
+      tasks.all(
+        () => save(ann, draft),
+        () => {
+          expect close(admin, "ann").status() == 204
+          count_saved(admin)
+        },
+      )
+    })
+
+    _ = reopen(admin, "ann")
+    expect (saved.status(), count_once_closed, all_sheets(log_in("ann")))
+      == if saved.status() == 201 {
+        (201, 1, ["calibrations 1 a:mV=1/2"])
+      } else {
+        (401, 0, ["drafts 1 a:mV=1/2"])
+      }
+  })
+}
+
+test "a session that begins during a closing is ended too" {
+  is_new_password = each(false, true)
+  with_server(() => {
+    (ann, admin) = (add_technician("ann"), log_in("admin"))
+    change = `{"password":"secret of ann","new_password":"another secret"}`
+    (begun, closed) = simulate(only: [], () => {
+      tasks.all(
+        () => if is_new_password {
+          ann.post("/password", change)
+        } else {
+          try_login("ann", "secret of ann")
+        },
+        () => close(admin, "ann"),
+      )
+    })
+
+    expect closed.status() == 204 and reopen(admin, "ann").status() == 204
+    if begun.status() == 200 {
+      expect as_user("ann").with_login(begun).get("/drafts").status() == 401
+    } else {
+      expect try_login("ann", "secret of ann").status() == 200
+    }
+  })
+}
+
+test "two admins who close each other at once aren't both shut out" {
+  with_server(() => {
+    (admins, logins) = ([log_in("admin"), add_admin("dee")], ["admin", "dee"])
+    statuses =
+      simulate(only: [], () => tasks.map_index(2, i => close(admins[i], logins[1 - i]).status()))
+    expect statuses.sorted() == [204, 401]
+    for i in 0..2 {
+      expect (admins[i].get("/drafts").status() == 200) == (statuses[i] == 204)
+    }
+  })
+}
+
 // A save that has an idempotency key takes longer to reach its device, so others can overtake it.
 type Micros = Int where 0 <= it <= 20_000
 data TimedSave { delay: Micros, has_key: Bool }
@@ -1330,6 +1391,30 @@ test "a late repeat of an entry or a rebase doesn't undo later work" {
     _ = report(ann, 3, "a:K")
     expect sheet(rebase(with_key, draft, ["a"])) == "2 a:V=null/null"
     expect sheet(ann.get(draft)) == "2 a:V=5/6"
+  })
+}
+
+test "a late repeat of a closing or a correction doesn't undo what came after it" {
+  with_server(() => {
+    (ann, admin) = (add_technician("ann"), log_in("admin"))
+    _ = report(ann, 300, "x:K")
+    with_key = admin.with_header("idempotency-key", "correct")
+    _ = (correct(with_key, 300, 3, "a:mV"), report(ann, 300, "x:K"))
+    expect correct(with_key, 300, 3, "a:mV").status() == 204
+    expect layout_of(ann) == layout_json(300, "x:K")
+
+    _ = (close(keyed(admin), "ann"), reopen(admin, "ann"))
+    expect close(keyed(admin), "ann").status() == 204
+    expect try_login("ann", "secret of ann").status() == 200
+  })
+}
+
+test "a closed account isn't even given the reply to a repeat" {
+  with_server(() => {
+    ann = add_technician("ann")
+    draft = prepare(ann, :enter)
+    _ = (send(keyed(ann), :enter, draft), close(log_in("admin"), "ann"))
+    for write in Write.all { expect send(keyed(ann), write, draft).status() == 401 }
   })
 }
 

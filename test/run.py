@@ -175,6 +175,31 @@ def saves_at_once_are_dated_in_the_order_that_they_are_listed():
             assert time_of(later) >= time_of(earlier), (later, earlier)
 
 
+def saves_race_a_closing_across_copies():
+    admin, calibrations = Bench(PORTS[1], ADMIN), "/devices/left/calibrations"
+    admin.expect(204, "PUT", "/devices/left/layout", layout(1, {"a": "mV"}))
+    saved_drafts = set()
+
+    def close_and_list():
+        admin.expect(204, "POST", "/technicians/ann/close")
+        return admin.expect(200, "GET", calibrations)
+
+    with ThreadPoolExecutor(9) as pool:
+        for _ in range(10):
+            bench = Bench(PORTS[0], ANN)
+            drafts = [bench.start_draft("left", 1, {"a": {"offset": n, "gain": 1}}) for n in range(8)]
+            saves = [pool.submit(bench.call, "POST", draft + "/save") for draft in drafts]
+            listed = pool.submit(close_and_list).result()
+            statuses = [save.result()[0] for save in saves]
+            assert set(statuses) <= {201, 401}, statuses
+            saved_drafts |= {draft for draft, status in zip(drafts, statuses) if status == 201}
+
+            # Once the closing has been answered, nothing more is saved.
+            assert {"/drafts/%d" % item["draft_id"] for item in listed["items"]} == saved_drafts
+            admin.expect(204, "POST", "/technicians/ann/reopen")
+            bench.expect(401, "GET", "/drafts")
+
+
 try:
     start(PORTS[0])
     Bench(PORTS[0], ADMIN).expect(201, "POST", "/technicians", ANN)
@@ -183,5 +208,6 @@ try:
     a_reply_too_large_to_keep_is_still_done_once()
     saves_race_reports_across_copies()
     saves_at_once_are_dated_in_the_order_that_they_are_listed()
+    saves_race_a_closing_across_copies()
 finally:
     stop_all()
