@@ -17,9 +17,9 @@ None.
 
 ## Other rules
 - An admin makes accounts. There's no password reset, since that would let an admin take over drafts.
-- An admin closes and reopens accounts, but can't close their own. Closing ends all of an account's
-  sessions for good. Its name stays taken and on its calibrations, and its drafts wait, hidden.
-- An admin may close another admin, since they can leave too.
+- An admin may close or reopen any account, even another admin's, but can't close their own. Closing
+  ends all of its sessions for good. Its name stays taken and on its calibrations, and its drafts are
+  kept, hidden from everyone.
 - A closed account's wrong password gets 401, as anyone's does. Only the right one gets 403.
 - A session ends 12 hours after signing in. A technician may have 20, and one more ends the least
   recently used, to within a minute or two. A draft never expires.
@@ -51,5 +51,6 @@ None.
 - A save takes the draft's values as they are then, whichever of its owner's benches entered them.
 - A layout has 0 to 4,096 channels, each with its own id of 1 to 64 bytes and a unit of up to 32. A
   serial has 1 to 100 bytes, a version is 0 or more, and a request's body is at most 2 MB.
-- A report gets 400 if its serial, an id or a unit has a NUL. So does one whose serial has another
-  ASCII control character, or is `.` or `..` in whole or between slashes, since it's sent in the path.
+- A report or a correction gets 400 if its serial, an id or a unit has a NUL. So does one whose serial
+  has another ASCII control character, or is `.` or `..` in whole or between slashes, since it's sent
+  in the path.

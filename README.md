@@ -111,8 +111,8 @@ src/technicians.stet and the handlers):
   is that no reply depends on someone else's draft. Timing isn't tested, and a new draft's id does show
   how many came before it (NOTES.md).
 - An accepted report or correction leaves the device with just the version, channels and units that
-  were sent. A layout only goes back by a correction that names the current version, and a
-  change to a draft never alters it.
+  were sent. A layout only goes back by a correction that names the current version, and a change to
+  a draft never alters it. Neither a report nor a correction runs code that changes a draft.
 - An accepted version is stored with its channels, which are never replaced, and a report or a
   correction that gives it others is refused. Finding the stored version is only tested, and so is
   filling in those from before there were corrections.
@@ -130,8 +130,8 @@ only tested (src/main.tests and test/run.py):
 - Finding, loading and storing the rows, that a refused request stores nothing, and the locking that
   orders saves, rebases, reports and corrections.
 - Retries of each write to a draft, after failures and in races.
-- The order of a refusal's reasons, a calibration's time, the pages of each list, and the limits on
-  sizes.
+- The code of a refused report or correction, the order of a refusal's reasons, a calibration's time,
+  the pages of each list, and the limits on sizes.
 
 **Checked at run time.** Postgres checks that a new calibration has the current version, that none is
 changed or deleted, and that a device's layout is one of its stored versions, with the same channels.
