@@ -14,6 +14,11 @@ None.
 6. What's saved is what I entered, and it never changes afterward.
 7. Only an admin's correction takes a layout back, and one version never means two sets of channels.
 8. A closed account can do nothing, and loses nothing.
+9. A channel with points has just the value that those points give, and never one left over from
+   others.
+10. No calibration has a channel that fails its tolerance.
+11. Points and tolerances are as safe and as private as values are, under rules 2 to 6 and 8. A fitted
+    value counts as entered.
 
 ## Other rules
 - An admin makes accounts. There's no password reset, since that would let an admin take over drafts.
@@ -39,7 +44,16 @@ None.
   data from before corrections, those are the versions of the device, its drafts and its calibrations.
 - A correction has to name the current version, and changes no draft or calibration. It doesn't bar the
   mistaken version, so the same mistaken report is accepted again, and needs another correction.
-- An offset and a gain are entered together. Each is a finite double, and may be zero or negative.
+- An offset and a gain are typed together. Each is a finite double, and may be zero or negative.
+- A point's numbers and a tolerance are read as the nearest doubles, and their limits apply to those.
+  0 and -0 are the same reading.
+- A channel that has points counts as measured even while it's blank, so it can't be typed. One request
+  can't both clear a channel and fill it the other way.
+- A request that names no channel changes nothing and gets 200, even a `PATCH` that leaves out both
+  `values` and `tolerances`.
+- A request with several faults is refused for the first of these: a malformed body, `other_version`,
+  `unknown_channel`, and then, channel by channel, `mixed_entry` and `too_many_points`.
+- A blank channel may have a tolerance.
 - A stale draft can still be edited, against its own layout.
 - A draft is stale whenever its version differs from the device's, even if its channels are the same.
   It's rebased by the same rules whether the device's is higher or lower.
@@ -48,7 +62,8 @@ None.
   Naming any other channel does nothing.
 - A `drop` whose versions are out of date counts as empty, so its rebase still goes ahead if no
   channel was removed or changed.
-- A save takes the draft's values as they are then, whichever of its owner's benches entered them.
+- A save takes the draft's values, points and tolerances as they are then, whichever of its owner's
+  benches entered them.
 - A layout has 0 to 4,096 channels, each with its own id of 1 to 64 bytes and a unit of up to 32. A
   serial has 1 to 100 bytes, a version is 0 or more, and a request's body is at most 2 MB.
 - A report or a correction gets 400 if its serial, an id or a unit has a NUL. So does one whose serial
