@@ -7,7 +7,8 @@ import server/http { Created, SignedIn }
 import server/owned
 import server/row_ids { Id }
 import server/verbs { Verbs }
-import ./drafts { Draft, Value }
+import ./drafts { Draft }
+import ./fits { Value }
 import ./layouts { ChannelId, Move, Version }
 import ./records { Drafts, Serial }
 import ./refusals { Refusal, Verdict }

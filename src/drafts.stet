@@ -1,12 +1,10 @@
 // A calibration draft as a plain value, and the rules for filling it in, rebasing it and saving it.
 import error
-import json { Json }
+import json
 import sql { Row }
+import ./fits { Value }
 import ./layouts { ChannelId, Layout, Move, Version }
 import ./refusals { Reason, Refusal }
-
-pub type Finite = F64 where it.is_finite()
-pub data Value is Json { offset: Finite, gain: Finite }
 
 // `layout` is a copy of the one that the draft was made against. A blank channel isn't in `values`.
 pub data Draft { owner_id: Text, layout: Layout, values: json.AsText<Map<ChannelId, Value>> }

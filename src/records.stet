@@ -8,7 +8,8 @@ import server/http { SignedIn }
 import server/members_sql
 import server/row_ids
 import server/tables
-import ./drafts { Calibration, Draft, Value }
+import ./drafts { Calibration, Draft }
+import ./fits { Value }
 import ./layouts { Accepted, ChannelId, Known, Layout, Move, Version }
 import ./refusals { Refusal, Verdict }
 
