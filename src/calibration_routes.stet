@@ -8,6 +8,7 @@ import server/owned
 import server/row_ids { Id }
 import server/verbs { Verbs }
 import ./drafts { Calibration }
+import ./fits { PointView }
 import ./records { Calibrations }
 import ./refusals { Refusal, Verdict }
 
@@ -29,7 +30,7 @@ fn save_draft(caller: SignedIn<Text>, edit tx: Tx, id: Int) -> Verdict<Created<C
   :done(Created(find_view(edit tx, "draft_id = {id}") else panic("it was just saved")))
 }
 
-data ChannelView { id: Text, unit: Text, offset: F64, gain: F64 }
+data ChannelView { id: Text, unit: Text, offset: F64, gain: F64, points: List<PointView> }
 
 data CalibrationView is Json {
   id: Id<Calibrations>,
@@ -69,7 +70,8 @@ fn find_view(edit tx: Tx, condition: sql.Fragment<CalibrationRow>) -> Calibratio
     saved_at: found.saved_at,
     channels: found.calibration.layout.units.value.map((channel, unit) => {
       value = found.calibration.values.value.get(channel) else panic("a saved channel has a value")
-      ChannelView { id: channel, unit, offset: value.offset, gain: value.gain }
+      points = fits.show_points(found.calibration.points_of(channel), value)
+      ChannelView { id: channel, unit, offset: value.offset, gain: value.gain, points }
     }),
   }
 }

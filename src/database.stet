@@ -104,5 +104,10 @@ pub Migrations is db.Schema {
           union all select device, layout_version, units from calibration) layouts
         """,
     ),
+    // A draft's points are in its `channel_values`, where an older build couldn't read them.
+    db.step(
+      "add_calibration_points",
+      "alter table calibration add column points text not null default '\{}'",
+    ).block_rollback(),
   ]
 }

@@ -8,7 +8,8 @@ import server/owned
 import server/row_ids { Id }
 import server/verbs { Verbs }
 import ./drafts { Draft }
-import ./fits { Value }
+import ./entries { Entry }
+import ./fits { PointView }
 import ./layouts { ChannelId, Move, Version }
 import ./records { Drafts, Serial }
 import ./refusals { Refusal, Verdict }
@@ -22,7 +23,7 @@ pub fn add_routes(edit router: http.Router<Text>) {
   router.change("POST /drafts/:id/rebase", rebase_draft)
 }
 
-data ChannelView { id: Text, unit: Text, offset: F64?, gain: F64? }
+data ChannelView { id: Text, unit: Text, offset: F64?, gain: F64?, points: List<PointView> }
 ChannelView is Json { writes_null = true }
 
 data DraftView is Json {
@@ -51,7 +52,8 @@ fn show_draft(caller: SignedIn<Text>, edit tx: Tx, id: Int) -> DraftView {
     device_layout_version: found.device_layout_version,
     channels: found.draft.layout.units.value.map((channel, unit) => {
       value = found.draft.value_of(channel)
-      ChannelView { id: channel, unit, offset: value?.offset, gain: value?.gain }
+      points = fits.show_points(found.draft.points_of(channel), value)
+      ChannelView { id: channel, unit, offset: value?.offset, gain: value?.gain, points }
     }),
   }
 }
@@ -89,7 +91,7 @@ fn start_draft(caller: SignedIn<Text>, edit tx: Tx, new: NewDraft) -> Created<Dr
   Created(show_draft(caller, edit tx, id))
 }
 
-data Entries is Json { layout_version: Version, values: Map<ChannelId, Value?> }
+data Entries is Json { layout_version: Version, values: Map<ChannelId, Entry?> }
 
 fn enter_values(caller: SignedIn<Text>, edit tx: Tx, id: Int, take entries: Entries) -> DraftView {
   claim before records.update_work(_, _, _, changed, asked) {

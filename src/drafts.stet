@@ -2,34 +2,69 @@
 import error
 import json
 import sql { Row }
-import ./fits { Value }
+import ./entries { Entry, Points, max_points }
+import ./fits { Point, Value }
 import ./layouts { ChannelId, Layout, Move, Version }
 import ./refusals { Reason, Refusal }
 
-// `layout` is a copy of the one that the draft was made against. A blank channel isn't in `values`.
-pub data Draft { owner_id: Text, layout: Layout, values: json.AsText<Map<ChannelId, Value>> }
-pub Draft is Row { values as "channel_values" }
+// `layout` is a copy of the one that the draft was made against. A channel that has no typed value
+// and no points isn't in `entries`.
+pub data Draft { owner_id: Text, layout: Layout, entries: json.AsText<Map<ChannelId, Entry>> }
+pub Draft is Row { entries as "channel_values" }
 
 pub fn Draft.blank(owner_id: Str, layout: Layout) -> Draft {
-  Draft { owner_id, layout, values: json.AsText(Map<ChannelId, Value>()) }
+  Draft { owner_id, layout, entries: json.AsText(Map<ChannelId, Entry>()) }
 }
 
+// The other claims see a draft's channels through these three, so they'd share a slip in them.
+
+pub fn Draft.entry_of(self, channel: Str) -> read Entry? {
+  claim identical(result, @entries.value.get(channel))
+
+  @entries.value.get(channel)
+}
+
+// It's none if the channel is blank.
 pub fn Draft.value_of(self, channel: Str) -> Value? {
-  // The other claims see a draft's values through this, so they'd share a slip in it.
-  claim identical(result, @values.value.get(channel))
+  claim identical(result, match @entry_of(channel) {
+    some(:typed(value)) => some(value)
+    some(:measured(points)) => fits.best_fit(points)
+    none => none
+  })
 
-  @values.value.get(channel)
+  @entry_of(channel)?.value()
 }
 
-// Sets each channel that `entries` names, or blanks it if its entry is none. `seen` is the layout
+pub fn Draft.points_of(self, channel: Str) -> [Point] {
+  claim match @entry_of(channel) {
+    some(:measured(points)) => identical(result, points[..])
+    else => result.is_empty()
+  }
+
+  if @entry_of(channel) is some(:measured(points)) { points } else { [] }
+}
+
+// ## Entering
+
+// Whether the draft has this channel, and it may be given this entry.
+pub spec fn takes_entry(draft: Draft, channel: Str, entry: Entry?) -> Bool {
+  draft.layout.units.value.has(channel) and match entry {
+    some(:typed(_)) => draft.entry_of(channel) is not some(:measured(_))
+    some(:measured(points)) => draft.entry_of(channel) is not some(:typed(_)) and points.size <= 25
+    none => true
+  }
+}
+
+// Sets each channel that `changes` names, or clears it if its entry is none. `seen` is the layout
 // version that the technician was looking at. If the draft has since been rebased at another bench,
 // their numbers may be in the wrong unit.
-pub fn Draft.enter(edit self, seen: Version, entries: Map<ChannelId, Value?>) {
+pub fn Draft.enter(edit self, seen: Version, changes: Map<ChannelId, Entry?>) {
   claim succeeds
-    == (seen == @layout.version and every id, _ in entries { @layout.unit_of(id) is not none })
+    == (seen == @layout.version and every id, entry in changes { takes_entry(old self, id, entry) })
+  claim if fails { identical(self, old self) }
   claim every id: ChannelId {
     if succeeds {
-      identical(@value_of(id), entries.get(id) else (old self).value_of(id))
+      identical(@entry_of(id), changes.get(id) else (old self).entry_of(id))
     }
   }
 
@@ -37,15 +72,33 @@ pub fn Draft.enter(edit self, seen: Version, entries: Map<ChannelId, Value?>) {
     fail error.conflict("the draft is at layout version {@layout.version}", "other_version")
   }
 
-  if entries.any((id, _) => @layout.unit_of(id) is none) {
-    fail error.bad_request("the draft's layout has no such channel", "unknown_channel")
+  for id, _ in changes { @check_channel(id) }
+  for id, entry in changes { @check_entry(id, entry) }
+  for id, entry in changes {
+    match entry {
+      some(given) => @entries.value[id] = given
+      none => _ = @entries.value.swap_remove(id)
+    }
+  }
+}
+
+fn Draft.check_channel(self, channel: Str) {
+  if @layout.unit_of(channel) is none {
+    unknown = error.bad_request("the draft's layout has no such channel", "unknown_channel")
+    fail error.with_field(unknown, channel)
+  }
+}
+
+fn Draft.check_entry(self, channel: Str, entry: Entry?) {
+  if (@entry_of(channel), entry) is (some(:typed(_)), some(:measured(_)))
+      | (some(:measured(_)), some(:typed(_))) {
+    mixed = error.conflict("it can't be both typed and measured, so clear it first", "mixed_entry")
+    fail error.with_field(mixed, channel)
   }
 
-  for id, entry in entries {
-    match entry {
-      some(value) => @values.value[id] = value
-      none => _ = @values.value.swap_remove(id)
-    }
+  if entry is some(:measured(points)) and points.size > max_points {
+    too_many = error.bad_request("it can only hold {max_points} points", "too_many_points")
+    fail error.with_field(too_many, channel)
   }
 }
 
@@ -135,16 +188,16 @@ pub fn Draft.rebase(edit self, current: Layout, seen: Move?, drop: Set<ChannelId
   claim every id: ChannelId {
     if succeeds {
       if is_unchanged(id, old @layout, current) {
-        identical(@value_of(id), (old self).value_of(id))
+        identical(@entry_of(id), (old self).entry_of(id))
       } else {
-        @value_of(id) is none
+        @entry_of(id) is none
       }
     }
   }
 
   // No work is lost unless the technician named it.
   claim every id, _ in (old @layout).units.value {
-    drop.has(id) or identical(@value_of(id), (old self).value_of(id))
+    drop.has(id) or identical(@entry_of(id), (old self).entry_of(id))
   }
 
   (move, reasons) = (@move_to(current), @conflicts(current))
@@ -153,20 +206,37 @@ pub fn Draft.rebase(edit self, current: Layout, seen: Move?, drop: Set<ChannelId
   }
 
   previous = replace(edit @layout, current)
-  @values.value.retain(
+  @entries.value.retain(
     (id, _) => previous.unit_of(id) is some(unit) and current.unit_of(id) == some(unit)
   )
 }
 
 // ## Saving
 
+// `values` has the fitted ones too, so a later build can't change them by fitting another way.
 pub data Calibration {
   technician_id: Text,
   layout: Layout,
   values: json.AsText<Map<ChannelId, Value>>,
+  points: json.AsText<Map<ChannelId, Points>>,
 }
 
 pub Calibration is Row { values as "channel_values" }
+
+pub fn Calibration.points_of(self, channel: Str) -> [Point] {
+  if @points.value.get(channel) is some(points) { points } else { [] }
+}
+
+// Whether the calibration has just the draft's channels, each with its value and its points.
+pub spec fn has_channels_of(saved: Calibration, draft: Draft) -> Bool {
+  units = draft.layout.units.value
+  (every id, _ in saved.values.value { units.has(id) })
+    and (every id, _ in saved.points.value { units.has(id) })
+    and every id, _ in units {
+      identical(saved.values.value.get(id), draft.value_of(id))
+        and identical(saved.points_of(id), draft.points_of(id))
+    }
+}
 
 // Whether the reasons are just the draft's blank channels, each with its unit.
 pub spec fn lists_blanks(reasons: [Reason], draft: Draft) -> Bool {
@@ -175,10 +245,10 @@ pub spec fn lists_blanks(reasons: [Reason], draft: Draft) -> Bool {
       listed.reason == :blank
         and draft.layout.units.value.get(listed.channel) == some(listed.unit)
         and listed.new_unit is none
-        and not draft.values.value.has(listed.channel)
+        and draft.value_of(listed.channel) is none
     })
     and every id, _ in draft.layout.units.value {
-      draft.values.value.has(id) or reasons.any(listed => listed.channel == id)
+      draft.value_of(id) is not none or reasons.any(listed => listed.channel == id)
     }
 }
 
@@ -195,7 +265,7 @@ pub spec fn explains_unsaved(refusal: Refusal, draft: Draft, current: Layout) ->
 
 pub fn Draft.to_calibration(self, current: Layout) -> Calibration {
   claim succeeds
-    == (@layout == current and every id, _ in current.units.value { @values.value.has(id) })
+    == (@layout == current and every id, _ in current.units.value { @value_of(id) is not none })
   claim if fails {
     fails Refusal(refusal) and explains_unsaved(refusal, self, current)
   }
@@ -204,11 +274,20 @@ pub fn Draft.to_calibration(self, current: Layout) -> Calibration {
     fail Refusal { code: :stale_layout, reasons: @conflicts(current), move: @move_to(current) }
   }
 
-  var blanks = List<Reason>()
+  var values = Map<ChannelId, Value>(), points = Map<ChannelId, Points>(), blanks = List<Reason>()
   for channel, unit in @layout.units.value {
-    if @value_of(channel) is none { blanks.push(Reason { channel, reason: :blank, unit }) }
+    if @entry_of(channel) is some(:measured(measured)) { points[channel] = measured }
+    match @value_of(channel) {
+      some(value) => values[channel] = value
+      none => blanks.push(Reason { channel, reason: :blank, unit })
+    }
   }
 
   if not blanks.is_empty() { fail Refusal { code: :incomplete, reasons: blanks } }
-  Calibration { technician_id: @owner_id, layout: @layout, values: @values }
+  Calibration {
+    technician_id: @owner_id,
+    layout: @layout,
+    values: json.AsText(values),
+    points: json.AsText(points),
+  }
 }

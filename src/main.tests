@@ -173,13 +173,18 @@ fn start_draft(client: TestClient) -> Text {
   "/drafts/{client.post("/drafts", `{"device":"DL-1"}`).int_at("id")}"
 }
 
-// Returns a reply's layout version and channels, like "1 a:mV=0.5/2 b:K=null/null".
+// Returns a reply's layout version and channels, like "1 a:mV=0.5/2 b:K=null/null". Any points
+// follow their channel's value, each as (reference,reading,error).
 fn sheet(reply: Reply) -> Text {
   var text = "{reply.int_at("layout_version")}"
   for index in 0..reply.int_at("channels.size") {
     at = "channels.{index}"
     text.add(" {reply.text_at("{at}.id")}:{reply.text_at("{at}.unit")}")
     text.add("={reply.json_at("{at}.offset")}/{reply.json_at("{at}.gain")}")
+    for n in 0..reply.int_at("{at}.points.size") {
+      parts = ["reference", "reading", "error"].map(part => reply.json_at("{at}.points.{n}.{part}"))
+      text.add("({parts.join(",")})")
+    }
   }
 
   text
@@ -211,17 +216,34 @@ test "nobody else sees a draft, not even an admin" {
   })
 }
 
-// `values` is like "a=0.5/2 b=null", which gives a an offset and a gain, and blanks b.
-fn enter(client: TestClient, draft: Str, version: Int, values: Str) -> Reply {
-  members = values.words().map(entry => {
-    (id, value) = entry.cut('=')
-    match (value else "").cut('/') {
-      (offset, some(gain)) => "\"{id}\":\{\"offset\":{offset},\"gain\":{gain}}"
-      (other, none) => "\"{id}\":{other}"
-    }
+// `pairs` is like "(1,0)(5,2)", where each is a reference and its reading.
+fn points_json(pairs: Str) -> Text {
+  objects = pairs.replace(",", `,"reading":`).replace("(", `{"reference":`).replace(")", "},")
+  "[{objects.trim_suffix(",")}]"
+}
+
+// Turns words like "a=…" into an object, which has a member for each.
+fn by_channel(words: Str, to_json: fn(Str) -> Text) -> Text {
+  members = words.words().map(word => {
+    (id, given) = word.cut('=')
+    "{json.quote(id)}:{to_json(given else "")}"
   })
 
-  client.patch(draft, "\{\"layout_version\":{version},\"values\":\{{members.join(",")}}}")
+  "\{{members.join(",")}}"
+}
+
+fn entry_json(entry: Str) -> Text {
+  if entry.starts_with("(") { return "\{\"points\":{points_json(entry)}}" }
+  match entry.cut('/') {
+    (offset, some(gain)) => "\{\"offset\":{offset},\"gain\":{gain}}"
+    (other, none) => other
+  }
+}
+
+// `values` is like "a=0.5/2 b=null c=(1,0)(5,2)", which gives a an offset and a gain, clears b, and
+// replaces c's points.
+fn enter(client: TestClient, draft: Str, version: Int, values: Str) -> Reply {
+  client.patch(draft, "\{\"layout_version\":{version},\"values\":{by_channel(values, entry_json)}}")
 }
 
 // Reports version 1 of DL-1, and returns the path of a draft for it that has these values.
@@ -597,6 +619,116 @@ test "the database itself refuses a stale calibration, and a change to a saved o
 
     expect not is_accepted("update calibration set layout_version = 2")
     expect not is_accepted("delete from calibration")
+  })
+}
+
+// ## Points
+
+// Three points, and how a channel that has just those is shown.
+const three = "(1,0)(5,2)(12,4)"
+const fit_of_three = "0.5/2.75(1,0,-0.5)(5,2,1)(12,4,-0.5)"
+
+// Returns a refusal, and the channel that its message begins with.
+fn blame(reply: Reply) -> Text { "{refusal(reply)} {reply.text_at("error").cut(':').0}" }
+
+test "a channel's points are replaced as a whole, and leave no value behind" {
+  with_server(() => {
+    ann = add_technician("ann")
+    draft = draft_with(ann, "a:mV", "a={three}")
+    expect sheet(ann.get(draft)) == "1 a:mV={fit_of_three}"
+    expect sheet(enter(ann, draft, 1, "a=(1,0)(5,2)(9,4)")) == "1 a:mV=1/2(1,0,0)(5,2,0)(9,4,0)"
+    expect sheet(enter(ann, draft, 1, "a=(1,0)")) == "1 a:mV=null/null(1,0,null)"
+    expect save(ann, draft).json_at("reasons") == `[{"channel":"a","reason":"blank","unit":"mV"}]`
+  })
+}
+
+test "a channel is cleared before it goes from measured to typed, or back" {
+  points = each(three, "(1,0)")
+  with_server(() => {
+    ann = add_technician("ann")
+    draft = draft_with(ann, "a:mV b:mV c:mV", "a={points} b=1/2")
+    before = ann.get(draft).body
+    expect blame(enter(ann, draft, 1, "c=3/4 a=3/4")) == "409 mixed_entry a"
+    expect blame(enter(ann, draft, 1, "c={points} b={points}")) == "409 mixed_entry b"
+    expect ann.get(draft).body == before
+
+    expect sheet(enter(ann, draft, 1, "a=null b=null"))
+      == "1 a:mV=null/null b:mV=null/null c:mV=null/null"
+    expect sheet(enter(ann, draft, 1, "a=3/4 b={three}"))
+      == "1 a:mV=3/4 b:mV={fit_of_three} c:mV=null/null"
+  })
+}
+
+test "a bad list of points changes nothing" {
+  with_server(() => {
+    ann = add_technician("ann")
+    draft = draft_with(ann, "a:mV b:mV", "a={"(1,0)".repeat(25)}")
+    before = ann.get(draft).body
+    expect blame(enter(ann, draft, 1, "b=1/2 a={"(1,0)".repeat(26)}")) == "400 too_many_points a"
+    expect blame(enter(ann, draft, 1, "b={three} zz={three}")) == "400 unknown_channel zz"
+    for bad in [
+      "(1,1e31)",
+      "(1,1e-31)",
+      "(-1.0000000000000002e30,1)",
+      "(-9.999999999999999e-31,1)",
+      "(null,1)",
+      `{"points":[{"reading":1}]}`,
+      `{"points":[{"reference":1,"reading":1,"error":0}]}`,
+      `{"points":[]}`,
+      `{"points":null}`,
+      `{"points":[{"reference":1,"reading":1}],"gain":1}`,
+      `{"points":[{"reference":1,"reading":1}],"offset":0,"gain":1}`,
+      `{"points":null,"offset":0,"gain":1}`,
+      `{"offset":0,"gain":1,"other":1}`,
+      `{}`,
+    ] {
+      expect enter(ann, draft, 1, "a=null b={bad}").status() == 400
+    }
+
+    expect ann.get(draft).body == before
+    expect enter(ann, draft, 1, "b=(1e30,-1e-30)(-1e30,1e-30)(0,-0.0)").status() == 200
+  })
+}
+
+test "points are rebased and saved with their channel" {
+  with_server(() => {
+    ann = add_technician("ann")
+    draft = draft_with(ann, "a:mV b:mV c:mV", "a={three} b=(1,0) c={three}")
+    _ = report(ann, 2, "c:mV b:mV a:V")
+    expect sheet(rebase(ann, draft, ["a"]))
+      == "2 c:mV={fit_of_three} b:mV=null/null(1,0,null) a:V=null/null"
+
+    _ = enter(ann, draft, 2, "a=3/4 b=(1,0)(5,2)")
+    expect sheet(save(ann, draft)) == "2 c:mV={fit_of_three} b:mV=1/2(1,0,0)(5,2,0) a:V=3/4"
+  })
+}
+
+test "a draft and a calibration from before there were points keep their values" {
+  settings: List<Str> = ["ADMIN_NAME=admin", "ADMIN_PASSWORD=secret of admin"]
+  inserts: List<Sql> = [
+    `insert into st_member (id, name, login_name, stamp) values ('m1', 'cy', 'cy', '')`,
+    `
+      with first as (insert into device values ('DL-1', 1, '{"a":"mV","b":"K"}') returning *)
+      insert into accepted_layout select * from first
+      `,
+    `
+      insert into calibration (device, draft_id, technician_id, layout_version, units, channel_values)
+      select serial, 101, 'm1', 1, units, '{"a":{"offset":1,"gain":2},"b":{"offset":3,"gain":4}}'
+      from device
+      `,
+    `
+      insert into draft (device, owner_id, layout_version, units, channel_values)
+      select serial, 'm1', 1, units, '{"a":{"offset":-0.5,"gain":1e+300}}' from device
+      `,
+  ]
+
+  test_db.run(main, database.Migrations.steps[..16], settings: settings, inserts: inserts, () => {
+    ann = add_technician("ann")
+    expect is_accepted("update draft set owner_id = (select id from st_member where name = 'ann')")
+    expect sheet(ann.get("/calibrations/1")) == "1 a:mV=1/2 b:K=3/4"
+    expect sheet(ann.get("/drafts/1")) == "1 a:mV=-0.5/1e+300 b:K=null/null"
+    expect enter(ann, "/drafts/1", 1, "b={three}").status() == 200
+    expect sheet(save(ann, "/drafts/1")) == "1 a:mV=-0.5/1e+300 b:K={fit_of_three}"
   })
 }
 
@@ -1697,6 +1829,14 @@ fn set_up_technician(name: Str) -> Customer {
   for _ in 0..2 {
     _ = rebase(technician, draft_with(technician, "a:mV", "a=1/2"))
   }
+
+  // Every technician sees a device, so its serial doesn't spell the name. Once it has moved on,
+  // only this draft does.
+  serial = "unit-{name.bytes.sum(byte => Int(byte))}"
+  _ = report(technician, 1, "a:{name} b:K", serial)
+  id = technician.post("/drafts", json.object().put("device", serial).finish()).int_at("id")
+  _ = report(technician, 2, "a:mV b:K", serial)
+  _ = enter(technician, "/drafts/{id}", 1, "a={three} b=1/2")
 
   _ = correct(log_in("admin"), 1, 1, "a:mV")
   _ = technician.get("/drafts?after={technician.get("/drafts?limit=1").text_at("next")}")

@@ -9,7 +9,7 @@ import server/members_sql
 import server/row_ids
 import server/tables
 import ./drafts { Calibration, Draft }
-import ./fits { Value }
+import ./entries { Entry }
 import ./layouts { Accepted, ChannelId, Known, Layout, Move, Version }
 import ./refusals { Refusal, Verdict }
 
@@ -105,7 +105,7 @@ pub fn report_layout(edit tx: Tx, serial: Serial, reported: Layout, replaces: Ve
 // What a technician has asked for. `seen` is the version or the move that they were looking at.
 pub type Action =
   | start
-  | enter(seen: Version, entries: Map<ChannelId, Value?>)
+  | enter(seen: Version, changes: Map<ChannelId, Entry?>)
   | rebase(seen: Move?, drop: Set<ChannelId>)
   | save
   | discard
@@ -135,7 +135,7 @@ fn keep_rules(edit work: Work, current: Layout, who: Str, action: Action) {
 
   // A new draft is blank, and has the device's current layout.
   claim if succeeds and (old work).draft is none and work.draft is some(new) {
-    action is :start and identical(new.layout, current) and new.values.value.is_empty()
+    action is :start and identical(new.layout, current) and new.entries.value.is_empty()
   }
 
   // A rebase moves a draft to the current layout, and nothing else moves it.
@@ -147,22 +147,23 @@ fn keep_rules(edit work: Work, current: Layout, who: Str, action: Action) {
     }
   }
 
-  // A value is what was last entered. A rebase keeps exactly those of the unchanged channels.
+  // A typed value or a channel's points are what was last entered. A rebase keeps exactly those of
+  // the unchanged channels.
   claim every id: ChannelId {
     if succeeds and (old work).draft is some(was) and work.draft is some(now) {
-      identical(now.value_of(id), match action {
-        :enter(_, entries) => entries.get(id) else was.value_of(id)
+      identical(now.entry_of(id), match action {
+        :enter(_, changes) => changes.get(id) else was.entry_of(id)
         :rebase(_, _) if not drafts.is_unchanged(id, was.layout, current) => none
-        else => was.value_of(id)
+        else => was.entry_of(id)
       })
     }
   }
 
-  // A value is never carried to a layout where its channel is missing or has another unit.
+  // An entry is never carried to a layout where its channel is missing or has another unit.
   claim every id: ChannelId {
     if succeeds and (old work).draft is some(was) and work.draft is some(now) {
       identical(now.layout, was.layout)
-        or now.value_of(id) is none
+        or now.entry_of(id) is none
         or drafts.is_unchanged(id, was.layout, now.layout)
     }
   }
@@ -201,7 +202,7 @@ fn keep_rules(edit work: Work, current: Layout, who: Str, action: Action) {
       and draft.owner_id == who
       and saved.technician_id == who
       and identical(saved.layout, draft.layout)
-      and identical(saved.values, draft.values)
+      and drafts.has_channels_of(saved, draft)
       and work.draft is none
   }
 
@@ -239,7 +240,7 @@ fn keep_rules(edit work: Work, current: Layout, who: Str, action: Action) {
   if draft.owner_id != who { fail error.not_found() }
   match action {
     :start => fail error.conflict("the draft has already been started")
-    :enter(seen, entries) => draft.enter(seen, entries)
+    :enter(seen, changes) => draft.enter(seen, changes)
     :rebase(seen, drop) => draft.rebase(current, seen, drop)
     :save => {
       work.calibration = draft.to_calibration(current)
@@ -255,14 +256,14 @@ spec fn is_valid(work: Work, current: Layout, who: Str, action: Action) -> Bool 
   units = draft.layout.units.value
   draft.owner_id == who and match action {
     :start => false
-    :enter(seen, entries) => seen == draft.layout.version
-      and every id, _ in entries { units.has(id) }
+    :enter(seen, changes) => seen == draft.layout.version
+      and every id, entry in changes { drafts.takes_entry(draft, id, entry) }
     :rebase(seen, drop) => every id, _ in units {
       drafts.is_unchanged(id, draft.layout, current)
         or (drop.has(id) and layouts.is_move(seen, draft.layout, current))
     }
     :save => draft.layout == current
-      and every id, _ in current.units.value { draft.values.value.has(id) }
+      and every id, _ in current.units.value { draft.value_of(id) is not none }
     :discard => true
   }
 }
