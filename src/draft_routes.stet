@@ -8,7 +8,7 @@ import server/owned
 import server/row_ids { Id }
 import server/verbs { Verbs }
 import ./drafts { Draft }
-import ./entries { Entry }
+import ./entries { Entry, Points }
 import ./fits { PointView }
 import ./layouts { ChannelId, Move, Version }
 import ./records { Drafts, Serial }
@@ -19,6 +19,7 @@ pub fn add_routes(edit router: http.Router<Text>) {
   router.read("GET /drafts", list_drafts)
   router.query("GET /drafts/:id", show_draft)
   router.change("PATCH /drafts/:id", enter_values)
+  router.change("POST /drafts/:id/points", add_points)
   router.change("DELETE /drafts/:id", discard_draft)
   router.change("POST /drafts/:id/rebase", rebase_draft)
 }
@@ -105,6 +106,24 @@ fn enter_values(caller: SignedIn<Text>, edit tx: Tx, id: Int, take entries: Entr
   claim if fails { fails error.Error(sent) and records.is_true_error(sent) }
 
   action = records.Action.enter(entries.layout_version, entries.values)
+  records.update_draft(edit tx, caller, id, action) catch Refusal(_) { refusals.unexpected() }
+  show_draft(caller, edit tx, id)
+}
+
+data NewPoints is Json { layout_version: Version, points: Map<ChannelId, Points> }
+
+fn add_points(caller: SignedIn<Text>, edit tx: Tx, id: Int, take new: NewPoints) -> DraftView {
+  claim before records.update_work(_, _, _, changed, asked) {
+    changed == id
+      and asked is :add_points(seen, added)
+      and seen == new.layout_version
+      and identical(added, new.points)
+  }
+
+  claim if succeeds { records.update_work returned _ }
+  claim if fails { fails error.Error(sent) and records.is_true_error(sent) }
+
+  action = records.Action.add_points(new.layout_version, new.points)
   records.update_draft(edit tx, caller, id, action) catch Refusal(_) { refusals.unexpected() }
   show_draft(caller, edit tx, id)
 }

@@ -82,6 +82,36 @@ pub fn Draft.enter(edit self, seen: Version, changes: Map<ChannelId, Entry?>) {
   }
 }
 
+// Whether the draft has this channel, and it may be given these points as well as its own.
+pub spec fn takes_points(draft: Draft, channel: Str, points: [Point]) -> Bool {
+  draft.layout.units.value.has(channel)
+    and draft.entry_of(channel) is not some(:typed(_))
+    and draft.points_of(channel).size + points.size <= 25
+}
+
+// Whether the channel has the points that it had and then those in `added`, or else is as it was.
+pub spec fn has_added(now: Draft, was: Draft, channel: Str, added: Map<ChannelId, Points>) -> Bool {
+  match added.get(channel) {
+    some(points) => identical(now.points_of(channel), was.points_of(channel) + points)
+    none => identical(now.entry_of(channel), was.entry_of(channel))
+  }
+}
+
+// Adds points after each channel's own.
+pub fn Draft.add_points(edit self, seen: Version, added: Map<ChannelId, Points>) {
+  claim succeeds
+    == (seen == @layout.version
+      and every id, points in added { takes_points(old self, id, points) })
+  claim if fails { identical(self, old self) }
+  claim every id: ChannelId {
+    if succeeds { has_added(self, old self, id, added) }
+  }
+
+  var changes = Map<ChannelId, Entry?>()
+  for id, points in added { changes[id] = some(:measured(@points_of(id) + points)) }
+  @enter(seen, changes)
+}
+
 fn Draft.check_channel(self, channel: Str) {
   if @layout.unit_of(channel) is none {
     unknown = error.bad_request("the draft's layout has no such channel", "unknown_channel")

@@ -25,6 +25,7 @@ claim never uses Db.write except [records.report_layout, records.update_work, re
 claim never uses records.update_work except [
   draft_routes.start_draft,
   draft_routes.enter_values,
+  draft_routes.add_points,
   draft_routes.discard_draft,
   draft_routes.rebase_draft,
   calibration_routes.save_draft,

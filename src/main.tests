@@ -631,6 +631,82 @@ const fit_of_three = "0.5/2.75(1,0,-0.5)(5,2,1)(12,4,-0.5)"
 // Returns a refusal, and the channel that its message begins with.
 fn blame(reply: Reply) -> Text { "{refusal(reply)} {reply.text_at("error").cut(':').0}" }
 
+// `points` is like "a=(1,0) b=(5,2)(12,4)".
+fn add_points(client: TestClient, draft: Str, version: Int, points: Str) -> Reply {
+  body = "\{\"layout_version\":{version},\"points\":{by_channel(points, points_json)}}"
+  client.post("{draft}/points", body)
+}
+
+test "a channel is measured at two benches, and its calibration shows what it rests on" {
+  with_server(() => {
+    (first_bench, bob) = (add_technician("ann"), add_technician("bob"))
+    draft = draft_with(first_bench, "a:mV", "")
+    first = first_bench.post(
+      "{draft}/points",
+      `{"layout_version":1,"points":{"a":[{"reference":1,"reading":0}]}}`,
+    )
+    expect first.status() == 200 and sheet(first) == "1 a:mV=null/null(1,0,null)"
+    expect refusal(save(first_bench, draft)) == "409 incomplete"
+    expect first_bench.post("/logout", "").status() == 204
+
+    second_bench = log_in("ann")
+    expect sheet(add_points(second_bench, draft, 1, "a=(5,2)")) == "1 a:mV=1/2(1,0,0)(5,2,0)"
+    expect sheet(add_points(second_bench, draft, 1, "a=(12,4)")) == "1 a:mV={fit_of_three}"
+    saved = save(second_bench, draft)
+    kill()
+    start([])
+    expect sheet(bob.get("/calibrations/{saved.int_at("id")}")) == "1 a:mV={fit_of_three}"
+  })
+}
+
+test "a repeated reading gives no line, and a frequency counter's give an exact one" {
+  with_server(() => {
+    ann = add_technician("ann")
+    draft = draft_with(ann, "a:mV f:Hz", "")
+    expect sheet(add_points(ann, draft, 1, "a=(1,2)(3,2)"))
+      == "1 a:mV=null/null(1,2,null)(3,2,null) f:Hz=null/null"
+
+    counted = "(1000000000.5,1000000000)(1000000001.5,1000000001)(1000000002.5,1000000002)"
+    expect sheet(add_points(ann, draft, 1, "a=(6,4) f={counted}"))
+      == "1 a:mV=-2/2(1,2,1)(3,2,-1)(6,4,0) f:Hz=0.5/1{counted.replace(")", ",0)")}"
+  })
+}
+
+test "points that are refused for one channel are added to none" {
+  with_server(() => {
+    ann = add_technician("ann")
+    draft = draft_with(ann, "a:mV b:mV c:mV", "c=1/2")
+    for count in [24, 1] {
+      expect add_points(ann, draft, 1, "a={"(1,0)".repeat(count)}").status() == 200
+    }
+
+    before = ann.get(draft).body
+    expect blame(add_points(ann, draft, 1, "b=(1,0) a=(1,0)")) == "400 too_many_points a"
+    expect blame(add_points(ann, draft, 1, "b={"(1,0)".repeat(26)}")) == "400 too_many_points b"
+    expect blame(add_points(ann, draft, 1, "b=(1,0) c=(1,0)")) == "409 mixed_entry c"
+    expect blame(add_points(ann, draft, 1, "b=(1,0) zz=(1,0)")) == "400 unknown_channel zz"
+    expect refusal(add_points(ann, draft, 2, "b=(1,0)")) == "409 other_version"
+    for bad in ["(1,1e31)", "(1,1e-31)", `{"reading":1}`, "null", ""] {
+      expect add_points(ann, draft, 1, "b={bad}").status() == 400
+    }
+
+    for other in [add_technician("bob"), log_in("admin")] {
+      expect add_points(other, draft, 1, "b=(1,0)").status() == 404
+    }
+
+    expect ann.get(draft).body == before
+  })
+}
+
+test "a refusal names its channel in full, whatever is in its id" {
+  id = each("\"\\\{x}", "é".repeat(32), "a.b[0]")
+  with_server(() => {
+    ann = add_technician("ann")
+    reply = add_points(ann, draft_with(ann, "a:mV", ""), 1, "{id}=(1,0)")
+    expect blame(reply) == "400 unknown_channel {id}" and reply.text_at("field") == id
+  })
+}
+
 test "a channel's points are replaced as a whole, and leave no value behind" {
   with_server(() => {
     ann = add_technician("ann")
@@ -727,7 +803,7 @@ test "a draft and a calibration from before there were points keep their values"
     expect is_accepted("update draft set owner_id = (select id from st_member where name = 'ann')")
     expect sheet(ann.get("/calibrations/1")) == "1 a:mV=1/2 b:K=3/4"
     expect sheet(ann.get("/drafts/1")) == "1 a:mV=-0.5/1e+300 b:K=null/null"
-    expect enter(ann, "/drafts/1", 1, "b={three}").status() == 200
+    expect add_points(ann, "/drafts/1", 1, "b={three}").status() == 200
     expect sheet(save(ann, "/drafts/1")) == "1 a:mV=-0.5/1e+300 b:K={fit_of_three}"
   })
 }
@@ -1224,6 +1300,37 @@ test "entries from two benches at once are both kept" {
   })
 }
 
+test "a repeated point is added once, and points from two benches at once are both kept" {
+  with_server(() => {
+    (benches, points) = ([add_technician("ann"), log_in("ann")], ["a=(5,2)", "a=(12,4)"])
+    draft = draft_with(benches[0], "a:mV", "")
+    for _ in 0..2 {
+      expect add_points(keyed(benches[0]), draft, 1, "a=(1,0)").status() == 200
+    }
+
+    _ = simulate(only: [], () => {
+      tasks.map_index(2, i => add_points(benches[i], draft, 1, points[i]))
+    })
+
+    expect ["1 a:mV={fit_of_three}", "1 a:mV=0.5/2.75(1,0,-0.5)(12,4,-0.5)(5,2,1)"].has(
+      sheet(benches[0].get(draft))
+    )
+  })
+}
+
+test "of two benches that add a channel's last point at once, only one does" {
+  with_server(() => {
+    benches = [add_technician("ann"), log_in("ann")]
+    draft = draft_with(benches[0], "a:mV", "a={"(1,0)".repeat(24)}")
+    statuses = simulate(only: [], () => {
+      tasks.map_index(2, i => add_points(benches[i], draft, 1, "a=(5,2)").status())
+    })
+
+    expect statuses.sorted() == [200, 400]
+    expect benches[0].get(draft).int_at("channels.0.points.size") == 25
+  })
+}
+
 test "an entry that races a rebase is either carried over or refused" {
   with_server(() => {
     (first_bench, second_bench) = (add_technician("ann"), log_in("ann"))
@@ -1428,11 +1535,12 @@ test "a refused save runs again when it's retried under the same key" {
 
 // ## Retries
 
-type Write = start | enter | rebase | discard | save
+type Write = start | enter | add_points | rebase | discard | save
 
 // Returns the path of a stale draft, which is current if the write is a save.
 fn prepare(client: TestClient, write: Write) -> Text {
-  draft = draft_with(client, "a:mV b:K", "a=1/2 b=3/4")
+  values = if write == :add_points { "a=1/2 b=(1,0)" } else { "a=1/2 b=3/4" }
+  draft = draft_with(client, "a:mV b:K", values)
   if write != :save { _ = report(client, 2, "a:V b:K") }
   draft
 }
@@ -1441,6 +1549,7 @@ fn send(client: TestClient, write: Write, draft: Str) -> Reply {
   match write {
     :start => client.post("/drafts", `{"device":"DL-1"}`)
     :enter => enter(client, draft, 1, "a=5/6")
+    :add_points => add_points(client, draft, 1, "b=(5,2)")
     :rebase => rebase(client, draft, ["a"])
     :discard => client.delete(draft)
     :save => save(client, draft)
@@ -1465,6 +1574,7 @@ fn done_once(write: Write) -> (Int, List<Text>) {
   match write {
     :start => (201, ["drafts 1 a:mV=1/2 b:K=3/4", "drafts 2 a:V=null/null b:K=null/null"])
     :enter => (200, ["drafts 1 a:mV=5/6 b:K=3/4"])
+    :add_points => (200, ["drafts 1 a:mV=1/2 b:K=1/2(1,0,0)(5,2,0)"])
     :rebase => (200, ["drafts 2 a:V=null/null b:K=3/4"])
     :discard => (204, [])
     :save => (201, ["calibrations 1 a:mV=1/2 b:K=3/4"])
@@ -1500,7 +1610,7 @@ test "a write that races its own repeat is done once" {
 
 test "whatever fails during any other write, a retry does it once" {
   set_time_limit(5m)
-  write = each(Write.start, :enter, :rebase, :discard)
+  write = each(Write.start, :enter, :add_points, :rebase, :discard)
   with_server(() => {
     ann = add_technician("ann")
     draft = prepare(ann, write)
@@ -1551,7 +1661,7 @@ test "a closed account isn't even given the reply to a repeat" {
 }
 
 test "a repeat doesn't bring back a draft that's gone" {
-  write = each(Write.start, :enter, :rebase)
+  write = each(Write.start, :enter, :add_points, :rebase)
   with_server(() => {
     ann = add_technician("ann")
     draft = prepare(ann, write)
@@ -1584,6 +1694,7 @@ test "a key is for one request of one technician, and lasts a day" {
 fn pry(client: TestClient, draft: Str) {
   for version in [1, 2] {
     for values in ["a=1/2", "z=1/2"] { _ = enter(client, draft, version, values) }
+    for points in ["a=(1,0)", "b=(1,0)"] { _ = add_points(client, draft, version, points) }
   }
 
   _ = (rebase(client, draft), rebase(client, draft, ["a"]))
@@ -1600,7 +1711,7 @@ test "no reply to anyone else depends on what's in a draft" {
     _ = worlds.secretly_either(
       owner: ann,
       outsiders: outsiders,
-      () => enter(ann, draft, 1, "a=1/2 b=5/6"),
+      () => enter(ann, draft, 1, "a={three} b=5/6"),
       () => rebase(ann, draft, ["a"]),
     )
 
@@ -1789,7 +1900,7 @@ test "the server agrees with a plain model" (steps: Steps) {
         }
         :pry(pick) => if not open.is_empty() {
           draft = open[pick % open.size]
-          for write in [Write.enter, :rebase, :save, :discard] {
+          for write in [Write.enter, :add_points, :rebase, :save, :discard] {
             expect send(clients[1 - Int(draft.owner)], write, draft.path).status() == 404
           }
         }
@@ -1836,7 +1947,8 @@ fn set_up_technician(name: Str) -> Customer {
   _ = report(technician, 1, "a:{name} b:K", serial)
   id = technician.post("/drafts", json.object().put("device", serial).finish()).int_at("id")
   _ = report(technician, 2, "a:mV b:K", serial)
-  _ = enter(technician, "/drafts/{id}", 1, "a={three} b=1/2")
+  _ = add_points(technician, "/drafts/{id}", 1, "a=(1,0) b=(1,0)")
+  _ = enter(technician, "/drafts/{id}", 1, "a={three} b=null")
 
   _ = correct(log_in("admin"), 1, 1, "a:mV")
   _ = technician.get("/drafts?after={technician.get("/drafts?limit=1").text_at("next")}")

@@ -9,7 +9,7 @@ import server/members_sql
 import server/row_ids
 import server/tables
 import ./drafts { Calibration, Draft }
-import ./entries { Entry }
+import ./entries { Entry, Points }
 import ./layouts { Accepted, ChannelId, Known, Layout, Move, Version }
 import ./refusals { Refusal, Verdict }
 
@@ -106,6 +106,7 @@ pub fn report_layout(edit tx: Tx, serial: Serial, reported: Layout, replaces: Ve
 pub type Action =
   | start
   | enter(seen: Version, changes: Map<ChannelId, Entry?>)
+  | add_points(seen: Version, added: Map<ChannelId, Points>)
   | rebase(seen: Move?, drop: Set<ChannelId>)
   | save
   | discard
@@ -147,15 +148,17 @@ fn keep_rules(edit work: Work, current: Layout, who: Str, action: Action) {
     }
   }
 
-  // A typed value or a channel's points are what was last entered. A rebase keeps exactly those of
+  // A typed value or a channel's points are just what was entered. A rebase keeps exactly those of
   // the unchanged channels.
   claim every id: ChannelId {
     if succeeds and (old work).draft is some(was) and work.draft is some(now) {
-      identical(now.entry_of(id), match action {
-        :enter(_, changes) => changes.get(id) else was.entry_of(id)
-        :rebase(_, _) if not drafts.is_unchanged(id, was.layout, current) => none
-        else => was.entry_of(id)
-      })
+      match action {
+        :enter(_, changes) => identical(now.entry_of(id), changes.get(id) else was.entry_of(id))
+        :add_points(_, added) => drafts.has_added(now, was, id, added)
+        :rebase(_, _) if not drafts.is_unchanged(id, was.layout, current) =>
+          now.entry_of(id) is none
+        else => identical(now.entry_of(id), was.entry_of(id))
+      }
     }
   }
 
@@ -241,6 +244,7 @@ fn keep_rules(edit work: Work, current: Layout, who: Str, action: Action) {
   match action {
     :start => fail error.conflict("the draft has already been started")
     :enter(seen, changes) => draft.enter(seen, changes)
+    :add_points(seen, added) => draft.add_points(seen, added)
     :rebase(seen, drop) => draft.rebase(current, seen, drop)
     :save => {
       work.calibration = draft.to_calibration(current)
@@ -258,6 +262,8 @@ spec fn is_valid(work: Work, current: Layout, who: Str, action: Action) -> Bool 
     :start => false
     :enter(seen, changes) => seen == draft.layout.version
       and every id, entry in changes { drafts.takes_entry(draft, id, entry) }
+    :add_points(seen, added) => seen == draft.layout.version
+      and every id, points in added { drafts.takes_points(draft, id, points) }
     :rebase(seen, drop) => every id, _ in units {
       drafts.is_unchanged(id, draft.layout, current)
         or (drop.has(id) and layouts.is_move(seen, draft.layout, current))
