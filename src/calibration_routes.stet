@@ -30,7 +30,16 @@ fn save_draft(caller: SignedIn<Text>, edit tx: Tx, id: Int) -> Verdict<Created<C
   :done(Created(find_view(edit tx, "draft_id = {id}") else panic("it was just saved")))
 }
 
-data ChannelView { id: Text, unit: Text, offset: F64, gain: F64, points: List<PointView> }
+data ChannelView {
+  id: Text,
+  unit: Text,
+  offset: F64,
+  gain: F64,
+  tolerance: F64?,
+  points: List<PointView>,
+}
+
+ChannelView is Json { writes_null = true }
 
 data CalibrationView is Json {
   id: Id<Calibrations>,
@@ -70,8 +79,14 @@ fn find_view(edit tx: Tx, condition: sql.Fragment<CalibrationRow>) -> Calibratio
     saved_at: found.saved_at,
     channels: found.calibration.layout.units.value.map((channel, unit) => {
       value = found.calibration.values.value.get(channel) else panic("a saved channel has a value")
-      points = fits.show_points(found.calibration.points_of(channel), value)
-      ChannelView { id: channel, unit, offset: value.offset, gain: value.gain, points }
+      ChannelView {
+        id: channel,
+        unit,
+        offset: value.offset,
+        gain: value.gain,
+        tolerance: found.calibration.tolerances.value.get(channel),
+        points: fits.show_points(found.calibration.points_of(channel), value),
+      }
     }),
   }
 }

@@ -109,5 +109,14 @@ pub Migrations is db.Schema {
       "add_calibration_points",
       "alter table calibration add column points text not null default '\{}'",
     ).block_rollback(),
+    db.step(
+      "add_calibration_tolerances",
+      "alter table calibration add column tolerances text not null default '\{}'",
+    ),
+    // An older build would save a draft without checking these.
+    db.step(
+      "add_draft_tolerances",
+      "alter table draft add column tolerances text not null default '\{}'",
+    ).block_rollback(),
   ]
 }

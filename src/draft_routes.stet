@@ -9,7 +9,7 @@ import server/row_ids { Id }
 import server/verbs { Verbs }
 import ./drafts { Draft }
 import ./entries { Entry, Points }
-import ./fits { PointView }
+import ./fits { PointView, Tolerance }
 import ./layouts { ChannelId, Move, Version }
 import ./records { Drafts, Serial }
 import ./refusals { Refusal, Verdict }
@@ -24,7 +24,15 @@ pub fn add_routes(edit router: http.Router<Text>) {
   router.change("POST /drafts/:id/rebase", rebase_draft)
 }
 
-data ChannelView { id: Text, unit: Text, offset: F64?, gain: F64?, points: List<PointView> }
+data ChannelView {
+  id: Text,
+  unit: Text,
+  offset: F64?,
+  gain: F64?,
+  tolerance: F64?,
+  points: List<PointView>,
+}
+
 ChannelView is Json { writes_null = true }
 
 data DraftView is Json {
@@ -53,8 +61,14 @@ fn show_draft(caller: SignedIn<Text>, edit tx: Tx, id: Int) -> DraftView {
     device_layout_version: found.device_layout_version,
     channels: found.draft.layout.units.value.map((channel, unit) => {
       value = found.draft.value_of(channel)
-      points = fits.show_points(found.draft.points_of(channel), value)
-      ChannelView { id: channel, unit, offset: value?.offset, gain: value?.gain, points }
+      ChannelView {
+        id: channel,
+        unit,
+        offset: value?.offset,
+        gain: value?.gain,
+        tolerance: found.draft.tolerance_of(channel),
+        points: fits.show_points(found.draft.points_of(channel), value),
+      }
     }),
   }
 }
@@ -92,20 +106,25 @@ fn start_draft(caller: SignedIn<Text>, edit tx: Tx, new: NewDraft) -> Created<Dr
   Created(show_draft(caller, edit tx, id))
 }
 
-data Entries is Json { layout_version: Version, values: Map<ChannelId, Entry?> }
+data Entries is Json {
+  layout_version: Version,
+  values: Map<ChannelId, Entry?> = Map(),
+  tolerances: Map<ChannelId, Tolerance?> = Map(),
+}
 
 fn enter_values(caller: SignedIn<Text>, edit tx: Tx, id: Int, take entries: Entries) -> DraftView {
   claim before records.update_work(_, _, _, changed, asked) {
     changed == id
-      and asked is :enter(seen, values)
+      and asked is :enter(seen, values, tolerances)
       and seen == entries.layout_version
       and identical(values, entries.values)
+      and identical(tolerances, entries.tolerances)
   }
 
   claim if succeeds { records.update_work returned _ }
   claim if fails { fails error.Error(sent) and records.is_true_error(sent) }
 
-  action = records.Action.enter(entries.layout_version, entries.values)
+  action = records.Action.enter(entries.layout_version, entries.values, entries.tolerances)
   records.update_draft(edit tx, caller, id, action) catch Refusal(_) { refusals.unexpected() }
   show_draft(caller, edit tx, id)
 }

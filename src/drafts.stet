@@ -3,20 +3,31 @@ import error
 import json
 import sql { Row }
 import ./entries { Entry, Points, max_points }
-import ./fits { Point, Value }
+import ./fits { Point, Tolerance, Value }
 import ./layouts { ChannelId, Layout, Move, Version }
 import ./refusals { Reason, Refusal }
 
 // `layout` is a copy of the one that the draft was made against. A channel that has no typed value
 // and no points isn't in `entries`.
-pub data Draft { owner_id: Text, layout: Layout, entries: json.AsText<Map<ChannelId, Entry>> }
+pub data Draft {
+  owner_id: Text,
+  layout: Layout,
+  entries: json.AsText<Map<ChannelId, Entry>>,
+  tolerances: json.AsText<Map<ChannelId, Tolerance>>,
+}
+
 pub Draft is Row { entries as "channel_values" }
 
 pub fn Draft.blank(owner_id: Str, layout: Layout) -> Draft {
-  Draft { owner_id, layout, entries: json.AsText(Map<ChannelId, Entry>()) }
+  Draft {
+    owner_id,
+    layout,
+    entries: json.AsText(Map<ChannelId, Entry>()),
+    tolerances: json.AsText(Map<ChannelId, Tolerance>()),
+  }
 }
 
-// The other claims see a draft's channels through these three, so they'd share a slip in them.
+// The other claims see a draft's channels through these four, so they'd share a slip in them.
 
 pub fn Draft.entry_of(self, channel: Str) -> read Entry? {
   claim identical(result, @entries.value.get(channel))
@@ -44,6 +55,12 @@ pub fn Draft.points_of(self, channel: Str) -> [Point] {
   if @entry_of(channel) is some(:measured(points)) { points } else { [] }
 }
 
+pub fn Draft.tolerance_of(self, channel: Str) -> Tolerance? {
+  claim identical(result, @tolerances.value.get(channel))
+
+  @tolerances.value.get(channel)
+}
+
 // ## Entering
 
 // Whether the draft has this channel, and it may be given this entry.
@@ -55,16 +72,24 @@ pub spec fn takes_entry(draft: Draft, channel: Str, entry: Entry?) -> Bool {
   }
 }
 
-// Sets each channel that `changes` names, or clears it if its entry is none. `seen` is the layout
-// version that the technician was looking at. If the draft has since been rebased at another bench,
-// their numbers may be in the wrong unit.
-pub fn Draft.enter(edit self, seen: Version, changes: Map<ChannelId, Entry?>) {
+// Sets each entry that `changes` names and each tolerance that `tolerances` does, or removes those
+// that are none. `seen` is the layout version that the technician was looking at. If the draft has
+// since been rebased at another bench, their numbers may be in the wrong unit.
+pub fn Draft.enter(
+  edit self,
+  seen: Version,
+  changes: Map<ChannelId, Entry?>,
+  tolerances: Map<ChannelId, Tolerance?>,
+) {
   claim succeeds
-    == (seen == @layout.version and every id, entry in changes { takes_entry(old self, id, entry) })
+    == (seen == @layout.version
+      and (every id, entry in changes { takes_entry(old self, id, entry) })
+      and every id, _ in tolerances { @layout.units.value.has(id) })
   claim if fails { identical(self, old self) }
   claim every id: ChannelId {
     if succeeds {
       identical(@entry_of(id), changes.get(id) else (old self).entry_of(id))
+        and identical(@tolerance_of(id), tolerances.get(id) else (old self).tolerance_of(id))
     }
   }
 
@@ -73,11 +98,19 @@ pub fn Draft.enter(edit self, seen: Version, changes: Map<ChannelId, Entry?>) {
   }
 
   for id, _ in changes { @check_channel(id) }
+  for id, _ in tolerances { @check_channel(id) }
   for id, entry in changes { @check_entry(id, entry) }
   for id, entry in changes {
     match entry {
       some(given) => @entries.value[id] = given
       none => _ = @entries.value.swap_remove(id)
+    }
+  }
+
+  for id, tolerance in tolerances {
+    match tolerance {
+      some(given) => @tolerances.value[id] = given
+      none => _ = @tolerances.value.swap_remove(id)
     }
   }
 }
@@ -104,12 +137,15 @@ pub fn Draft.add_points(edit self, seen: Version, added: Map<ChannelId, Points>)
       and every id, points in added { takes_points(old self, id, points) })
   claim if fails { identical(self, old self) }
   claim every id: ChannelId {
-    if succeeds { has_added(self, old self, id, added) }
+    if succeeds {
+      has_added(self, old self, id, added)
+        and identical(@tolerance_of(id), (old self).tolerance_of(id))
+    }
   }
 
   var changes = Map<ChannelId, Entry?>()
   for id, points in added { changes[id] = some(:measured(@points_of(id) + points)) }
-  @enter(seen, changes)
+  @enter(seen, changes, tolerances: Map())
 }
 
 fn Draft.check_channel(self, channel: Str) {
@@ -137,6 +173,16 @@ fn Draft.check_entry(self, channel: Str, entry: Entry?) {
 // Whether the channel is in both layouts, with the same unit.
 pub spec fn is_unchanged(channel: Str, from: Layout, to: Layout) -> Bool {
   from.units.value.has(channel) and from.units.value.get(channel) == to.units.value.get(channel)
+}
+
+// Whether the channel has the typed value or the points that it had, and the same tolerance.
+pub spec fn has_same(now: Draft, was: Draft, channel: Str) -> Bool {
+  identical(now.entry_of(channel), was.entry_of(channel))
+    and identical(now.tolerance_of(channel), was.tolerance_of(channel))
+}
+
+pub spec fn has_nothing(draft: Draft, channel: Str) -> Bool {
+  draft.entry_of(channel) is none and draft.tolerance_of(channel) is none
 }
 
 // Whether a reason tells the truth about what became of its channel, and about both units.
@@ -218,17 +264,15 @@ pub fn Draft.rebase(edit self, current: Layout, seen: Move?, drop: Set<ChannelId
   claim every id: ChannelId {
     if succeeds {
       if is_unchanged(id, old @layout, current) {
-        identical(@entry_of(id), (old self).entry_of(id))
+        has_same(self, old self, id)
       } else {
-        @entry_of(id) is none
+        has_nothing(self, id)
       }
     }
   }
 
   // No work is lost unless the technician named it.
-  claim every id, _ in (old @layout).units.value {
-    drop.has(id) or identical(@entry_of(id), (old self).entry_of(id))
-  }
+  claim every id, _ in (old @layout).units.value { drop.has(id) or has_same(self, old self, id) }
 
   (move, reasons) = (@move_to(current), @conflicts(current))
   if reasons.any(listed => seen != move or not drop.has(listed.channel)) {
@@ -236,9 +280,12 @@ pub fn Draft.rebase(edit self, current: Layout, seen: Move?, drop: Set<ChannelId
   }
 
   previous = replace(edit @layout, current)
-  @entries.value.retain(
-    (id, _) => previous.unit_of(id) is some(unit) and current.unit_of(id) == some(unit)
-  )
+  @entries.value.retain((id, _) => carries_over(id, previous, current))
+  @tolerances.value.retain((id, _) => carries_over(id, previous, current))
+}
+
+fn carries_over(channel: Str, from: Layout, to: Layout) -> Bool {
+  from.unit_of(channel) is some(unit) and to.unit_of(channel) == some(unit)
 }
 
 // ## Saving
@@ -249,6 +296,7 @@ pub data Calibration {
   layout: Layout,
   values: json.AsText<Map<ChannelId, Value>>,
   points: json.AsText<Map<ChannelId, Points>>,
+  tolerances: json.AsText<Map<ChannelId, Tolerance>>,
 }
 
 pub Calibration is Row { values as "channel_values" }
@@ -319,5 +367,6 @@ pub fn Draft.to_calibration(self, current: Layout) -> Calibration {
     layout: @layout,
     values: json.AsText(values),
     points: json.AsText(points),
+    tolerances: @tolerances,
   }
 }

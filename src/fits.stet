@@ -10,6 +10,9 @@ pub type Level = F64
 
 pub data Point is Json { reference: Level, reading: Level }
 
+// The largest error that a channel's points may have, in its unit.
+pub type Tolerance = F64 where it.is_finite() and it > 0.0, "must be a finite number above 0"
+
 // How far the point's corrected reading is from its reference.
 pub fn Value.error_at(self, point: Point) -> F64 {
   @gain * point.reading + @offset - point.reference

@@ -173,8 +173,8 @@ fn start_draft(client: TestClient) -> Text {
   "/drafts/{client.post("/drafts", `{"device":"DL-1"}`).int_at("id")}"
 }
 
-// Returns a reply's layout version and channels, like "1 a:mV=0.5/2 b:K=null/null". Any points
-// follow their channel's value, each as (reference,reading,error).
+// Returns a reply's layout version and channels, like "1 a:mV=0.5/2 b:K=null/null". A channel's
+// value is followed by any points, each as (reference,reading,error), and any tolerance, as ±1.
 fn sheet(reply: Reply) -> Text {
   var text = "{reply.int_at("layout_version")}"
   for index in 0..reply.int_at("channels.size") {
@@ -185,6 +185,9 @@ fn sheet(reply: Reply) -> Text {
       parts = ["reference", "reading", "error"].map(part => reply.json_at("{at}.points.{n}.{part}"))
       text.add("({parts.join(",")})")
     }
+
+    tolerance = reply.json_at("{at}.tolerance")
+    if tolerance != "null" { text.add("±{tolerance}") }
   }
 
   text
@@ -805,6 +808,83 @@ test "a draft and a calibration from before there were points keep their values"
     expect sheet(ann.get("/drafts/1")) == "1 a:mV=-0.5/1e+300 b:K=null/null"
     expect add_points(ann, "/drafts/1", 1, "b={three}").status() == 200
     expect sheet(save(ann, "/drafts/1")) == "1 a:mV=-0.5/1e+300 b:K={fit_of_three}"
+  })
+}
+
+// ## Tolerances
+
+// `tolerances` is like "a=0.5 b=null". Any `values` are sent with them.
+fn tolerate(
+  client: TestClient,
+  draft: Str,
+  version: Int,
+  tolerances: Str,
+  values: Str? = none,
+) -> Reply {
+  var body = "\{\"layout_version\":{version}"
+  if values is some(given) { body.add(",\"values\":{by_channel(given, entry_json)}") }
+  client.patch(draft, "{body},\"tolerances\":{by_channel(tolerances, number => copy number)}}")
+}
+
+test "a tolerance never makes an entry fail, and outlasts its channel being cleared" {
+  with_server(() => {
+    ann = add_technician("ann")
+    draft = draft_with(ann, "a:mV b:mV", "")
+    expect sheet(tolerate(ann, draft, 1, "a=0.5", "a={three}"))
+      == "1 a:mV={fit_of_three}±0.5 b:mV=null/null"
+    expect sheet(enter(ann, draft, 1, "a=(1,0)(5,2)(9,4)"))
+      == "1 a:mV=1/2(1,0,0)(5,2,0)(9,4,0)±0.5 b:mV=null/null"
+    expect sheet(enter(ann, draft, 1, "a=(1,0)")) == "1 a:mV=null/null(1,0,null)±0.5 b:mV=null/null"
+    expect blame(enter(ann, draft, 1, "a=1/2")) == "409 mixed_entry a"
+    expect sheet(enter(ann, draft, 1, "a=null")) == "1 a:mV=null/null±0.5 b:mV=null/null"
+    expect enter(ann, draft, 1, "a=1/2").status() == 200
+    expect blame(add_points(ann, draft, 1, "b=(1,0) a=(1,0)")) == "409 mixed_entry a"
+    expect sheet(ann.get(draft)) == "1 a:mV=1/2±0.5 b:mV=null/null"
+    expect sheet(tolerate(ann, draft, 1, "a=null b=5e-324")) == "1 a:mV=1/2 b:mV=null/null±5e-324"
+  })
+}
+
+test "values and tolerances that are sent together are taken or refused together" {
+  with_server(() => {
+    ann = add_technician("ann")
+    draft = draft_with(ann, "a:mV b:mV", "a=(1,0)")
+    before = ann.get(draft).body
+    expect blame(tolerate(ann, draft, 1, "b=1 zz=1", "b=1/2")) == "400 unknown_channel zz"
+    expect blame(tolerate(ann, draft, 1, "zz=null", "a=1/2")) == "400 unknown_channel zz"
+    expect blame(tolerate(ann, draft, 1, "b=1", "a=1/2")) == "409 mixed_entry a"
+    expect refusal(tolerate(ann, draft, 2, "b=1")) == "409 other_version"
+    for bad in ["0", "-0.0", "-1", "1e999", "1e-999", `"1"`] {
+      expect tolerate(ann, draft, 1, "b={bad}", "b=1/2").status() == 400
+    }
+
+    expect ann.patch(draft, `{"layout_version":1,"values":null}`).status() == 400
+    expect tolerate(add_technician("bob"), draft, 1, "b=1").status() == 404
+    expect ann.patch(draft, `{"layout_version":1}`).body == before
+  })
+}
+
+test "a rebase keeps the points and the tolerances of just the unchanged channels" {
+  with_server(() => {
+    ann = add_technician("ann")
+    draft = draft_with(ann, "a:mV b:mV c:mV", "a={three} c={three}")
+    _ = (tolerate(ann, draft, 1, "a=1 b=1 c=1"), report(ann, 2, "a:V b:mV c:mV d:mV"))
+    expect add_points(ann, draft, 1, "b=(1,0)").status() == 200
+
+    told = ann.post("{draft}/rebase", "\{}")
+    expect refusal(told) == "409 channels_changed" and listed_channels(told) == ["a"]
+    expect sheet(rebase(ann, draft, ["a"], 1, 2))
+      == "2 a:V=null/null b:mV=null/null(1,0,null)±1 c:mV={fit_of_three}±1 d:mV=null/null"
+    expect refusal(add_points(ann, draft, 1, "b=(5,2)")) == "409 other_version"
+  })
+}
+
+test "dropped points and tolerances don't return with their channel" {
+  with_server(() => {
+    ann = add_technician("ann")
+    draft = draft_with(ann, "a:mV", "a={three}")
+    _ = (tolerate(ann, draft, 1, "a=1"), report(ann, 2, ""), rebase(ann, draft, ["a"]))
+    _ = report(ann, 3, "a:mV")
+    expect sheet(rebase(ann, draft)) == "3 a:mV=null/null"
   })
 }
 
@@ -1695,6 +1775,7 @@ fn pry(client: TestClient, draft: Str) {
   for version in [1, 2] {
     for values in ["a=1/2", "z=1/2"] { _ = enter(client, draft, version, values) }
     for points in ["a=(1,0)", "b=(1,0)"] { _ = add_points(client, draft, version, points) }
+    _ = tolerate(client, draft, version, "a=1")
   }
 
   _ = (rebase(client, draft), rebase(client, draft, ["a"]))
@@ -1711,7 +1792,7 @@ test "no reply to anyone else depends on what's in a draft" {
     _ = worlds.secretly_either(
       owner: ann,
       outsiders: outsiders,
-      () => enter(ann, draft, 1, "a={three} b=5/6"),
+      () => tolerate(ann, draft, 1, "a=0.5", "a={three} b=5/6"),
       () => rebase(ann, draft, ["a"]),
     )
 
@@ -1948,7 +2029,7 @@ fn set_up_technician(name: Str) -> Customer {
   id = technician.post("/drafts", json.object().put("device", serial).finish()).int_at("id")
   _ = report(technician, 2, "a:mV b:K", serial)
   _ = add_points(technician, "/drafts/{id}", 1, "a=(1,0) b=(1,0)")
-  _ = enter(technician, "/drafts/{id}", 1, "a={three} b=null")
+  _ = tolerate(technician, "/drafts/{id}", 1, "a=1 b=2", "a={three} b=null")
 
   _ = correct(log_in("admin"), 1, 1, "a:mV")
   _ = technician.get("/drafts?after={technician.get("/drafts?limit=1").text_at("next")}")

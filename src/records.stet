@@ -10,6 +10,7 @@ import server/row_ids
 import server/tables
 import ./drafts { Calibration, Draft }
 import ./entries { Entry, Points }
+import ./fits { Tolerance }
 import ./layouts { Accepted, ChannelId, Known, Layout, Move, Version }
 import ./refusals { Refusal, Verdict }
 
@@ -105,7 +106,7 @@ pub fn report_layout(edit tx: Tx, serial: Serial, reported: Layout, replaces: Ve
 // What a technician has asked for. `seen` is the version or the move that they were looking at.
 pub type Action =
   | start
-  | enter(seen: Version, changes: Map<ChannelId, Entry?>)
+  | enter(seen: Version, changes: Map<ChannelId, Entry?>, tolerances: Map<ChannelId, Tolerance?>)
   | add_points(seen: Version, added: Map<ChannelId, Points>)
   | rebase(seen: Move?, drop: Set<ChannelId>)
   | save
@@ -136,7 +137,10 @@ fn keep_rules(edit work: Work, current: Layout, who: Str, action: Action) {
 
   // A new draft is blank, and has the device's current layout.
   claim if succeeds and (old work).draft is none and work.draft is some(new) {
-    action is :start and identical(new.layout, current) and new.entries.value.is_empty()
+    action is :start
+      and identical(new.layout, current)
+      and new.entries.value.is_empty()
+      and new.tolerances.value.is_empty()
   }
 
   // A rebase moves a draft to the current layout, and nothing else moves it.
@@ -153,7 +157,7 @@ fn keep_rules(edit work: Work, current: Layout, who: Str, action: Action) {
   claim every id: ChannelId {
     if succeeds and (old work).draft is some(was) and work.draft is some(now) {
       match action {
-        :enter(_, changes) => identical(now.entry_of(id), changes.get(id) else was.entry_of(id))
+        :enter(_, changes, _) => identical(now.entry_of(id), changes.get(id) else was.entry_of(id))
         :add_points(_, added) => drafts.has_added(now, was, id, added)
         :rebase(_, _) if not drafts.is_unchanged(id, was.layout, current) =>
           now.entry_of(id) is none
@@ -162,11 +166,22 @@ fn keep_rules(edit work: Work, current: Layout, who: Str, action: Action) {
     }
   }
 
-  // An entry is never carried to a layout where its channel is missing or has another unit.
+  // So is a tolerance, which nothing but a change to it or a rebase takes away.
+  claim every id: ChannelId {
+    if succeeds and (old work).draft is some(was) and work.draft is some(now) {
+      identical(now.tolerance_of(id), match action {
+        :enter(_, _, tolerances) => tolerances.get(id) else was.tolerance_of(id)
+        :rebase(_, _) if not drafts.is_unchanged(id, was.layout, current) => none
+        else => was.tolerance_of(id)
+      })
+    }
+  }
+
+  // None of those is ever carried to a layout where its channel is missing or has another unit.
   claim every id: ChannelId {
     if succeeds and (old work).draft is some(was) and work.draft is some(now) {
       identical(now.layout, was.layout)
-        or now.entry_of(id) is none
+        or drafts.has_nothing(now, id)
         or drafts.is_unchanged(id, was.layout, now.layout)
     }
   }
@@ -206,6 +221,7 @@ fn keep_rules(edit work: Work, current: Layout, who: Str, action: Action) {
       and saved.technician_id == who
       and identical(saved.layout, draft.layout)
       and drafts.has_channels_of(saved, draft)
+      and identical(saved.tolerances, draft.tolerances)
       and work.draft is none
   }
 
@@ -243,7 +259,7 @@ fn keep_rules(edit work: Work, current: Layout, who: Str, action: Action) {
   if draft.owner_id != who { fail error.not_found() }
   match action {
     :start => fail error.conflict("the draft has already been started")
-    :enter(seen, changes) => draft.enter(seen, changes)
+    :enter(seen, changes, tolerances) => draft.enter(seen, changes, tolerances)
     :add_points(seen, added) => draft.add_points(seen, added)
     :rebase(seen, drop) => draft.rebase(current, seen, drop)
     :save => {
@@ -260,8 +276,9 @@ spec fn is_valid(work: Work, current: Layout, who: Str, action: Action) -> Bool 
   units = draft.layout.units.value
   draft.owner_id == who and match action {
     :start => false
-    :enter(seen, changes) => seen == draft.layout.version
-      and every id, entry in changes { drafts.takes_entry(draft, id, entry) }
+    :enter(seen, changes, tolerances) => seen == draft.layout.version
+      and (every id, entry in changes { drafts.takes_entry(draft, id, entry) })
+      and every id, _ in tolerances { units.has(id) }
     :add_points(seen, added) => seen == draft.layout.version
       and every id, points in added { drafts.takes_points(draft, id, points) }
     :rebase(seen, drop) => every id, _ in units {
