@@ -5,7 +5,7 @@ import sql { Row }
 import ./entries { Entry, Points, max_points }
 import ./fits { Point, Tolerance, Value }
 import ./layouts { ChannelId, Layout, Move, Version }
-import ./refusals { Reason, Refusal }
+import ./refusals { Reason, Refusal, Trouble }
 
 // `layout` is a copy of the one that the draft was made against. A channel that has no typed value
 // and no points isn't in `entries`.
@@ -192,7 +192,7 @@ pub spec fn is_true_conflict(listed: Reason, from: Layout, to: Layout) -> Bool {
     and match listed.reason {
       :removed => listed.new_unit is none
       :unit_changed => listed.new_unit is some(new_unit) and new_unit != listed.unit
-      :blank => false
+      :blank | :too_few_points | :out_of_tolerance => false
     }
 }
 
@@ -330,10 +330,44 @@ pub spec fn lists_blanks(reasons: [Reason], draft: Draft) -> Bool {
     }
 }
 
-// A stale draft is told to rebase, and what that will cost, even if it has blank channels too.
+pub spec fn is_complete(draft: Draft) -> Bool {
+  every id, _ in draft.layout.units.value { draft.value_of(id) is not none }
+}
+
+// Why the channel fails its tolerance, if it has one and a value.
+pub spec fn failure_of(draft: Draft, channel: Str) -> Trouble? {
+  tolerance = draft.tolerance_of(channel) else return none
+  value = draft.value_of(channel) else return none
+  value.verify(draft.points_of(channel), tolerance)
+}
+
+pub spec fn is_verified(draft: Draft) -> Bool {
+  every id, _ in draft.layout.units.value { failure_of(draft, id) is none }
+}
+
+// Whether the reasons are just the channels that fail their tolerances, each with why and its unit.
+pub spec fn lists_failures(reasons: [Reason], draft: Draft) -> Bool {
+  names_each_once(reasons)
+    and (every listed in reasons {
+      failure_of(draft, listed.channel) == some(listed.reason)
+        and draft.layout.units.value.get(listed.channel) == some(listed.unit)
+        and listed.new_unit is none
+    })
+    and every id, _ in draft.layout.units.value {
+      failure_of(draft, id) is none or reasons.any(listed => listed.channel == id)
+    }
+}
+
+// A stale draft is told to rebase, and what that will cost, even if it has blank channels too. Only
+// one that's current and complete is told of its tolerances.
 pub spec fn explains_unsaved(refusal: Refusal, draft: Draft, current: Layout) -> Bool {
   if draft.layout == current {
-    refusal.code == :incomplete and lists_blanks(refusal.reasons, draft) and refusal.move is none
+    refusal.move is none
+      and if is_complete(draft) {
+        refusal.code == :not_verified and lists_failures(refusal.reasons, draft)
+      } else {
+        refusal.code == :incomplete and lists_blanks(refusal.reasons, draft)
+      }
   } else {
     refusal.code == :stale_layout
       and lists_conflicts(refusal.reasons, draft.layout, current)
@@ -342,8 +376,7 @@ pub spec fn explains_unsaved(refusal: Refusal, draft: Draft, current: Layout) ->
 }
 
 pub fn Draft.to_calibration(self, current: Layout) -> Calibration {
-  claim succeeds
-    == (@layout == current and every id, _ in current.units.value { @value_of(id) is not none })
+  claim succeeds == (@layout == current and is_complete(self) and is_verified(self))
   claim if fails {
     fails Refusal(refusal) and explains_unsaved(refusal, self, current)
   }
@@ -352,16 +385,24 @@ pub fn Draft.to_calibration(self, current: Layout) -> Calibration {
     fail Refusal { code: :stale_layout, reasons: @conflicts(current), move: @move_to(current) }
   }
 
-  var values = Map<ChannelId, Value>(), points = Map<ChannelId, Points>(), blanks = List<Reason>()
+  var values = Map<ChannelId, Value>(), points = Map<ChannelId, Points>()
+  var blanks = List<Reason>(), failures = List<Reason>()
   for channel, unit in @layout.units.value {
+    value = @value_of(channel) else {
+      blanks.push(Reason { channel, reason: :blank, unit })
+      continue
+    }
+
+    values[channel] = value
     if @entry_of(channel) is some(:measured(measured)) { points[channel] = measured }
-    match @value_of(channel) {
-      some(value) => values[channel] = value
-      none => blanks.push(Reason { channel, reason: :blank, unit })
+    if @tolerance_of(channel) is some(tolerance)
+        and value.verify(@points_of(channel), tolerance) is some(reason) {
+      failures.push(Reason { channel, reason, unit })
     }
   }
 
   if not blanks.is_empty() { fail Refusal { code: :incomplete, reasons: blanks } }
+  if not failures.is_empty() { fail Refusal { code: :not_verified, reasons: failures } }
   Calibration {
     technician_id: @owner_id,
     layout: @layout,

@@ -1,6 +1,7 @@
-// The offset and gain that best fit a channel's measured points.
+// The offset and gain that best fit a channel's measured points, and whether they're close enough.
 import big { Integer }
 import json { Json }
+import ./refusals { Trouble }
 
 pub type Finite = F64 where it.is_finite()
 pub data Value is Json { offset: Finite, gain: Finite }
@@ -68,4 +69,43 @@ fn least_squares(points: [Point]) -> Value {
 
 fn quotient(dividend: Integer, divisor: Integer) -> Finite {
   dividend.divide_to_float(divisor) else panic("different readings give a finite line")
+}
+
+// ## Tolerances
+
+pub spec fn has_three_readings(points: [Point]) -> Bool {
+  any p in points {
+    any q in points {
+      any r in points {
+        p.reading != q.reading and p.reading != r.reading and q.reading != r.reading
+      }
+    }
+  }
+}
+
+pub spec fn is_within(value: Value, points: [Point], tolerance: Tolerance) -> Bool {
+  every point in points {
+    (value.gain * point.reading + value.offset - point.reference).abs() <= tolerance
+  }
+}
+
+// Why a channel with this value and these points fails its tolerance, or none if it passes.
+pub fn Value.verify(self, points: [Point], tolerance: Tolerance) -> Trouble? {
+  claim result
+    == if not has_three_readings(points) {
+      some(:too_few_points)
+    } else if not is_within(self, points, tolerance) {
+      some(:out_of_tolerance)
+    } else {
+      none
+    }
+
+  // A line always fits two readings.
+  first = points.first() else return :too_few_points
+  second = points.first_where(point => point.reading != first.reading) else return :too_few_points
+  if points.all(point => point.reading == first.reading or point.reading == second.reading) {
+    return :too_few_points
+  }
+
+  if points.all(point => @error_at(point).abs() <= tolerance) { none } else { :out_of_tolerance }
 }

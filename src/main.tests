@@ -888,6 +888,44 @@ test "dropped points and tolerances don't return with their channel" {
   })
 }
 
+test "a complete draft is saved only once every channel passes its tolerance" {
+  with_server(() => {
+    ann = add_technician("ann")
+    values = "d={three} c=(0,0)(1,1)(1,1) b=1/2 a={three}"
+    draft = draft_with(ann, "a:mV b:mV c:mV d:mV e:mV", values)
+    _ = tolerate(ann, draft, 1, "c=1 b=1 a=0.5")
+    expect refusal(save(ann, draft)) == "409 incomplete"
+      and listed_channels(save(ann, draft)) == ["e"]
+
+    before = enter(ann, draft, 1, "e=3/4").body
+    reasons = [
+      `{"channel":"a","reason":"out_of_tolerance","unit":"mV"}`,
+      `{"channel":"b","reason":"too_few_points","unit":"mV"}`,
+      `{"channel":"c","reason":"too_few_points","unit":"mV"}`,
+    ]
+
+    reply = save(ann, draft)
+    expect refusal(reply) == "409 not_verified" and not reply.contains("layout_version")
+    expect reply.json_at("reasons") == "[{reasons.join(",")}]"
+    expect count_saved(ann) == 0 and ann.get(draft).body == before
+
+    _ = ann.patch(draft, `{"layout_version":1,"tolerances":{"a":1,"b":null,"c":null}}`)
+    expect sheet(save(ann, draft))
+      == "1 a:mV={fit_of_three}±1 b:mV=1/2 c:mV=0/1(0,0,0)(1,1,0)(1,1,0) d:mV={fit_of_three} e:mV=3/4"
+  })
+}
+
+test "a stale draft is told to rebase before it's told of its tolerances" {
+  with_server(() => {
+    ann = add_technician("ann")
+    draft = draft_with(ann, "a:mV b:mV", "a=1/2 b=1/2")
+    _ = (tolerate(ann, draft, 1, "a=1 b=1"), report(ann, 2, "b:mV a:mV"))
+    expect refusal(save(ann, draft)) == "409 stale_layout"
+    _ = rebase(ann, draft)
+    expect listed_channels(save(ann, draft)) == ["b", "a"]
+  })
+}
+
 // ## Corrections
 
 fn correct(
@@ -1408,6 +1446,31 @@ test "of two benches that add a channel's last point at once, only one does" {
 
     expect statuses.sorted() == [200, 400]
     expect benches[0].get(draft).int_at("channels.0.points.size") == 25
+  })
+}
+
+test "a save that races a bad point or a tighter tolerance either comes first or is refused" {
+  is_point = each(false, true)
+  with_server(() => {
+    (first_bench, second_bench) = (add_technician("ann"), log_in("ann"))
+    draft = draft_with(first_bench, "a:mV", "a={three}")
+    _ = tolerate(first_bench, draft, 1, "a=1")
+    (saved, changed) = simulate(only: [], () => {
+      tasks.all(
+        () => save(first_bench, draft),
+        () => if is_point {
+          add_points(second_bench, draft, 1, "a=(1001,1)")
+        } else {
+          tolerate(second_bench, draft, 1, "a=0.5")
+        },
+      )
+    })
+
+    if saved.status() == 201 {
+      expect changed.status() == 404 and sheet(saved) == "1 a:mV={fit_of_three}±1"
+    } else {
+      expect changed.status() == 200 and refusal(saved) == "409 not_verified"
+    }
   })
 }
 

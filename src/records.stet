@@ -225,6 +225,23 @@ fn keep_rules(edit work: Work, current: Layout, who: Str, action: Action) {
       and work.draft is none
   }
 
+  // No calibration has a channel that fails its tolerance, by the numbers that it stores.
+  claim if succeeds and (old work).calibration is none and work.calibration is some(saved) {
+    every id, value in saved.values.value {
+      if saved.tolerances.value.get(id) is some(tolerance) {
+        fits.has_three_readings(saved.points_of(id))
+          and fits.is_within(value, saved.points_of(id), tolerance)
+      }
+    }
+  }
+
+  // Nor does it have a value that its own points don't give.
+  claim if succeeds and (old work).calibration is none and work.calibration is some(saved) {
+    every id, points in saved.points.value {
+      identical(saved.values.value.get(id), fits.best_fit(points))
+    }
+  }
+
   // A saved calibration is final.
   claim if succeeds and (old work).calibration is not none {
     identical(work.calibration, (old work).calibration)
@@ -285,8 +302,7 @@ spec fn is_valid(work: Work, current: Layout, who: Str, action: Action) -> Bool 
       drafts.is_unchanged(id, draft.layout, current)
         or (drop.has(id) and layouts.is_move(seen, draft.layout, current))
     }
-    :save => draft.layout == current
-      and every id, _ in current.units.value { draft.value_of(id) is not none }
+    :save => draft.layout == current and drafts.is_complete(draft) and drafts.is_verified(draft)
     :discard => true
   }
 }

@@ -4,7 +4,7 @@ import server/http { Response }
 import server/row_ids
 import ./layouts { ChannelId, Move, Unit }
 
-pub type Trouble = removed | unit_changed | blank
+pub type Trouble = removed | unit_changed | blank | too_few_points | out_of_tolerance
 
 // `unit` is the channel's in the draft, and `new_unit` is the device's, if it has changed.
 pub data Reason is Json { channel: ChannelId, reason: Trouble, unit: Unit, new_unit: Unit? = none }
@@ -13,6 +13,7 @@ pub table Code     | message: Str {
   channels_changed | "channels were removed or changed units, so name each in drop, or discard the draft"
   stale_layout     | "the device has another layout now, so rebase the draft first"
   incomplete       | "some channels have no value"
+  not_verified     | "some channels fail their tolerances"
 }
 
 // If the draft is stale, `move` is the one that the reasons are about.
