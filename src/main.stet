@@ -58,8 +58,14 @@ claim never uses members.remove_account
 fn add_routes(edit router: http.Router<Text>) {
   technicians.add_routes(edit router)
   device_routes.add_routes(edit router)
-  draft_routes.add_routes(edit router)
-  calibration_routes.add_routes(edit router)
+
+  // The largest draft has 102,400 points. Reading, fitting and writing those can take more than the
+  // usual 250 ms.
+  router.with(http.Options { cpu: 2s }, group => {
+    draft_routes.add_routes(edit group)
+    calibration_routes.add_routes(edit group)
+  })
+
   router.health("/healthz", () => true)
 }
 

@@ -3,15 +3,19 @@
 # program's path in PROGRAM, a free port in PORT and an empty database in DATABASE_URL.
 import http.client
 import json
+import math
 import os
+import random
 import socket
 import subprocess
 import time
 from concurrent.futures import ThreadPoolExecutor
 from datetime import datetime
+from fractions import Fraction
 
 PORTS = [int(os.environ["PORT"]), int(os.environ["PORT"]) + 1]
 MAX_CHANNELS = 4096
+MAX_POINTS = 25
 ADMIN = {"name": "admin", "password": "secret of admin"}
 ANN = {"name": "ann", "password": "secret of ann"}
 servers = []
@@ -38,6 +42,11 @@ def stop_all():
         server.wait()
 
 
+def read_int(digits):
+    """A large double is written with no point, and its digits stand for the nearest one."""
+    return int(digits) if len(digits) < 16 else float(digits)
+
+
 class Bench:
     """A session with one copy of the server."""
 
@@ -52,7 +61,7 @@ class Bench:
         response = connection.getresponse()
         text = response.read()
         connection.close()
-        return response.status, json.loads(text) if text else None
+        return response.status, json.loads(text, parse_int=read_int) if text else None
 
     def expect(self, wanted, method, path, body=None):
         status, reply = self.call(method, path, body)
@@ -75,6 +84,24 @@ def values_in(reply):
 
 def time_of(calibration):
     return datetime.fromisoformat(calibration["saved_at"])
+
+
+def exact_fit(points):
+    """The least-squares offset and gain, worked out in fractions and then rounded."""
+    xs, ys = ([Fraction(point[part]) for point in points] for part in ["reading", "reference"])
+    mean_x, mean_y = sum(xs) / len(xs), sum(ys) / len(ys)
+    gain = sum((x - mean_x) * (y - mean_y) for x, y in zip(xs, ys)) / sum((x - mean_x) ** 2 for x in xs)
+    return float(mean_y - gain * mean_x), float(gain)
+
+
+def check_measured(channel, points):
+    offset, gain = exact_fit(points)
+    shown = [{**point, "error": gain * point["reading"] + offset - point["reference"]} for point in points]
+    assert (channel["offset"], channel["gain"], channel["points"]) == (offset, gain, shown), channel
+
+
+def any_level(rng):
+    return rng.choice([-1, 1]) * 10 ** rng.uniform(-29.9, 29.9)
 
 
 def largest_draft_outlasts_a_kill():
@@ -109,6 +136,55 @@ def largest_draft_outlasts_a_kill():
     saved = second.expect(201, "POST", draft + "/save")
     assert values_in(saved) == values
     assert second.expect(200, "GET", "/calibrations/%d" % saved["id"]) == saved
+
+
+def fits_are_exact_for_close_readings_of_any_size():
+    rng, bench, points = random.Random(1), Bench(PORTS[0], ANN), {}
+    for n in range(500):
+        reading, reference = any_level(rng), any_level(rng)
+        steps = rng.sample(range(2 ** rng.randint(5, 40)), rng.randint(2, MAX_POINTS))
+        points[str(n)] = [
+            {
+                "reference": reference + (step + rng.randint(-2, 2)) * math.ulp(reference),
+                "reading": reading + step * math.ulp(reading),
+            }
+            for step in steps
+        ]
+
+    bench.expect(204, "PUT", "/devices/close/layout", layout(1, {id: "Hz" for id in points}))
+    draft = bench.start_draft("close", 1, {id: {"points": points[id]} for id in points})
+    for channel in bench.expect(201, "POST", draft + "/save")["channels"]:
+        check_measured(channel, points[channel["id"]])
+
+
+def largest_measured_draft_is_rebased_and_saved():
+    rng, bench, path = random.Random(2), Bench(PORTS[0], ANN), "/devices/measured/layout"
+    units = {"%04d" % n + '"' * 60: "\x01" * 32 for n in range(MAX_CHANNELS)}  # JSON escapes these.
+    ids = list(units)
+    points = {id: [{"reference": any_level(rng), "reading": any_level(rng)} for _ in range(MAX_POINTS)] for id in ids}
+    bench.expect(204, "PUT", path, layout(1, units))
+    draft = bench.start_draft("measured", 1, {})
+
+    # It takes several bodies to fill.
+    for start in range(0, MAX_CHANNELS, 900):
+        batch = {id: points[id] for id in ids[start : start + 900]}
+        bench.expect(200, "POST", draft + "/points", {"layout_version": 1, "points": batch})
+
+    too_many = {"layout_version": 1, "points": {ids[0]: [{"reference": 0, "reading": 0}] * 60_000}}
+    assert bench.expect(400, "POST", draft + "/points", too_many)["code"] == "too_many_points"
+    replaced = {id: {"points": points[id]} for id in ids[:600]}
+    bench.expect(200, "PATCH", draft, {"layout_version": 1, "values": replaced, "tolerances": dict.fromkeys(ids, 1e-300)})
+    assert [reason["channel"] for reason in bench.expect(409, "POST", draft + "/save")["reasons"]] == ids
+
+    bench.expect(204, "PUT", path, layout(2, units))
+    bench.expect(200, "POST", draft + "/rebase", {})
+    bench.expect(200, "PATCH", draft, {"layout_version": 2, "tolerances": dict.fromkeys(ids, 1e300)})
+    channels = bench.expect(200, "GET", draft)["channels"]
+    saved = bench.expect(201, "POST", draft + "/save")
+    assert saved["channels"] == channels and bench.expect(200, "GET", "/calibrations/%d" % saved["id"]) == saved
+    assert [(channel["id"], channel["tolerance"]) for channel in channels] == [(id, 1e300) for id in ids]
+    for channel in channels:
+        check_measured(channel, points[channel["id"]])
 
 
 def largest_correction_is_taken():
@@ -204,6 +280,8 @@ try:
     start(PORTS[0])
     Bench(PORTS[0], ADMIN).expect(201, "POST", "/technicians", ANN)
     largest_draft_outlasts_a_kill()
+    fits_are_exact_for_close_readings_of_any_size()
+    largest_measured_draft_is_rebased_and_saved()
     largest_correction_is_taken()
     a_reply_too_large_to_keep_is_still_done_once()
     saves_race_reports_across_copies()
