@@ -1887,6 +1887,11 @@ type Person = ann | bo
 // Which of a rebase's versions is out of date, if either is.
 type Outdated = neither | from | to
 
+// There are few levels, so readings often repeat, and errors fall on both sides of a tolerance.
+type Notch = Int where 0 <= it <= 3
+data ModelPoint { reference: Notch, reading: Notch }
+type ModelPoints = List<ModelPoint> where 1 <= it.size <= 15
+
 // `pick` chooses among the open drafts. A step is its owner's, unless it pries. A correction's
 // chooses among the accepted versions, and it has that version's own channels unless it gives
 // `units`.
@@ -1896,6 +1901,9 @@ type Step =
   | start(by: Person)
   | fill(pick: u8)
   | blank(pick: u8, channel: Channel)
+  | retype(pick: u8, channel: Channel)
+  | measure(pick: u8, channel: Channel, points: ModelPoints, replaces: Bool)
+  | tolerate(pick: u8, channel: Channel, halves: Notch)
   | rebase(pick: u8, keep: Channel?, outdated: Outdated)
   | save(pick: u8)
   | discard(pick: u8)
@@ -1904,13 +1912,49 @@ type Step =
 
 type Steps = List<Step> where it.size <= 24
 
-data ModelLine { channel: Channel, unit: Wiring, value: Text = "null/null" }
+data ModelLine {
+  channel: Channel,
+  unit: Wiring,
+  typed: Text? = none,
+  points: List<ModelPoint> = [],
+  tolerance: F64? = none,
+}
+
 data ModelSheet { version: Int, lines: List<ModelLine> }
 data ModelDraft { path: Text, owner: Person, sheet: ModelSheet, is_open: Bool = true }
 
-fn ModelSheet.text(self) -> Text {
-  "{@version}" + @lines.map(line => " {line.channel.name}:{line.unit.name}={line.value}").join("")
+fn ModelLine.count_readings(self) -> Int { Set.of(@points.map(point => point.reading)).size }
+
+// Returns the offset and the gain. Each point's distance from the mean is multiplied by the number
+// of points, so all the sums are whole.
+fn ModelLine.fit(self) -> (F64, F64)? {
+  if @count_readings() < 2 { return none }
+  (n, xs, ys) = (@points.size, @points.sum(p => p.reading), @points.sum(p => p.reference))
+  rise = @points.sum(p => (n * p.reading - xs) * (n * p.reference - ys))
+  run = @points.sum(p => (n * p.reading - xs) * (n * p.reading - xs))
+  (F64(ys * run - xs * rise) / F64(n * run), F64(rise) / F64(run))
 }
+
+fn ModelLine.error_of(self, point: ModelPoint) -> F64? {
+  (offset, gain) = try @fit()
+  gain * F64(point.reading) + offset - F64(point.reference)
+}
+
+// Returns why a line that has a value isn't verified, if it isn't.
+fn ModelLine.failure(self) -> Text? {
+  tolerance = try @tolerance
+  if @count_readings() < 3 { return "too_few_points" }
+  errors = @points.filter_map(point => @error_of(point))
+  if errors.any(error => error.abs() > tolerance) { "out_of_tolerance" } else { none }
+}
+
+fn ModelLine.text(self) -> Text {
+  value = @typed else @fit().map(((offset, gain)) => "{offset}/{gain}") else "null/null"
+  points = @points.map(p => "({p.reference},{p.reading},{json.encode(@error_of(p))})").join("")
+  " {@channel.name}:{@unit.name}={value}{points}" + (@tolerance.map(size => "±{size}") else "")
+}
+
+fn ModelSheet.text(self) -> Text { "{@version}" + @lines.map(line => line.text()).join("") }
 
 fn ModelSheet.line_like(self, other: ModelLine) -> ModelLine? {
   copy @lines.first_where(line => line.channel == other.channel and line.unit == other.unit)
@@ -1948,6 +1992,44 @@ fn listed_channels(reply: Reply) -> List<Text> {
   List.filled_by(reply.int_at("reasons.size"), n => reply.text_at("reasons.{n}.channel"))
 }
 
+fn send_for_channel(owner: TestClient, draft: ModelDraft, id: Str, step: Step) -> Reply {
+  (path, version) = (draft.path, draft.sheet.version)
+  match step {
+    :retype(_, _) => enter(owner, path, version, "{id}=-1/-2")
+    :measure(_, _, points, replaces) => {
+      given = "{id}=" + points.map(point => "({point.reference},{point.reading})").join("")
+      if replaces {
+        enter(owner, path, version, given)
+      } else {
+        add_points(owner, path, version, given)
+      }
+    }
+    :tolerate(_, _, 0) => tolerate(owner, path, version, "{id}=null")
+    :tolerate(_, _, halves) => tolerate(owner, path, version, "{id}={F64(halves) / 2.0}")
+    else => enter(owner, path, version, "{id}=null")
+  }
+}
+
+// Follows a step that names this line's channel, or returns the refusal that it should get.
+fn ModelLine.follow(edit self, step: Step) -> Text? {
+  match step {
+    :retype(_, _) => {
+      if not @points.is_empty() { return "409 mixed_entry" }
+      @typed = "-1/-2"
+    }
+    :measure(_, _, points, replaces) => {
+      if @typed is not none { return "409 mixed_entry" }
+      all = if replaces { points } else { @points + points }
+      if all.size > 25 { return "400 too_many_points" }
+      @points = all
+    }
+    :tolerate(_, _, halves) => @tolerance = if halves == 0 { none } else { F64(halves) / 2.0 }
+    else => (@typed, @points) = (none, [])
+  }
+
+  none
+}
+
 // Takes one of the steps that name a draft. `device` is its current layout, as a blank sheet.
 fn take_step(
   owner: TestClient,
@@ -1958,18 +2040,34 @@ fn take_step(
 ) {
   was = copy draft.sheet
   lost = was.lines.filter(line => device.line_like(line) is none).map(line => line.channel)
-  blanks = was.lines.filter(line => line.value == "null/null").map(line => line.channel)
+  blanks =
+    was.lines.filter(line => line.typed is none and line.fit() is none).map(line => line.channel)
   match step {
     :fill(_) => {
-      for edit line in draft.sheet.lines { line.value = "{number}/{Int(line.channel)}" }
-      values = draft.sheet.lines.map(line => "{line.channel.name}={line.value}").join(" ")
+      var values = ""
+      for edit line in draft.sheet.lines {
+        if not line.points.is_empty() { continue }
+        line.typed = "{number}/{Int(line.channel)}"
+        values.add(" {line.channel.name}={number}/{Int(line.channel)}")
+      }
+
       expect enter(owner, draft.path, was.version, values).status() == 200
     }
-    :blank(_, channel) => {
-      status = enter(owner, draft.path, was.version, "{channel.name}=null").status()
-      expect status == if was.lines.any(line => line.channel == channel) { 200 } else { 400 }
-      for edit line in draft.sheet.lines {
-        if line.channel == channel { line.value = "null/null" }
+    :blank(_, channel)
+        | :retype(_, channel)
+        | :measure(_, channel, _, _)
+        | :tolerate(_, channel, _) => {
+      reply = send_for_channel(owner, draft, channel.name, step)
+      wanted = if edit draft.sheet.lines.first_where(line => line.channel == channel)
+          is some(line) {
+        line.follow(step)
+      } else {
+        some("400 unknown_channel")
+      }
+
+      match wanted {
+        some(refused) => expect blame(reply) == "{refused} {channel.name}"
+        none => expect sheet(reply) == draft.sheet.text()
       }
     }
     :rebase(_, keep, outdated) => {
@@ -1998,6 +2096,14 @@ fn take_step(
         expect move_in(reply) == (was.version, device.version)
       } else if not blanks.is_empty() {
         expect refusal(reply) == "409 incomplete" and listed_channels(reply) == names(blanks)
+      } else if was.lines.any(line => line.failure() is not none) {
+        reasons = was.lines.filter_map(line => {
+          reason = json.object().put("channel", line.channel.name).put("reason", try line.failure())
+          reason.put("unit", line.unit.name).finish()
+        })
+
+        expect refusal(reply) == "409 not_verified"
+        expect reply.json_at("reasons") == "[{reasons.join(",")}]"
       } else {
         expect sheet(reply) == was.text() and reply.text_at("technician") == draft.owner.name
         draft.is_open = false
@@ -2012,7 +2118,7 @@ fn take_step(
 
 fn names(channels: [Channel]) -> List<Text> { channels.map(channel => copy channel.name) }
 
-test "the server agrees with a plain model" (steps: Steps) {
+test "the server agrees with a plain model" (steps: Steps, points: ModelPoints, halves: Notch) {
   set_time_limit(5m)
   with_server(() => {
     var clients = [add_technician("ann"), add_technician("bo")]
@@ -2021,7 +2127,16 @@ test "the server agrees with a plain model" (steps: Steps) {
     var accepted = List<ModelSheet>()
     var open = List<ModelDraft>()
     var saved = List<Text>()
-    first: List<Step> = [:report([:volt, :volt, :absent]), :start(:ann), :fill(0)]
+    first: List<Step> = [
+      :report([:volt, :volt, :absent]),
+      :start(:ann),
+      :fill(0),
+      :start(:ann),
+      :measure(1, :a, points, false),
+      :tolerate(1, :a, halves),
+      :fill(1),
+    ]
+
     for number, step in first + steps {
       match step {
         :report(units) => {
@@ -2050,6 +2165,9 @@ test "the server agrees with a plain model" (steps: Steps) {
         }
         :fill(pick)
           | :blank(pick, _)
+          | :retype(pick, _)
+          | :measure(pick, _, _, _)
+          | :tolerate(pick, _, _)
           | :rebase(pick, _, _)
           | :save(pick)
           | :discard(pick) => if not open.is_empty() {
