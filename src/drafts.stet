@@ -100,17 +100,19 @@ pub fn Draft.enter(
   for id, _ in changes { @check_channel(id) }
   for id, _ in tolerances { @check_channel(id) }
   for id, entry in changes { @check_entry(id, entry) }
-  for id, entry in changes {
-    match entry {
-      some(given) => @entries.value[id] = given
-      none => _ = @entries.value.swap_remove(id)
-    }
+  apply(edit @entries.value, changes)
+  apply(edit @tolerances.value, tolerances)
+}
+
+fn apply<V: Copy + Owned>(edit held: Map<ChannelId, V>, changes: Map<ChannelId, V?>) {
+  claim every id: ChannelId {
+    identical(held.get(id), changes.get(id) else (old held).get(id))
   }
 
-  for id, tolerance in tolerances {
-    match tolerance {
-      some(given) => @tolerances.value[id] = given
-      none => _ = @tolerances.value.swap_remove(id)
+  for id, change in changes {
+    match change {
+      some(given) => held[id] = given
+      none => _ = held.swap_remove(id)
     }
   }
 }
@@ -143,9 +145,19 @@ pub fn Draft.add_points(edit self, seen: Version, added: Map<ChannelId, Points>)
     }
   }
 
+  @enter(seen, @entries_with(added), tolerances: Map())
+}
+
+// The entry that each channel in `added` would have, with those points after its own.
+fn Draft.entries_with(self, added: Map<ChannelId, Points>) -> Map<ChannelId, Entry?> {
+  claim every id, _ in result { added.has(id) }
+  claim every id, points in added {
+    result.get(id) is some(some(:measured(all))) and identical(all[..], @points_of(id) + points)
+  }
+
   var changes = Map<ChannelId, Entry?>()
   for id, points in added { changes[id] = some(:measured(@points_of(id) + points)) }
-  @enter(seen, changes, tolerances: Map())
+  changes
 }
 
 fn Draft.check_channel(self, channel: Str) {
@@ -345,14 +357,16 @@ pub spec fn is_verified(draft: Draft) -> Bool {
   every id, _ in draft.layout.units.value { failure_of(draft, id) is none }
 }
 
+pub spec fn is_true_failure(listed: Reason, draft: Draft) -> Bool {
+  failure_of(draft, listed.channel) == some(listed.reason)
+    and draft.layout.units.value.get(listed.channel) == some(listed.unit)
+    and listed.new_unit is none
+}
+
 // Whether the reasons are just the channels that fail their tolerances, each with why and its unit.
 pub spec fn lists_failures(reasons: [Reason], draft: Draft) -> Bool {
   names_each_once(reasons)
-    and (every listed in reasons {
-      failure_of(draft, listed.channel) == some(listed.reason)
-        and draft.layout.units.value.get(listed.channel) == some(listed.unit)
-        and listed.new_unit is none
-    })
+    and (every listed in reasons { is_true_failure(listed, draft) })
     and every id, _ in draft.layout.units.value {
       failure_of(draft, id) is none or reasons.any(listed => listed.channel == id)
     }
@@ -377,6 +391,7 @@ pub spec fn explains_unsaved(refusal: Refusal, draft: Draft, current: Layout) ->
 
 pub fn Draft.to_calibration(self, current: Layout) -> Calibration {
   claim succeeds == (@layout == current and is_complete(self) and is_verified(self))
+  claim if succeeds { has_channels_of(result, self) }
   claim if fails {
     fails Refusal(refusal) and explains_unsaved(refusal, self, current)
   }
@@ -385,29 +400,100 @@ pub fn Draft.to_calibration(self, current: Layout) -> Calibration {
     fail Refusal { code: :stale_layout, reasons: @conflicts(current), move: @move_to(current) }
   }
 
-  var values = Map<ChannelId, Value>(), points = Map<ChannelId, Points>()
-  var blanks = List<Reason>(), failures = List<Reason>()
-  for channel, unit in @layout.units.value {
-    value = @value_of(channel) else {
-      blanks.push(Reason { channel, reason: :blank, unit })
-      continue
-    }
-
-    values[channel] = value
-    if @entry_of(channel) is some(:measured(measured)) { points[channel] = measured }
-    if @tolerance_of(channel) is some(tolerance)
-        and value.verify(@points_of(channel), tolerance) is some(reason) {
-      failures.push(Reason { channel, reason, unit })
-    }
-  }
-
-  if not blanks.is_empty() { fail Refusal { code: :incomplete, reasons: blanks } }
-  if not failures.is_empty() { fail Refusal { code: :not_verified, reasons: failures } }
+  values = @all_values()
+  @check_tolerances(values)
   Calibration {
     technician_id: @owner_id,
     layout: @layout,
     values: json.AsText(values),
-    points: json.AsText(points),
+    points: json.AsText(@all_points()),
     tolerances: @tolerances,
   }
+}
+
+spec fn are_values_of(values: Map<ChannelId, Value>, draft: Draft) -> Bool {
+  (every id, _ in values { draft.layout.units.value.has(id) })
+    and every id, _ in draft.layout.units.value {
+      values.has(id) and identical(values.get(id), draft.value_of(id))
+    }
+}
+
+// Every channel's value. It's refused if any is blank.
+fn Draft.all_values(self) -> Map<ChannelId, Value> {
+  claim succeeds == is_complete(self)
+  claim if succeeds { are_values_of(result, self) }
+  claim if fails {
+    fails Refusal(refusal)
+      and refusal.code == :incomplete
+      and lists_blanks(refusal.reasons, self)
+      and refusal.move is none
+  }
+
+  var values = Map<ChannelId, Value>(), blanks = List<Reason>()
+  for channel, unit in @layout.units.value {
+    invariant every id, _ in values { @layout.units.value.has(id) and not _rest.has(id) }
+    invariant every id, _ in @layout.units.value {
+      _rest.has(id) or identical(values.get(id), @value_of(id))
+    }
+
+    invariant names_each_once(blanks)
+    invariant every listed in blanks { not _rest.has(listed.channel) }
+    invariant every id, _ in @layout.units.value {
+      _rest.has(id) or values.has(id) or blanks.any(listed => listed.channel == id)
+    }
+
+    match @value_of(channel) {
+      some(value) => values[channel] = value
+      none => blanks.push(Reason { channel, reason: :blank, unit })
+    }
+  }
+
+  if not blanks.is_empty() { fail Refusal { code: :incomplete, reasons: blanks } }
+  values
+}
+
+// It takes the draft's values so as not to fit them again.
+fn Draft.check_tolerances(self, values: Map<ChannelId, Value>) {
+  proved require are_values_of(values, self)
+  claim succeeds == is_verified(self)
+  claim if fails {
+    fails Refusal(refusal)
+      and refusal.code == :not_verified
+      and lists_failures(refusal.reasons, self)
+      and refusal.move is none
+  }
+
+  var failures = List<Reason>()
+  for channel, unit in @layout.units.value {
+    invariant names_each_once(failures)
+    invariant every listed in failures { not _rest.has(listed.channel) }
+    invariant every listed in failures { is_true_failure(listed, self) }
+    invariant every id, _ in @layout.units.value {
+      _rest.has(id) or failure_of(self, id) is none or failures.any(listed => listed.channel == id)
+    }
+
+    tolerance = @tolerance_of(channel) else continue
+    if values[channel].verify(@points_of(channel), tolerance) is some(reason) {
+      failures.push(Reason { channel, reason, unit })
+    }
+  }
+
+  if not failures.is_empty() { fail Refusal { code: :not_verified, reasons: failures } }
+}
+
+fn Draft.all_points(self) -> Map<ChannelId, Points> {
+  claim every id, _ in result { @layout.units.value.has(id) }
+  claim every id, _ in @layout.units.value {
+    match @entry_of(id) {
+      some(:measured(points)) => identical(result.get(id), some(points))
+      else => not result.has(id)
+    }
+  }
+
+  var all = Map<ChannelId, Points>()
+  for channel, _ in @layout.units.value {
+    if @entry_of(channel) is some(:measured(points)) { all[channel] = points }
+  }
+
+  all
 }
