@@ -46,7 +46,7 @@ None.
   mistaken version, so the same mistaken report is accepted again, and needs another correction.
 - An offset and a gain are typed together. Each is a finite double, and may be zero or negative.
 - A point's numbers and a tolerance are read as the nearest doubles, and their limits apply to those.
-  0 and -0 are the same reading.
+  So 1e-400 counts as 0. 0 and -0 are the same reading.
 - A channel that has points counts as measured even while it's blank, so it can't be typed. One request
   can't both clear a channel and fill it the other way.
 - A request that names no channel changes nothing and gets 200, even a `PATCH` that leaves out both

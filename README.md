@@ -1,8 +1,9 @@
 # Calibration Draft Desk
 
 An HTTP service, on Postgres, where technicians keep calibration drafts for multichannel data
-loggers. A draft has an offset and a gain for each channel of one layout version, and can be resumed
-at any bench. If the device's layout changes, the draft has to be rebased before it's saved.
+loggers. A draft has an offset and a gain for each channel of one layout version, either typed or
+fitted to measured points, and can be resumed at any bench. If the device's layout changes, the draft
+has to be rebased before it's saved.
 
 ## Running it
 `stet build` writes tmp/main. Give it a database, on Postgres 14 or later, and its first admin:
@@ -11,8 +12,9 @@ at any bench. If the device's layout changes, the draft has to be rebased before
     ADMIN_NAME=admin ADMIN_PASSWORD='choose a long secret' tmp/main
 
 It creates its tables, and listens on 127.0.0.1:8080 unless you set HOST or PORT. Several copies can
-share a database. When upgrading from a build that has no corrections, stop its copies first: once the
-new one has started, they can't take a new layout, or start again.
+share a database. **When upgrading from a build that has no points, stop its copies first.** One that's
+still running can't read a draft that has points, and would save others without checking their
+tolerances. Once the new build has started, an older one can't start again.
 
 Serve it to other machines behind a TLS proxy that sends X-Forwarded-For. Set HOSTS to the server's
 names, and set STET_BEHIND_PROXY=https. Without that, all benches count as one address, so anyone's
@@ -40,6 +42,42 @@ This walk-through needs bash, curl and sed:
     call PATCH /drafts/1 '{"layout_version":2,"values":{"a":{"offset":0.0005,"gain":1.002}}}'
     call POST /drafts/1/save
 
+## Measuring a channel
+A point is a `reference` that was applied and the `reading` that it gave, in the channel's unit. Each
+is 0, or from 1e-30 to 1e30 in size. A channel holds up to 25 points, and is blank until two of its
+readings differ. Its value is then the one with the least sum of squared errors. With x for each
+point's reading, y for its reference, and x̄ and ȳ for their means:
+
+    gain   = Σ (x − x̄)(y − ȳ) / Σ (x − x̄)²
+    offset = ȳ − gain × x̄
+    error  = gain × x + offset − y
+
+The gain and the offset are worked out exactly, and then each is rounded to the nearest double, so
+they stay accurate when readings are large and close together. A point's `error` is worked out in
+doubles, from the gain and the offset as they're shown, so it includes their rounding.
+
+A channel that has a tolerance is saved only with three different readings, and no `error` greater in
+size than the tolerance. So a typed channel can't be saved with one. This goes on from the walk-through:
+
+    call PUT /devices/DL-2/layout '{"version":1,"channels":[{"id":"a","unit":"mV"}]}'
+    call POST /drafts '{"device":"DL-2"}'
+    call POST /drafts/2/points '{"layout_version":1,"points":{"a":[{"reference":1,"reading":0}]}}'  # still blank
+    call POST /drafts/2/points '{"layout_version":1,"points":{"a":[{"reference":5,"reading":2}]}}'  # offset 1, gain 2
+    call PATCH /drafts/2 '{"layout_version":1,"tolerances":{"a":0.5}}'
+    call POST /drafts/2/save  # refused: too_few_points
+    call POST /drafts/2/points '{"layout_version":1,"points":{"a":[{"reference":12,"reading":4}]}}'  # offset 0.5, gain 2.75
+    call POST /drafts/2/save  # refused: out_of_tolerance, since the errors are -0.5, 1 and -0.5
+
+    # The last reference was really 9, so replace the channel's points.
+    call PATCH /drafts/2 '{"layout_version":1,"values":{"a":{"points":[
+      {"reference":1,"reading":0},{"reference":5,"reading":2},{"reference":9,"reading":4}]}}}'
+    call POST /drafts/2/save
+
+The calibration shows the channel as the draft did. A typed one has `"points":[]`.
+
+    {"id":"a","unit":"mV","offset":1,"gain":2,"tolerance":0.5,"points":[
+      {"reference":1,"reading":0,"error":0},{"reference":5,"reading":2,"error":0},{"reference":9,"reading":4,"error":0}]}
+
 ## Routes
 | Route | What it does |
 |-|-|
@@ -53,14 +91,20 @@ This walk-through needs bash, curl and sed:
 | `GET /devices`, `GET /devices/:serial/layout` | Lists the devices, or shows one's current layout |
 | `POST /drafts` | Starts a blank draft against the current layout |
 | `GET /drafts`, `GET /drafts/:id` | Shows the caller's drafts. One is stale if `device_layout_version` differs from its `layout_version` |
-| `PATCH /drafts/:id` | Sets the channels in `values`, or blanks those that are `null`. `layout_version` has to be the draft's |
-| `POST /drafts/:id/rebase` | Moves the draft to the current layout, if `drop` names every channel that was removed or changed units |
+| `PATCH /drafts/:id` | Gives each channel in `values` an `offset` and a `gain`, or `points` in place of its own, or clears both if it's `null`. Sets each one in `tolerances`, or removes it if it's `null`. `layout_version` has to be the draft's |
+| `POST /drafts/:id/points` | Adds each list in `points` after its channel's own. `layout_version` has to be the draft's |
+| `POST /drafts/:id/rebase` | Moves the draft to the current layout, if `drop` names every channel that was removed or changed units. Only the others keep their values, points and tolerances |
 | `POST /drafts/:id/save` | Turns the draft into a calibration |
 | `DELETE /drafts/:id` | Discards the draft |
 | `GET /devices/:serial/calibrations`, `GET /calibrations/:id` | Lists a device's calibrations, latest first, or shows one |
 
 A list has up to 100 `items`, and a `next` to pass as `?after=` if there are more. `GET /healthz` is a
 readiness check.
+
+A channel is typed or measured, and has to be cleared before it's given the other kind of entry, or
+that gets 409 `mixed_entry`. Clearing it keeps its tolerance. A 26th point gets 400 `too_many_points`,
+and a channel that isn't in the draft's layout gets 400 `unknown_channel`. These three begin their
+`error` with a channel at fault, and give it as `field`. A refused request changes no channel.
 
 A version that's been accepted for a device keeps its channels for good, even a mistaken one, and a
 report or a correction that gives it others gets 409 `version_reused`. **So a device has to skip a
@@ -73,8 +117,8 @@ repeat gets the first reply, or 409 `already_done` if that was over 1 MiB or sho
 since gone. A write that was refused runs again.
 
 A refused rebase or save is a 409 that leaves the draft as it was. Its `code` is `channels_changed`,
-`stale_layout` or `incomplete`, and its `reasons` list the channels that are `removed`,
-`unit_changed` or `blank`:
+`stale_layout`, `incomplete` or `not_verified`, and its `reasons` list channels in the draft's order,
+as `removed`, `unit_changed`, `blank`, `too_few_points` or `out_of_tolerance`:
 
     {"error":"…","code":"channels_changed","layout_version":1,"device_layout_version":2,
      "reasons":[{"channel":"a","reason":"unit_changed","unit":"mV","new_unit":"V"}]}
@@ -84,25 +128,33 @@ back with `drop`, or a `drop` that isn't empty gets 400 `versions_needed`. Unles
 right, `drop` counts as empty, so it never agrees to a change that wasn't listed.
 
 ## What's proved, and what's tested
-**Proved of every change to a draft** (`keep_rules` in src/records.stet, and src/drafts.stet):
-- A new draft is blank, and has the device's current layout.
-- An entry changes just the channels that it names, to just the values that it gives.
-- A rebase moves the draft to the current layout. It keeps exactly the values of channels whose id
-  and unit are unchanged, and leaves every other channel blank. It's refused just when a removed or
-  changed channel isn't in a `drop` that was sent for just that move, from that version to that one.
+**Proved of every change to a draft** (`keep_rules` in src/records.stet, src/drafts.stet and src/fits.stet):
+- A new draft is blank, with no points or tolerances, and has the device's current layout.
+- An entry changes just the channels that it names, to just the values, points and tolerances that it
+  gives. Added points go after the channel's own. It's refused just when it has another version, names
+  an unknown channel, mixes a typed value with points or would leave a channel with over 25.
+- A channel with points has the value that the fit gives for just those points, in a draft and in a
+  calibration, and is blank just when no two of its readings differ. That the fit is the least-squares
+  line, and that it never panics, are only tested, against exact fractions.
+- A rebase moves the draft to the current layout. It keeps exactly the values, points and tolerances
+  of channels whose id and unit are unchanged, and leaves every other channel with none. It's refused
+  just when a removed or changed channel isn't in a `drop` that was sent for just that move, from that
+  version to that one.
 - A save is accepted just when the draft has the device's current layout and a value for every
-  channel. The calibration has exactly the draft's values and owner, and doesn't change afterward.
-- A refused rebase or save has the right code. It lists just the removed and changed channels, or
-  for `incomplete` just the blank ones, each once and with its true reason and units. A stale
-  draft's refusal has its version and the device's.
+  channel, and each channel that has a tolerance has three different readings and no error greater
+  in size. The calibration has exactly the draft's values, points, tolerances and owner, and doesn't
+  change afterward.
+- A refused rebase or save has the right code. It lists just the removed and changed channels, for
+  `incomplete` just the blank ones, or for `not_verified` just those that fail their tolerances, each
+  once and with its true reason and units. A stale draft's refusal has its version and the device's.
 - Nobody but its owner changes, discards or saves a draft, and it lasts until they discard or save
   it. An owner's valid action is never refused by these rules.
 
 **Proved, or checked by the compiler, of the code around those rules** (src/main.stet, src/records.stet,
 src/technicians.stet and the handlers):
-- Only the five handlers that write to a draft can change one. Each takes just its own action, on
-  the draft that was named, and with the values, or the `drop` and its versions, that were sent. It
-  passes on a refusal untouched, and the rows go to be stored as the rules left them.
+- Only the six handlers that write to a draft can change one. Each takes just its own action, on
+  the draft that was named, and with the values, points and tolerances, or the `drop` and its versions,
+  that were sent. It passes on a refusal untouched, and the rows go to be stored as the rules left them.
 - Signing out, changing a password, closing or reopening an account and finding that a session has
   expired never run code that changes a draft. That the library's own SQL for accounts and sessions
   leaves drafts alone is only tested.
@@ -124,14 +176,15 @@ only tested (src/main.tests and test/run.py):
 - Signing in, a session's 12 hours, and that the admins' routes refuse everyone else.
 - Finding an account by its name, that a closed one can do nothing, and that it's as it was once it's
   reopened.
-- Which handler a path runs, reading and writing JSON, and building a reply from rows. Generated runs
-  of requests are compared with a plain model.
+- Which handler a path runs, reading and writing JSON, and building a reply from rows, with the
+  errors that it shows. Generated runs of requests are compared with a plain model.
+- That drafts and calibrations from before there were points keep their values.
 - That a valid request gets as far as the rules, and isn't refused by the code around them.
 - Finding, loading and storing the rows, that a refused request stores nothing, and the locking that
   orders saves, rebases, reports and corrections.
 - Retries of each write to a draft, after failures and in races.
-- The code of a refused report or correction, the order of a refusal's reasons, a calibration's time,
-  the pages of each list, and the limits on sizes.
+- The code of a refused entry, report or correction, the channel that a message names, the order of a
+  refusal's reasons, a calibration's time, the pages of each list, and the other limits on sizes.
 
 **Checked at run time.** Postgres checks that a new calibration has the current version, that none is
 changed or deleted, and that a device's layout is one of its stored versions, with the same channels.
