@@ -926,6 +926,96 @@ test "a stale draft is told to rebase before it's told of its tolerances" {
   })
 }
 
+// ## Several readings at one reference
+
+const noisy_ten = "(10,9.98)(10,9.99)(10,10.01)"
+const blank_ten = "null/null(10,9.98,null)(10,9.99,null)(10,10.01,null)"
+
+// Returns a refusal and its reasons, like "409 incomplete a:mV=blank".
+fn objections(reply: Reply) -> Text {
+  var text = refusal(reply)
+  for n in 0..reply.int_at("reasons.size") {
+    parts = ["channel", "unit", "reason"].map(part => reply.text_at("reasons.{n}.{part}"))
+    text.add(" {parts[0]}:{parts[1]}={parts[2]}")
+  }
+
+  text
+}
+
+fn number_at(reply: Reply, path: Str) -> F64 {
+  reply.json_at(path).to_float() else panic("it's a number")
+}
+
+test "a channel that was read at just one reference is blank, and still counts as measured" {
+  with_server(() => {
+    ann = add_technician("ann")
+    draft = draft_with(ann, "a:mV", "a={noisy_ten}")
+    expect sheet(tolerate(ann, draft, 1, "a=0.05")) == "1 a:mV={blank_ten}±0.05"
+    expect objections(save(ann, draft)) == "409 incomplete a:mV=blank"
+    expect sheet(tolerate(ann, draft, 1, "a=null")) == "1 a:mV={blank_ten}"
+    expect objections(save(ann, draft)) == "409 incomplete a:mV=blank"
+    expect blame(enter(ann, draft, 1, "a=0/1")) == "409 mixed_entry a"
+  })
+}
+
+test "references are compared exactly, and a typed gain may be 0" {
+  with_server(() => {
+    ann = add_technician("ann")
+    values = "a=(0,1)(-0.0,2) b=(10,9)(10.001,10) c=(1,2)(3,2)(6,4)"
+    draft = draft_with(ann, "a:mV b:mV c:mV", values)
+    shown = tolerate(ann, draft, 1, "c=1")
+    expect objections(save(ann, draft)) == "409 incomplete a:mV=blank"
+    expect (number_at(shown, "channels.1.gain") - 0.001).abs() <= 0.000001
+
+    expect enter(ann, draft, 1, "a=null").status() == 200
+    expect enter(ann, draft, 1, "a=0/0").status() == 200
+    expect objections(save(ann, draft)) == "409 not_verified c:mV=too_few_points"
+  })
+}
+
+// Starts on what a build that didn't count references left of DL-1's channel a. Ann's draft 1 and
+// calibration 1 both have these points and a tolerance of 0.05, and the calibration has `value`.
+fn with_old_points(points: Str, value: Str, scene: fn(TestClient)) {
+  settings: List<Str> = ["ADMIN_NAME=admin", "ADMIN_PASSWORD=secret of admin"]
+  inserts: List<Sql> = [
+    `
+      with first as (insert into device values ('DL-1', 1, '{"a":"mV"}') returning *)
+      insert into accepted_layout select * from first
+      `,
+  ]
+
+  test_db.run(main, database.Migrations.steps[..19], settings: settings, inserts: inserts, () => {
+    ann = add_technician("ann")
+    expect is_accepted("""
+      insert into calibration
+        (device, draft_id, technician_id, layout_version, units, channel_values, points, tolerances)
+      select serial, 101, id, 1, units, {by_channel("a={value}", entry_json)},
+        {by_channel("a={points}", points_json)}, '\{"a":0.05}'
+      from device, st_member where name = 'ann'
+      """)
+    expect is_accepted("""
+      insert into draft (device, owner_id, layout_version, units, channel_values, tolerances)
+      select serial, id, 1, units, {by_channel("a={points}", entry_json)}, '\{"a":0.05}'
+      from device, st_member where name = 'ann'
+      """)
+    scene(ann)
+  })
+}
+
+test "an old calibration from one reference reads as it did, and an old draft keeps its points" {
+  with_old_points(noisy_ten, "10/0", ann => {
+    as_saved = "1 a:mV=10/0(10,9.98,0)(10,9.99,0)(10,10.01,0)±0.05"
+    expect sheet(ann.get("/calibrations/1")) == as_saved
+    expect sheet(ann.get("/drafts/1")) == "1 a:mV={blank_ten}±0.05"
+
+    _ = report(ann, 2, "a:mV")
+    expect sheet(rebase(ann, "/drafts/1")) == "2 a:mV={blank_ten}±0.05"
+    expect add_points(ann, "/drafts/1", 2, "a=(0,0)(5,5)").status() == 200
+    expect save(ann, "/drafts/1").int_at("channels.0.points.size") == 5
+    expect sheet(ann.get("/calibrations/1")) == as_saved
+  })
+}
+
 // ## Corrections
 
 fn correct(
