@@ -36,11 +36,21 @@ fn scaled(level: Level) -> Integer {
   Integer.from_float(level.ldexp(fraction_bits)) else panic("a level is finite")
 }
 
-// The value with the least sum of squared errors, or none unless two of the readings differ.
-pub fn best_fit(points: [Point]) -> Value? {
-  claim (result is not none) == any p in points {
+spec fn has_two_readings(points: [Point]) -> Bool {
+  any p in points {
     any q in points { p.reading != q.reading }
   }
+}
+
+spec fn has_two_references(points: [Point]) -> Bool {
+  any p in points {
+    any q in points { p.reference != q.reference }
+  }
+}
+
+// The value with the least sum of squared errors, or none unless two of the readings differ.
+pub fn best_fit(points: [Point]) -> Value? {
+  claim (result is not none) == (has_two_readings(points) and has_two_references(points))
 
   first = try points.first()
   if points.all(point => point.reading == first.reading) { return none }

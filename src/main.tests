@@ -2014,11 +2014,12 @@ data ModelSheet { version: Int, lines: List<ModelLine> }
 data ModelDraft { path: Text, owner: Person, sheet: ModelSheet, is_open: Bool = true }
 
 fn ModelLine.count_readings(self) -> Int { Set.of(@points.map(point => point.reading)).size }
+fn ModelLine.count_references(self) -> Int { Set.of(@points.map(point => point.reference)).size }
 
 // Returns the offset and the gain. Each point's distance from the mean is multiplied by the number
 // of points, so all the sums are whole.
 fn ModelLine.fit(self) -> (F64, F64)? {
-  if @count_readings() < 2 { return none }
+  if @count_readings() < 2 or @count_references() < 2 { return none }
   (n, xs, ys) = (@points.size, @points.sum(p => p.reading), @points.sum(p => p.reference))
   rise = @points.sum(p => (n * p.reading - xs) * (n * p.reference - ys))
   run = @points.sum(p => (n * p.reading - xs) * (n * p.reading - xs))
@@ -2208,6 +2209,20 @@ fn take_step(
 
 fn names(channels: [Channel]) -> List<Text> { channels.map(channel => copy channel.name) }
 
+// Tries to save a draft whose points share a few references, which drawn steps seldom do. It needs
+// no other draft to be open, and leaves none.
+fn repeat_at(references: Int, points: ModelPoints, halves: Notch) -> List<Step> {
+  repeats = points.map(point => ModelPoint { ..point, reference: point.reference % references })
+  [
+    :start(:bo),
+    :measure(0, :a, repeats, false),
+    :tolerate(0, :a, halves),
+    :fill(0),
+    :save(0),
+    :discard(0),
+  ]
+}
+
 test "the server agrees with a plain model" (steps: Steps, points: ModelPoints, halves: Notch) {
   set_time_limit(5m)
   with_server(() => {
@@ -2217,8 +2232,7 @@ test "the server agrees with a plain model" (steps: Steps, points: ModelPoints, 
     var accepted = List<ModelSheet>()
     var open = List<ModelDraft>()
     var saved = List<Text>()
-    first: List<Step> = [
-      :report([:volt, :volt, :absent]),
+    first: List<Step> = [:report([:volt, :volt, :absent])] + repeat_at(1, points, halves) + [
       :start(:ann),
       :fill(0),
       :start(:ann),

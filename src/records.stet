@@ -242,6 +242,15 @@ fn keep_rules(edit work: Work, current: Layout, who: Str, action: Action) {
     }
   }
 
+  // Every fitted value was measured over a range, from a lower reference to a higher one.
+  claim if succeeds and (old work).calibration is none and work.calibration is some(saved) {
+    every _, points in saved.points.value {
+      any low in points {
+        any high in points { low.reference < high.reference }
+      }
+    }
+  }
+
   // A saved calibration is final.
   claim if succeeds and (old work).calibration is not none {
     identical(work.calibration, (old work).calibration)
