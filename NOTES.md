@@ -19,6 +19,7 @@ None.
 10. No calibration has a channel that fails its tolerance.
 11. Points and tolerances are as safe and as private as values are, under rules 2 to 6 and 8. A fitted
     value counts as entered.
+12. No channel gets a fitted value from just one reference.
 
 ## Other rules
 - An admin makes accounts. There's no password reset, since that would let an admin take over drafts.
@@ -46,7 +47,8 @@ None.
   mistaken version, so the same mistaken report is accepted again, and needs another correction.
 - An offset and a gain are typed together. Each is a finite double, and may be zero or negative.
 - A point's numbers and a tolerance are read as the nearest doubles, and their limits apply to those.
-  So 1e-400 counts as 0. 0 and -0 are the same reading.
+  So 1e-400 counts as 0.
+- A fitted gain may still be 0, if the references differ but don't rise or fall with the readings.
 - A channel that has points counts as measured even while it's blank, so it can't be typed. One request
   can't both clear a channel and fill it the other way.
 - A request that names no channel changes nothing and gets 200, even a `PATCH` that leaves out both

@@ -44,9 +44,10 @@ This walk-through needs bash, curl and sed:
 
 ## Measuring a channel
 A point is a `reference` that was applied and the `reading` that it gave, in the channel's unit. Each
-is 0, or from 1e-30 to 1e30 in size. A channel holds up to 25 points, and is blank until two of its
-readings differ. Its value is then the one with the least sum of squared errors. With x for each
-point's reading, y for its reference, and x̄ and ȳ for their means:
+is 0, or from 1e-30 to 1e30 in size. A channel holds up to 25 points, and is blank until it has two
+different references and two different readings. Until then, each point's `error` is `null`. Its value
+is the one with the least sum of squared errors, and every repeat counts. With x for each point's
+reading, y for its reference, and x̄ and ȳ for their means:
 
     gain   = Σ (x − x̄)(y − ȳ) / Σ (x − x̄)²
     offset = ȳ − gain × x̄
@@ -55,6 +56,10 @@ point's reading, y for its reference, and x̄ and ȳ for their means:
 The gain and the offset are worked out exactly, and then each is rounded to the nearest double, so
 they stay accurate when readings are large and close together. A point's `error` is worked out in
 doubles, from the gain and the offset as they're shown, so it includes their rounding.
+
+References are compared exactly, as readings are, so 0 and -0 are the same. **The desk can't know that
+10 and 10.001 were meant as one level, so they count as two.** Give every repeat at a level the same
+`reference`.
 
 A channel that has a tolerance is saved only with three different readings, and no `error` greater in
 size than the tolerance. So a typed channel can't be saved with one. This goes on from the walk-through:
@@ -134,8 +139,9 @@ right, `drop` counts as empty, so it never agrees to a change that wasn't listed
   gives. Added points go after the channel's own. It's refused just when it has another version, names
   an unknown channel, mixes a typed value with points or would leave a channel with over 25.
 - A channel with points has the value that the fit gives for just those points, in a draft and in a
-  calibration, and is blank just when no two of its readings differ. That the fit is the least-squares
-  line, and that it never panics, are only tested, against exact fractions.
+  calibration as it's saved. It's blank just when no two of its references differ, or no two of its
+  readings do. That the fit is the least-squares line, and that it never panics, are only tested,
+  against exact fractions.
 - A rebase moves the draft to the current layout. It keeps exactly the values, points and tolerances
   of channels whose id and unit are unchanged, and leaves every other channel with none. It's refused
   just when a removed or changed channel isn't in a `drop` that was sent for just that move, from that

@@ -48,12 +48,14 @@ spec fn has_two_references(points: [Point]) -> Bool {
   }
 }
 
-// The value with the least sum of squared errors, or none unless two of the readings differ.
+// The value with the least sum of squared errors, or none unless two of the readings differ and so
+// do two of the references. Noise alone makes readings differ, and says nothing about the gain.
 pub fn best_fit(points: [Point]) -> Value? {
   claim (result is not none) == (has_two_readings(points) and has_two_references(points))
 
   first = try points.first()
   if points.all(point => point.reading == first.reading) { return none }
+  if points.all(point => point.reference == first.reference) { return none }
   least_squares(points)
 }
 

@@ -10,12 +10,14 @@ fn fitted(pairs: [(F64, F64)]) -> (F64, F64, List<F64>)? {
   (value.offset, value.gain, points.map(point => value.error_at(point)))
 }
 
-test "a line takes two different readings" {
+test "a line takes two different readings and two different references" {
   expect fitted([]) is none and fitted([(1.0, 0.0)]) is none
   expect fitted([(1.0, 0.1), (2.0, 0.1), (3.0, 0.1)]) is none
   expect fitted([(1.0, 0.0), (2.0, -0.0)]) is none
   expect fitted([(1.0, 0.0), (5.0, 2.0)]) == some((1.0, 2.0, [0.0, 0.0]))
-  expect fitted([(7.0, 0.0), (7.0, 2.0)]) == some((7.0, 0.0, [0.0, 0.0]))
+  expect fitted([(7.0, 0.0), (7.0, 2.0)]) is none
+  expect fitted([(0.0, 1.0), (-0.0, 2.0)]) is none
+  expect fitted([(6.0, 0.0), (9.0, 1.0), (6.0, 2.0)]) == some((7.0, 0.0, [1.0, -2.0, 1.0]))
 }
 
 test "every point counts, even a repeat" {
@@ -57,7 +59,7 @@ test "the fit agrees with the weighted mean of the slopes" (pairs: Pairs, shift:
   value = best_fit(points_of(pairs.map(((y, x)) => (F64(y), F64(x)))))
   height = pairs.sum(pair => pair.0) * weight - pairs.sum(pair => pair.1) * rise
   expect value
-    == if weight == 0 {
+    == if weight == 0 or Set.of(pairs.map(pair => pair.0)).size < 2 {
       none
     } else {
       Value { offset: F64(height) / F64(weight * pairs.size), gain: F64(rise) / F64(weight) }
