@@ -958,6 +958,40 @@ test "a channel that was read at just one reference is blank, and still counts a
   })
 }
 
+const noisy_ends = "(0,0.01)(0,-0.01)(10,9.99)(10,10.01)"
+
+test "repeats at the two ends pass no tolerance until a reference between them is checked" {
+  with_server(() => {
+    ann = add_technician("ann")
+    draft = draft_with(ann, "a:mV", "a={noisy_ends}")
+    shown = tolerate(ann, draft, 1, "a=0.05")
+    expect (number_at(shown, "channels.0.gain") - 0.999996).abs() <= 0.000001
+    expect objections(save(ann, draft)) == "409 not_verified a:mV=too_few_points"
+    _ = add_points(ann, draft, 1, "a=(5,6)")
+    expect objections(save(ann, draft)) == "409 not_verified a:mV=out_of_tolerance"
+    _ = enter(ann, draft, 1, "a={noisy_ends}(5,5)")
+    expect save(ann, draft).status() == 201
+  })
+}
+
+test "two references give a value, and are too few for a tolerance however large the errors are" {
+  with_server(() => {
+    ann = add_technician("ann")
+    blank = "1 a:mV=null/null(1,0,null)(1,2,null)"
+    fitted = "1 a:mV=1/1.25(1,0,0)(1,2,2.5)(6,2,-2.5)(6,4,0)"
+    draft = draft_with(ann, "a:mV", "a=(1,0)(1,2)")
+    expect sheet(ann.get(draft)) == blank
+    expect sheet(add_points(ann, draft, 1, "a=(6,2)(6,4)")) == fitted
+    _ = tolerate(ann, draft, 1, "a=1")
+    expect objections(save(ann, draft)) == "409 not_verified a:mV=too_few_points"
+    _ = tolerate(ann, draft, 1, "a=null")
+    expect sheet(save(ann, draft)) == fitted
+
+    second = draft_with(ann, "a:mV", "a=(1,0)(1,2)(6,2)(6,4)")
+    expect sheet(enter(ann, second, 1, "a=(1,0)(1,2)")) == blank
+  })
+}
+
 test "references are compared exactly, and a typed gain may be 0" {
   with_server(() => {
     ann = add_technician("ann")
@@ -1013,6 +1047,14 @@ test "an old calibration from one reference reads as it did, and an old draft ke
     expect add_points(ann, "/drafts/1", 2, "a=(0,0)(5,5)").status() == 200
     expect save(ann, "/drafts/1").int_at("channels.0.points.size") == 5
     expect sheet(ann.get("/calibrations/1")) == as_saved
+  })
+}
+
+test "an old calibration from two references reads as it did, and an old draft needs a third" {
+  with_old_points(noisy_ends, "1.999992000031957e-05/0.999996000016", ann => {
+    saved = ann.get("/calibrations/1")
+    expect sheet(saved) == sheet(ann.get("/drafts/1")) and sheet(saved).ends_with("±0.05")
+    expect objections(save(ann, "/drafts/1")) == "409 not_verified a:mV=too_few_points"
   })
 }
 
