@@ -95,6 +95,25 @@ pub spec fn has_three_readings(points: [Point]) -> Bool {
   }
 }
 
+spec fn has_three_references(points: [Point]) -> Bool {
+  any p in points {
+    any q in points {
+      any r in points {
+        p.reference != q.reference and p.reference != r.reference and q.reference != r.reference
+      }
+    }
+  }
+}
+
+// Whether anything between the lowest reference and the highest was measured.
+pub spec fn has_middle(points: [Point]) -> Bool {
+  any low in points {
+    any middle in points {
+      any high in points { low.reference < middle.reference < high.reference }
+    }
+  }
+}
+
 pub spec fn is_within(value: Value, points: [Point], tolerance: Tolerance) -> Bool {
   every point in points {
     (value.gain * point.reading + value.offset - point.reference).abs() <= tolerance
@@ -104,13 +123,15 @@ pub spec fn is_within(value: Value, points: [Point], tolerance: Tolerance) -> Bo
 // Why a channel with this value and these points fails its tolerance, or none if it passes.
 pub fn Value.verify(self, points: [Point], tolerance: Tolerance) -> Trouble? {
   claim result
-    == if not has_three_readings(points) {
+    == if not has_three_readings(points) or not has_three_references(points) {
       some(:too_few_points)
     } else if not is_within(self, points, tolerance) {
       some(:out_of_tolerance)
     } else {
       none
     }
+
+  claim if result is none { has_middle(points) }
 
   // A line always fits two readings.
   first = points.first() else return :too_few_points

@@ -2076,7 +2076,7 @@ fn ModelLine.error_of(self, point: ModelPoint) -> F64? {
 // Returns why a line that has a value isn't verified, if it isn't.
 fn ModelLine.failure(self) -> Text? {
   tolerance = try @tolerance
-  if @count_readings() < 3 { return "too_few_points" }
+  if @count_readings() < 3 or @count_references() < 3 { return "too_few_points" }
   errors = @points.filter_map(point => @error_of(point))
   if errors.any(error => error.abs() > tolerance) { "out_of_tolerance" } else { none }
 }
@@ -2274,7 +2274,8 @@ test "the server agrees with a plain model" (steps: Steps, points: ModelPoints, 
     var accepted = List<ModelSheet>()
     var open = List<ModelDraft>()
     var saved = List<Text>()
-    first: List<Step> = [:report([:volt, :volt, :absent])] + repeat_at(1, points, halves) + [
+    repeats = repeat_at(1, points, halves) + repeat_at(2, points, halves)
+    first: List<Step> = [:report([:volt, :volt, :absent])] + repeats + [
       :start(:ann),
       :fill(0),
       :start(:ann),

@@ -251,6 +251,13 @@ fn keep_rules(edit work: Work, current: Layout, who: Str, action: Action) {
     }
   }
 
+  // Every channel that's saved with a tolerance was checked somewhere between its ends.
+  claim if succeeds and (old work).calibration is none and work.calibration is some(saved) {
+    every id, _ in saved.values.value {
+      if saved.tolerances.value.has(id) { fits.has_middle(saved.points_of(id)) }
+    }
+  }
+
   // A saved calibration is final.
   claim if succeeds and (old work).calibration is not none {
     identical(work.calibration, (old work).calibration)
