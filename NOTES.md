@@ -19,7 +19,8 @@ None.
 10. No calibration has a channel that fails its tolerance.
 11. Points and tolerances are as safe and as private as values are, under rules 2 to 6 and 8. A fitted
     value counts as entered.
-12. No channel gets a fitted value from just one reference.
+12. No channel gets a fitted value from just one reference, and none passes its tolerance on fewer
+    than three.
 
 ## Other rules
 - An admin makes accounts. There's no password reset, since that would let an admin take over drafts.

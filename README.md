@@ -61,8 +61,9 @@ References are compared exactly, as readings are, so 0 and -0 are the same. **Th
 10 and 10.001 were meant as one level, so they count as two.** Give every repeat at a level the same
 `reference`.
 
-A channel that has a tolerance is saved only with three different readings, and no `error` greater in
-size than the tolerance. So a typed channel can't be saved with one. This goes on from the walk-through:
+A channel that has a tolerance is saved only with three different references, three different readings,
+and no `error` greater in size than the tolerance. So a typed channel can't be saved with one. This goes
+on from the walk-through:
 
     call PUT /devices/DL-2/layout '{"version":1,"channels":[{"id":"a","unit":"mV"}]}'
     call POST /drafts '{"device":"DL-2"}'
@@ -147,9 +148,9 @@ right, `drop` counts as empty, so it never agrees to a change that wasn't listed
   just when a removed or changed channel isn't in a `drop` that was sent for just that move, from that
   version to that one.
 - A save is accepted just when the draft has the device's current layout and a value for every
-  channel, and each channel that has a tolerance has three different readings and no error greater
-  in size. The calibration has exactly the draft's values, points, tolerances and owner, and doesn't
-  change afterward.
+  channel, and each channel that has a tolerance has three different references, three different
+  readings and no error greater in size. So it was checked somewhere between its ends. The calibration
+  has exactly the draft's values, points, tolerances and owner, and doesn't change afterward.
 - A refused rebase or save has the right code. It lists just the removed and changed channels, for
   `incomplete` just the blank ones, or for `not_verified` just those that fail their tolerances, each
   once and with its true reason and units. A stale draft's refusal has its version and the device's.

@@ -133,12 +133,15 @@ pub fn Value.verify(self, points: [Point], tolerance: Tolerance) -> Trouble? {
 
   claim if result is none { has_middle(points) }
 
-  // A line always fits two readings.
-  first = points.first() else return :too_few_points
-  second = points.first_where(point => point.reading != first.reading) else return :too_few_points
-  if points.all(point => point.reading == first.reading or point.reading == second.reading) {
-    return :too_few_points
-  }
-
+  // A line always fits two readings, and repeats at two references check nothing between them.
+  if not has_three(points, point => point.reading) { return :too_few_points }
+  if not has_three(points, point => point.reference) { return :too_few_points }
   if points.all(point => @error_at(point).abs() <= tolerance) { none } else { :out_of_tolerance }
+}
+
+// Whether `level` takes three different values among the points.
+fn has_three(points: [Point], level: fn(Point) -> Level) -> Bool {
+  first = points.first() else return false
+  second = points.first_where(point => level(point) != level(first)) else return false
+  points.any(point => level(point) != level(first) and level(point) != level(second))
 }

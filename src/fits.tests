@@ -93,3 +93,11 @@ test "a tolerance takes three different readings, however large the errors are" 
   expect verdict([(0.0, 0.0), (1.0, 1.0), (9.0, -0.0), (9.0, 1.0)], 1.0) == :too_few_points
   expect verdict([(0.0, 0.0), (0.0, 0.0), (1.0, 1.0), (1.0, 1.0), (2.0, 2.0)], 1.0) is none
 }
+
+test "a tolerance takes three different references, which needn't be those readings' own" {
+  expect verdict([(0.0, 0.0), (-0.0, 1.0), (2.0, 2.0)], 9.0) == :too_few_points
+  expect verdict([(10.0, 0.0), (10.001, 1.0), (2.0, 2.0)], 9.0) is none
+
+  // No three of these points differ in both.
+  expect verdict([(0.0, 1.0), (0.0, 2.0), (1.0, 0.0), (2.0, 0.0)], 9.0) is none
+}
