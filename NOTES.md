@@ -15,12 +15,12 @@ None.
 7. Only an admin's correction takes a layout back, and one version never means two sets of channels.
 8. A closed account can do nothing, and loses nothing.
 9. A channel with points has just the value that those points give, and never one left over from
-   others.
-10. No calibration has a channel that fails its tolerance.
+   others. A calibration keeps the one that they gave when it was saved.
+10. No calibration is saved with a channel that fails its tolerance.
 11. Points and tolerances are as safe and as private as values are, under rules 2 to 6 and 8. A fitted
     value counts as entered.
 12. No channel gets a fitted value from just one reference, and none passes its tolerance on fewer
-    than three.
+    than three. A calibration that was saved before this rule stays as it is, under rule 6.
 
 ## Other rules
 - An admin makes accounts. There's no password reset, since that would let an admin take over drafts.

@@ -12,9 +12,10 @@ has to be rebased before it's saved.
     ADMIN_NAME=admin ADMIN_PASSWORD='choose a long secret' tmp/main
 
 It creates its tables, and listens on 127.0.0.1:8080 unless you set HOST or PORT. Several copies can
-share a database. **When upgrading from a build that has no points, stop its copies first.** One that's
-still running can't read a draft that has points, and would save others without checking their
-tolerances. Once the new build has started, an older one can't start again.
+share a database. **When upgrading, stop the older copies first.** One that's still running would save
+drafts by its own rules: without counting references, or if it has no points, without checking
+tolerances. Once the new build has started, an older one can't start again. Open drafts follow the new
+rules, and saved calibrations read as they did, even those with too few references.
 
 Serve it to other machines behind a TLS proxy that sends X-Forwarded-For. Set HOSTS to the server's
 names, and set STET_BEHIND_PROXY=https. Without that, all benches count as one address, so anyone's
@@ -185,7 +186,8 @@ only tested (src/main.tests and test/run.py):
   reopened.
 - Which handler a path runs, reading and writing JSON, and building a reply from rows, with the
   errors that it shows. Generated runs of requests are compared with a plain model.
-- That drafts and calibrations from before there were points keep their values.
+- That drafts and calibrations from before there were points keep their values. That those from before
+  references were counted keep their points and tolerances, and the calibrations their values too.
 - That a valid request gets as far as the rules, and isn't refused by the code around them.
 - Finding, loading and storing the rows, that a refused request stores nothing, and the locking that
   orders saves, rebases, reports and corrections.

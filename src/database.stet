@@ -118,5 +118,7 @@ pub Migrations is db.Schema {
       "add_draft_tolerances",
       "alter table draft add column tolerances text not null default '\{}'",
     ).block_rollback(),
+    // This changes no data. An older build would save a channel that has too few references.
+    db.step("count_references", "select 1 as count_references").block_rollback(),
   ]
 }
