@@ -13,9 +13,9 @@ has to be rebased before it's saved.
 
 It creates its tables, and listens on 127.0.0.1:8080 unless you set HOST or PORT. Several copies can
 share a database. **When upgrading, stop the older copies first.** One that's still running would save
-drafts by its own rules: without counting references, or if it has no points, without checking
-tolerances. Once the new build has started, an older one can't start again. Open drafts follow the new
-rules, and saved calibrations read as they did, even those with too few references.
+drafts without counting their references, and one from before there were points wouldn't check their
+tolerances at all. Once the new build has started, an older one can't start again. Open drafts follow
+the new rules, and saved calibrations read as they did, even those with too few references.
 
 Serve it to other machines behind a TLS proxy that sends X-Forwarded-For. Set HOSTS to the server's
 names, and set STET_BEHIND_PROXY=https. Without that, all benches count as one address, so anyone's
