@@ -1,7 +1,9 @@
 # Notes
 
 ## Open questions
-None.
+- May a technician take tolerances from someone else's draft while it's still open? The ticket for
+  `tolerances_from` doesn't say whose the earlier draft may be, but that would show them its
+  tolerances, against rules 4 and 11. So it gets 404, as a missing draft does, until it's been saved.
 
 ## Rules that must always hold
 1. A calibration is saved only against the device's current layout, with a value for every channel.
@@ -21,6 +23,10 @@ None.
     value counts as entered.
 12. No channel gets a fitted value from just one reference, and none passes its tolerance on fewer
     than three. A calibration that was saved before this rule stays as it is, under rule 6.
+13. A draft that's started from an earlier one has just the tolerances of the channels with the same
+    id and unit, and no value or point. Those tolerances count as entered.
+14. Taking tolerances never changes the earlier draft or its calibration, and a later change to either
+    draft leaves the other as it was.
 
 ## Other rules
 - An admin makes accounts. There's no password reset, since that would let an admin take over drafts.
@@ -34,7 +40,10 @@ None.
 - Draft ids may count up across technicians.
 - There's no quota on what a technician stores.
 - Someone else's draft gets 404, even for an admin. So does a draft that's been saved, and its
-  calibration has its `draft_id`.
+  calibration has its `draft_id`. But anyone may name a saved one in `tolerances_from`, even if its
+  technician's account is closed.
+- `tolerances_from` is read as a version is, so `17.0`, `"17"` and a number that doesn't fit in 64 bits
+  get 400. But 0 or a negative one gets 404, like any id that was never given out.
 - Every technician can read every device's layout and calibrations.
 - A calibration's `saved_at` is by the database's clock. A device's calibrations are listed by the
   order of their saves, and their times follow it unless that clock is set back.
