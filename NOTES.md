@@ -42,8 +42,8 @@
 - Someone else's draft gets 404, even for an admin. So does a draft that's been saved, and its
   calibration has its `draft_id`. But anyone may name a saved one in `tolerances_from`, even if its
   technician's account is closed.
-- `tolerances_from` is read as a version is, so `17.0`, `"17"` and a number that doesn't fit in 64 bits
-  get 400. But 0 or a negative one gets 404, like any id that was never given out.
+- In `tolerances_from`, `17.0` counts as 17, and `"17"` or a number that doesn't fit in a signed 64 bits
+  gets 400. But 0 or a negative one gets 404, like any id that was never given out.
 - Every technician can read every device's layout and calibrations.
 - A calibration's `saved_at` is by the database's clock. A device's calibrations are listed by the
   order of their saves, and their times follow it unless that clock is set back.

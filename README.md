@@ -96,7 +96,7 @@ The calibration shows the channel as the draft did. A typed one has `"points":[]
 | `PUT /devices/:serial/layout` | Passes on a device's layout. The first report adds the device |
 | `POST /devices/:serial/correction` | Takes a report and the mistaken version that it `replaces`, and makes it current even if it's lower. Only an admin may |
 | `GET /devices`, `GET /devices/:serial/layout` | Lists the devices, or shows one's current layout |
-| `POST /drafts` | Starts a blank draft against the current layout |
+| `POST /drafts` | Starts a blank draft against the current layout of `device`. If `tolerances_from` is an earlier draft's id, it gets that one's tolerances for the channels with the same id and unit |
 | `GET /drafts`, `GET /drafts/:id` | Shows the caller's drafts. One is stale if `device_layout_version` differs from its `layout_version` |
 | `PATCH /drafts/:id` | Gives each channel in `values` an `offset` and a `gain`, or `points` in place of its own, or clears both if it's `null`. Sets each one in `tolerances`, or removes it if it's `null`. `layout_version` has to be the draft's |
 | `POST /drafts/:id/points` | Adds each list in `points` after its channel's own. `layout_version` has to be the draft's |

@@ -92,17 +92,23 @@ fn list_drafts(caller: SignedIn<Text>, paging: owned.Wanted<100>) -> Page<DraftS
 
 // Each handler below claims that it does what was asked, to the draft that was named, and no more.
 
-data NewDraft is Json { device: Serial }
+data NewDraft is Json { device: Serial, tolerances_from: Int? = none }
 
 fn start_draft(caller: SignedIn<Text>, edit tx: Tx, new: NewDraft) -> Created<DraftView> {
   claim before records.update_work(_, _, serial, _, action) {
-    serial == new.device and action is :start
+    serial == new.device and action is :start(earlier) and match new.tolerances_from {
+      some(named) => any records.find_earlier(_, _, sought) returned found {
+        sought == named and identical(earlier, some(found))
+      }
+      none => earlier is none
+    }
   }
 
   claim if succeeds { records.update_work returned _ }
   claim if fails { fails error.Error(sent) and records.is_true_error(sent) }
 
-  id = records.start_draft(edit tx, caller, new.device)
+  earlier = new.tolerances_from.map(from => records.find_earlier(edit tx, caller, from))
+  id = records.start_draft(edit tx, caller, new.device, earlier)
   Created(show_draft(caller, edit tx, id))
 }
 

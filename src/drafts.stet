@@ -18,12 +18,22 @@ pub data Draft {
 
 pub Draft is Row { entries as "channel_values" }
 
-pub fn Draft.blank(owner_id: Str, layout: Layout) -> Draft {
+// All that a new draft is told of an earlier one, so no value or point can come with it.
+pub data Earlier is Row { layout: Layout, tolerances: json.AsText<Map<ChannelId, Tolerance>> }
+
+// Each channel gets the tolerance of the one in `earlier` that has the same id and unit, if any.
+pub fn Draft.blank(owner_id: Str, layout: Layout, earlier: Earlier?) -> Draft {
+  var tolerances = Map<ChannelId, Tolerance>()
+  if earlier is some(source) {
+    tolerances = source.tolerances.value
+    tolerances.retain((id, _) => carries_over(id, source.layout, layout))
+  }
+
   Draft {
     owner_id,
     layout,
     entries: json.AsText(Map<ChannelId, Entry>()),
-    tolerances: json.AsText(Map<ChannelId, Tolerance>()),
+    tolerances: json.AsText(tolerances),
   }
 }
 

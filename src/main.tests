@@ -926,6 +926,125 @@ test "a stale draft is told to rebase before it's told of its tolerances" {
   })
 }
 
+// ## Tolerances from an earlier draft
+
+// `earlier` is a draft's path, or else just the JSON to send as its id.
+fn start_from(client: TestClient, earlier: Str, serial: Str = "DL-1") -> Reply {
+  id = earlier.trim_prefix("/drafts/")
+  client.post("/drafts", "\{\"device\":\"{serial}\",\"tolerances_from\":{id}}")
+}
+
+// Returns the path of the draft that a reply started.
+fn started(reply: Reply) -> Text {
+  expect reply.status() == 201
+  "/drafts/{reply.int_at("id")}"
+}
+
+// Returns the path of a draft for DL-1 that's ready to save, with a tolerance of 0.5 on a.
+fn verified_draft(client: TestClient) -> Text {
+  draft = draft_with(client, "a:mV b:K", "a=(1,0)(5,2)(9,4) b=-2/1")
+  expect tolerate(client, draft, 1, "a=0.5").status() == 200
+  draft
+}
+
+// How a draft for DL-1 is shown when it's just been started from that one.
+const from_verified = "1 a:mV=null/null±0.5 b:K=null/null"
+
+test "a draft starts with an earlier one's tolerances, and none of its values or points" {
+  with_server(() => {
+    ann = add_technician("ann")
+    first = verified_draft(ann)
+    before = ann.get(first).body
+    reply = start_from(ann, first)
+    expect sheet(reply) == from_verified and ann.get(started(reply)).body == reply.body
+    expect ann.get(first).body == before
+
+    for plain in [start_draft(ann), started(start_from(ann, "null"))] {
+      expect sheet(ann.get(plain)) == "1 a:mV=null/null b:K=null/null"
+    }
+  })
+}
+
+test "tolerances are matched by id and by the earlier draft's own units, and are copied once" {
+  with_server(() => {
+    ann = add_technician("ann")
+    _ = (report(ann, 1, "a:mV b:K"), report(ann, 1, "a:mV b:K c:V", "DL-2"))
+    earlier = started(ann.post("/drafts", `{"device":"DL-2"}`))
+    _ = (tolerate(ann, earlier, 1, "a=0.5 b=2 c=0.1"), report(ann, 1, "c:V a:V d:K", "DL-3"))
+    expect sheet(start_from(ann, earlier, "DL-3"))
+      == "1 c:V=null/null±0.1 a:V=null/null d:K=null/null"
+
+    _ = report(ann, 2, "a:V b:K", "DL-2")
+    replies = [start_from(ann, earlier, "DL-2"), start_from(ann, earlier, "DL-1")]
+    expect sheet(replies[0]) == "2 a:V=null/null b:K=null/null±2"
+    expect sheet(replies[1]) == "1 a:mV=null/null±0.5 b:K=null/null±2"
+
+    expect tolerate(ann, earlier, 1, "b=3").status() == 200 and ann.delete(earlier).status() == 204
+    for reply in replies { expect ann.get(started(reply)).body == reply.body }
+
+    listed = ann.get("/drafts").body
+    for gone in [earlier[..], "999"] { expect start_from(ann, gone).status() == 404 }
+    expect start_from(ann, "1.5").status() == 400
+    expect ann.get("/drafts").body == listed
+  })
+}
+
+test "a copied tolerance is rebased, changed and removed like any other, in its own draft alone" {
+  with_server(() => {
+    ann = add_technician("ann")
+    first = verified_draft(ann)
+    (before, second) = (sheet(ann.get(first)), started(start_from(ann, first)))
+    _ = report(ann, 1, "c:V a:V d:K", "DL-3")
+    expect sheet(ann.get(started(start_from(ann, second, "DL-3"))))
+      == "1 c:V=null/null a:V=null/null d:K=null/null"
+
+    _ = report(ann, 2, "a:mV b:K")
+    expect sheet(rebase(ann, second)) == "2 a:mV=null/null±0.5 b:K=null/null"
+    expect sheet(tolerate(ann, second, 2, "a=null b=1")) == "2 a:mV=null/null b:K=null/null±1"
+    expect ann.delete(second).status() == 204 and sheet(ann.get(first)) == before
+  })
+}
+
+test "a tolerance that matched no channel doesn't turn up after a rebase" {
+  with_server(() => {
+    ann = add_technician("ann")
+    _ = report(ann, 1, "b:K", "DL-2")
+    draft = started(start_from(ann, verified_draft(ann), "DL-2"))
+    _ = report(ann, 2, "a:mV b:K", "DL-2")
+    expect sheet(rebase(ann, draft)) == "2 a:mV=null/null b:K=null/null"
+  })
+}
+
+test "a bad id or an unknown device starts no draft" {
+  with_server(() => {
+    ann = add_technician("ann")
+    expect verified_draft(ann) == "/drafts/1"
+    listed = ann.get("/drafts").body
+    for never_given in [0, -1, 2, Int.max_value()] {
+      expect start_from(ann, "{never_given}").status() == 404
+    }
+
+    for bad in ["1.0000000000000001", `"1"`, "true", "[1]", "9223372036854775808"] {
+      expect start_from(ann, bad).status() == 400
+    }
+
+    expect start_from(ann, "1", "DL-2").status() == 404
+    expect ann.get("/drafts").body == listed
+    expect sheet(start_from(ann, "1.0")) == from_verified  // This is still a whole number.
+  })
+}
+
+test "nobody else takes an open draft's tolerances, not even an admin" {
+  with_server(() => {
+    draft = verified_draft(add_technician("ann"))
+    for other in [add_technician("bob"), log_in("admin")] {
+      reply = start_from(other, draft)
+      expect reply.status() == 404 and reply.body == start_from(other, "999").body
+      expect other.get("/drafts").int_at("items.size") == 0
+    }
+  })
+}
+
 // ## Several readings at one reference
 
 const noisy_ten = "(10,9.98)(10,9.99)(10,10.01)"
@@ -1973,7 +2092,7 @@ fn pry(client: TestClient, draft: Str) {
     _ = tolerate(client, draft, version, "a=1")
   }
 
-  _ = (rebase(client, draft), rebase(client, draft, ["a"]))
+  _ = (start_from(client, draft), rebase(client, draft), rebase(client, draft, ["a"]))
   _ = (save(client, draft), client.delete(draft))
   _ = client.post("/password", `{"password":"a wrong guess","new_password":"another secret"}`)
 }
@@ -2358,6 +2477,7 @@ fn set_up_technician(name: Str) -> Customer {
   _ = report(technician, 2, "a:mV b:K", serial)
   _ = add_points(technician, "/drafts/{id}", 1, "a=(1,0) b=(1,0)")
   _ = tolerate(technician, "/drafts/{id}", 1, "a=1 b=2", "a={three} b=null")
+  _ = started(start_from(technician, "{id}", serial))
 
   _ = correct(log_in("admin"), 1, 1, "a:mV")
   _ = technician.get("/drafts?after={technician.get("/drafts?limit=1").text_at("next")}")

@@ -8,7 +8,7 @@ import server/http { SignedIn }
 import server/members_sql
 import server/row_ids
 import server/tables
-import ./drafts { Calibration, Draft }
+import ./drafts { Calibration, Draft, Earlier }
 import ./entries { Entry, Points }
 import ./fits { Tolerance }
 import ./layouts { Accepted, ChannelId, Known, Layout, Move, Version }
@@ -58,6 +58,14 @@ pub fn calibrations() -> sql.Rows<Calibrations> { Calibrations.rows().read_only(
 
 pub fn technician_names() -> sql.Rows<members_sql.MemberName> { members_sql.member_names() }
 
+// Fails with 404 unless the caller has an open draft with this id. It needs no lock, since the
+// units and the tolerances are read from one row at once.
+pub fn find_earlier(edit tx: Tx, caller: SignedIn<Text>, id: Int) -> Earlier {
+  error.found(tx.one<Earlier>("""
+    select layout_version, units, tolerances from {own_drafts(caller)} where id = {id}
+    """))
+}
+
 // ## Changing a device
 
 fn device_tables(edit layout: Layout?, edit group: db_group.Tables) {
@@ -105,7 +113,7 @@ pub fn report_layout(edit tx: Tx, serial: Serial, reported: Layout, replaces: Ve
 
 // What a technician has asked for. `seen` is the version or the move that they were looking at.
 pub type Action =
-  | start
+  | start(earlier: Earlier?)
   | enter(seen: Version, changes: Map<ChannelId, Entry?>, tolerances: Map<ChannelId, Tolerance?>)
   | add_points(seen: Version, added: Map<ChannelId, Points>)
   | rebase(seen: Move?, drop: Set<ChannelId>)
@@ -129,7 +137,7 @@ fn keep_rules(edit work: Work, current: Layout, who: Str, action: Action) {
   claim if succeeds and work.draft is some(draft) { draft.owner_id == who }
 
   // Someone else's draft gets just the refusal that a missing one does, whatever is in it.
-  claim if action is not :start
+  claim if action is not :start(_)
       and (old work).calibration is none
       and not ((old work).draft is some(draft) and draft.owner_id == who) {
     fails error.Error(refusal) and identical(refusal, error.not_found())
@@ -137,10 +145,24 @@ fn keep_rules(edit work: Work, current: Layout, who: Str, action: Action) {
 
   // A new draft is blank, and has the device's current layout.
   claim if succeeds and (old work).draft is none and work.draft is some(new) {
-    action is :start
+    action is :start(earlier)
       and identical(new.layout, current)
       and new.entries.value.is_empty()
-      and new.tolerances.value.is_empty()
+      and (earlier is not none or new.tolerances.value.is_empty())
+  }
+
+  // If it's started from an earlier one, it has just the tolerances of the matching channels.
+  claim every id: ChannelId {
+    if succeeds and action is :start(some(earlier)) and work.draft is some(new) {
+      identical(
+        new.tolerance_of(id),
+        if drafts.is_unchanged(id, earlier.layout, current) {
+          earlier.tolerances.value.get(id)
+        } else {
+          none
+        },
+      )
+    }
   }
 
   // A rebase moves a draft to the current layout, and nothing else moves it.
@@ -283,15 +305,15 @@ fn keep_rules(edit work: Work, current: Layout, who: Str, action: Action) {
   }
 
   if work.calibration is not none { fail error.not_found("the draft has been saved") }
-  if action is :start and work.draft is none {
-    work.draft = Draft.blank(who, current)
+  if action is :start(earlier) and work.draft is none {
+    work.draft = Draft.blank(who, current, earlier)
     return
   }
 
   edit draft = work.draft else fail error.not_found()
   if draft.owner_id != who { fail error.not_found() }
   match action {
-    :start => fail error.conflict("the draft has already been started")
+    :start(_) => fail error.conflict("the draft has already been started")
     :enter(seen, changes, tolerances) => draft.enter(seen, changes, tolerances)
     :add_points(seen, added) => draft.add_points(seen, added)
     :rebase(seen, drop) => draft.rebase(current, seen, drop)
@@ -305,10 +327,10 @@ fn keep_rules(edit work: Work, current: Layout, who: Str, action: Action) {
 
 spec fn is_valid(work: Work, current: Layout, who: Str, action: Action) -> Bool {
   if work.calibration is not none { return false }
-  draft = work.draft else return action is :start
+  draft = work.draft else return action is :start(_)
   units = draft.layout.units.value
   draft.owner_id == who and match action {
-    :start => false
+    :start(_) => false
     :enter(seen, changes, tolerances) => seen == draft.layout.version
       and (every id, entry in changes { drafts.takes_entry(draft, id, entry) })
       and every id, _ in tolerances { units.has(id) }
@@ -357,11 +379,14 @@ fn update_work(edit tx: Tx, caller: SignedIn<Text>, serial: Str, id: Int, action
 }
 
 // Returns the new draft's id.
-pub fn start_draft(edit tx: Tx, caller: SignedIn<Text>, serial: Serial) -> Int {
+pub fn start_draft(edit tx: Tx, caller: SignedIn<Text>, serial: Serial, earlier: Earlier?) -> Int {
   claim never uses Db.write except [db_group.next_id, update_work]
 
   id = db_group.next_id(edit tx, "draft (id)")
-  update_work(edit tx, caller, serial, id, :start) catch Refusal(_) { refusals.unexpected() }
+  update_work(edit tx, caller, serial, id, :start(earlier)) catch Refusal(_) {
+    refusals.unexpected()
+  }
+
   id
 }
 
