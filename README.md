@@ -85,6 +85,22 @@ The calibration shows the channel as the draft did. A typed one has `"points":[]
     {"id":"a","unit":"mV","offset":1,"gain":2,"tolerance":0.5,"points":[
       {"reference":1,"reading":0,"error":0},{"reference":5,"reading":2,"error":0},{"reference":9,"reading":4,"error":0}]}
 
+## Reusing tolerances
+A new draft can take its tolerances from an earlier one, for any device. `tolerances_from` is the id of
+one of your own open drafts, or the `draft_id` of anyone's calibration. This goes on from above:
+
+    call PUT /devices/DL-3/layout '{"version":1,"channels":[{"id":"a","unit":"mV"},{"id":"b","unit":"K"}]}'
+    call POST /drafts '{"device":"DL-3","tolerances_from":2}'  # a has tolerance 0.5, and b has none
+
+Each channel gets the tolerance of the earlier draft's channel with the same id and unit, by that
+draft's own layout, even if it's stale. **Any other channel gets none, and it's no error if none
+matches,** so look at the reply. No value or point is copied. The copy is made once, and each tolerance
+then counts as one that you entered.
+
+An earlier draft that's been discarded, never existed or is someone else's and still open gets 404, and
+an id that isn't a whole number gets 400. Neither starts a draft. With `tolerances_from` left out or
+`null`, the draft has no tolerances.
+
 ## Routes
 | Route | What it does |
 |-|-|

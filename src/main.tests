@@ -805,6 +805,7 @@ test "a draft and a calibration from before there were points keep their values"
     ann = add_technician("ann")
     expect is_accepted("update draft set owner_id = (select id from st_member where name = 'ann')")
     expect sheet(ann.get("/calibrations/1")) == "1 a:mV=1/2 b:K=3/4"
+    expect sheet(start_from(ann, "101")) == "1 a:mV=null/null b:K=null/null"
     expect sheet(ann.get("/drafts/1")) == "1 a:mV=-0.5/1e+300 b:K=null/null"
     expect add_points(ann, "/drafts/1", 1, "b={three}").status() == 200
     expect sheet(save(ann, "/drafts/1")) == "1 a:mV=-0.5/1e+300 b:K={fit_of_three}"
@@ -962,6 +963,37 @@ test "a draft starts with an earlier one's tolerances, and none of its values or
     for plain in [start_draft(ann), started(start_from(ann, "null"))] {
       expect sheet(ann.get(plain)) == "1 a:mV=null/null b:K=null/null"
     }
+  })
+}
+
+test "anyone takes a saved draft's tolerances, and a save has to meet them" {
+  with_server(() => {
+    (ann, bob) = (add_technician("ann"), add_technician("bob"))
+    saved = save(ann, verified_draft(ann))
+    draft = started(start_from(bob, saved.json_at("draft_id")))
+    expect sheet(bob.get(draft)) == from_verified and ann.get(draft).status() == 404
+
+    _ = (enter(bob, draft, 1, "b=3/4"), add_points(bob, draft, 1, "a={three}"))
+    expect objections(save(bob, draft)) == "409 not_verified a:mV=out_of_tolerance"
+    _ = tolerate(bob, draft, 1, "a=1")
+    second = save(bob, draft)
+    expect sheet(second) == "1 a:mV={fit_of_three}±1 b:K=3/4"
+    expect second.text_at("technician") == "bob"
+    expect ann.get("/calibrations/{saved.int_at("id")}").body == saved.body
+  })
+}
+
+test "a saved draft is named by its own id, and keeps its units, even once its account is closed" {
+  with_server(() => {
+    (ann, bob) = (add_technician("ann"), add_technician("bob"))
+    (left_open, draft) = (verified_draft(ann), verified_draft(ann))
+    expect left_open == "/drafts/{save(ann, draft).int_at("id")}"  // It's the calibration's id too.
+    _ = (report(bob, 1, "a:mV b:K", "DL-2"), report(bob, 2, "a:V b:K"))
+    expect close(log_in("admin"), "ann").status() == 204
+
+    expect start_from(bob, left_open).status() == 404
+    expect sheet(start_from(bob, draft)) == "2 a:V=null/null b:K=null/null"
+    expect sheet(start_from(bob, draft, "DL-2")) == from_verified
   })
 }
 
@@ -1722,6 +1754,20 @@ test "a save that races a bad point or a tighter tolerance either comes first or
     } else {
       expect changed.status() == 200 and refusal(saved) == "409 not_verified"
     }
+  })
+}
+
+test "a draft that's being saved is always found, to take its tolerances" (delays: [Micros; 2]) {
+  set_time_limit(5m)
+  with_server(() => {
+    (first_bench, second_bench) = (add_technician("ann"), log_in("ann"))
+    draft = verified_draft(first_bench)
+    replies = tasks.map_index(2, i => {
+      wait(1us * delays[i])
+      if i == 0 { save(first_bench, draft) } else { start_from(second_bench, draft) }
+    })
+
+    expect replies[0].status() == 201 and sheet(replies[1]) == from_verified
   })
 }
 

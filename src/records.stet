@@ -58,11 +58,13 @@ pub fn calibrations() -> sql.Rows<Calibrations> { Calibrations.rows().read_only(
 
 pub fn technician_names() -> sql.Rows<members_sql.MemberName> { members_sql.member_names() }
 
-// Fails with 404 unless the caller has an open draft with this id. It needs no lock, since the
-// units and the tolerances are read from one row at once.
+// Fails with 404 unless this id is that of the caller's own open draft, or of anyone's saved one.
+// It takes no lock, and has to be one statement, so that it can't miss a draft that's being saved.
 pub fn find_earlier(edit tx: Tx, caller: SignedIn<Text>, id: Int) -> Earlier {
   error.found(tx.one<Earlier>("""
     select layout_version, units, tolerances from {own_drafts(caller)} where id = {id}
+    union all
+    select layout_version, units, tolerances from {calibrations()} where draft_id = {id}
     """))
 }
 
