@@ -2191,11 +2191,12 @@ type ModelPoints = List<ModelPoint> where 1 <= it.size <= 15
 
 // `pick` chooses among the open drafts. A step is its owner's, unless it pries. A correction's
 // chooses among the accepted versions, and it has that version's own channels unless it gives
-// `units`.
+// `units`. `start_from`'s chooses among all drafts, whoever's they are and whatever became of them.
 type Step =
   | report(units: [Wiring; 3])
   | correct(pick: u8, units: [Wiring; 3]?)
   | start(by: Person)
+  | start_from(by: Person, pick: u8)
   | fill(pick: u8)
   | blank(pick: u8, channel: Channel)
   | retype(pick: u8, channel: Channel)
@@ -2218,7 +2219,8 @@ data ModelLine {
 }
 
 data ModelSheet { version: Int, lines: List<ModelLine> }
-data ModelDraft { path: Text, owner: Person, sheet: ModelSheet, is_open: Bool = true }
+type Fate = open | saved | discarded
+data ModelDraft { path: Text, owner: Person, sheet: ModelSheet, fate: Fate = :open }
 
 fn ModelLine.count_readings(self) -> Int { Set.of(@points.map(point => point.reading)).size }
 fn ModelLine.count_references(self) -> Int { Set.of(@points.map(point => point.reference)).size }
@@ -2404,14 +2406,33 @@ fn take_step(
         expect reply.json_at("reasons") == "[{reasons.join(",")}]"
       } else {
         expect sheet(reply) == was.text() and reply.text_at("technician") == draft.owner.name
-        draft.is_open = false
+        draft.fate = :saved
       }
     }
     else => {
       expect owner.delete(draft.path).status() == 204
-      draft.is_open = false
+      draft.fate = :discarded
     }
   }
+}
+
+// Returns the draft that `by` starts from an earlier one, unless they should be refused.
+fn follow_start_from(
+  client: TestClient,
+  by: Person,
+  earlier: ModelDraft,
+  device: ModelSheet,
+) -> ModelDraft? {
+  reply = start_from(client, earlier.path)
+  if earlier.fate == :discarded or (earlier.fate == :open and earlier.owner != by) {
+    expect reply.status() == 404
+    return none
+  }
+
+  var blank = copy device
+  for edit line in blank.lines { line.tolerance = earlier.sheet.line_like(line)?.tolerance }
+  expect sheet(reply) == blank.text()
+  ModelDraft { path: started(reply), owner: by, sheet: blank }
 }
 
 fn names(channels: [Channel]) -> List<Text> { channels.map(channel => copy channel.name) }
@@ -2438,6 +2459,7 @@ test "the server agrees with a plain model" (steps: Steps, points: ModelPoints, 
     var device = ModelSheet { version: 0, lines: [] }
     var accepted = List<ModelSheet>()
     var open = List<ModelDraft>()
+    var ended = List<ModelDraft>()
     var saved = List<Text>()
     repeats = repeat_at(1, points, halves) + repeat_at(2, points, halves)
     first: List<Step> = [:report([:volt, :volt, :absent])] + repeats + [
@@ -2447,6 +2469,7 @@ test "the server agrees with a plain model" (steps: Steps, points: ModelPoints, 
       :measure(1, :a, points, false),
       :tolerate(1, :a, halves),
       :fill(1),
+      :start_from(:ann, 1),
     ]
 
     for number, step in first + steps {
@@ -2464,6 +2487,11 @@ test "the server agrees with a plain model" (steps: Steps, points: ModelPoints, 
         }
         :start(by) =>
           open.push(ModelDraft { path: start_draft(clients[Int(by)]), owner: by, sheet: device })
+        :start_from(by, pick) => {
+          all = open + ended
+          new = follow_start_from(clients[Int(by)], by, all[pick % all.size], device)
+          if new is some(draft) { open.push(draft) }
+        }
         :sign_out(by) => {
           expect clients[Int(by)].post("/logout", "").status() == 204
           wait(2m)  // Signing in has a rate limit.
@@ -2485,11 +2513,9 @@ test "the server agrees with a plain model" (steps: Steps, points: ModelPoints, 
           | :discard(pick) => if not open.is_empty() {
             edit draft = open[pick % open.size]
             take_step(clients[Int(draft.owner)], edit draft, device, step, number)
-            if step is :save(_) and not draft.is_open {
-              saved.insert(0, "calibrations {draft.sheet.text()}")
-            }
-
-            open.retain(each => each.is_open)
+            if draft.fate == :saved { saved.insert(0, "calibrations {draft.sheet.text()}") }
+            if draft.fate != :open { ended.push(draft) }
+            open.retain(each => each.fate == :open)
           }
       }
 
