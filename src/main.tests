@@ -2076,6 +2076,17 @@ test "a late repeat of an entry or a rebase doesn't undo later work" {
   })
 }
 
+test "a late repeat of a start gets its first reply, even if the earlier draft has gone" {
+  with_server(() => {
+    ann = add_technician("ann")
+    earlier = verified_draft(ann)
+    first = start_from(keyed(ann), earlier)
+    _ = (tolerate(ann, started(first), 1, "a=1"), ann.delete(earlier))
+    expect start_from(keyed(ann), earlier).body == first.body
+    expect all_sheets(ann) == ["drafts 1 a:mV=null/null±1 b:K=null/null"]
+  })
+}
+
 test "a late repeat of a closing or a correction doesn't undo what came after it" {
   with_server(() => {
     (ann, admin) = (add_technician("ann"), log_in("admin"))

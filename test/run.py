@@ -157,7 +157,7 @@ def fits_are_exact_for_close_readings_of_any_size():
         check_measured(channel, points[channel["id"]])
 
 
-def largest_measured_draft_is_rebased_and_saved():
+def largest_measured_draft_is_rebased_saved_and_started_from():
     rng, bench, path = random.Random(2), Bench(PORTS[0], ANN), "/devices/measured/layout"
     units = {"%04d" % n + '"' * 60: "\x01" * 32 for n in range(MAX_CHANNELS)}  # JSON escapes these.
     ids = list(units)
@@ -180,7 +180,11 @@ def largest_measured_draft_is_rebased_and_saved():
     bench.expect(200, "POST", draft + "/rebase", {})
     bench.expect(200, "PATCH", draft, {"layout_version": 2, "tolerances": dict.fromkeys(ids, 1e300)})
     channels = bench.expect(200, "GET", draft)["channels"]
+    start_from = {"device": "measured", "tolerances_from": int(draft.removeprefix("/drafts/"))}
+    blanks = [{**channel, "offset": None, "gain": None, "points": []} for channel in channels]
+    assert bench.expect(201, "POST", "/drafts", start_from)["channels"] == blanks
     saved = bench.expect(201, "POST", draft + "/save")
+    assert bench.expect(201, "POST", "/drafts", start_from)["channels"] == blanks
     assert saved["channels"] == channels and bench.expect(200, "GET", "/calibrations/%d" % saved["id"]) == saved
     assert [(channel["id"], channel["tolerance"]) for channel in channels] == [(id, 1e300) for id in ids]
     for channel in channels:
@@ -281,7 +285,7 @@ try:
     Bench(PORTS[0], ADMIN).expect(201, "POST", "/technicians", ANN)
     largest_draft_outlasts_a_kill()
     fits_are_exact_for_close_readings_of_any_size()
-    largest_measured_draft_is_rebased_and_saved()
+    largest_measured_draft_is_rebased_saved_and_started_from()
     largest_correction_is_taken()
     a_reply_too_large_to_keep_is_still_done_once()
     saves_race_reports_across_copies()
