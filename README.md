@@ -152,7 +152,9 @@ right, `drop` counts as empty, so it never agrees to a change that wasn't listed
 
 ## What's proved, and what's tested
 **Proved of every change to a draft** (`keep_rules` in src/records.stet, src/drafts.stet and src/fits.stet):
-- A new draft is blank, with no points or tolerances, and has the device's current layout.
+- A new draft is blank, with no points, and has the device's current layout. If it's started from an
+  earlier one, it has just that one's tolerances for the channels with the same id and unit, and
+  otherwise it has none. Starting it never changes another draft or a calibration.
 - An entry changes just the channels that it names, to just the values, points and tolerances that it
   gives. Added points go after the channel's own. It's refused just when it has another version, names
   an unknown channel, mixes a typed value with points or would leave a channel with over 25.
@@ -179,6 +181,9 @@ src/technicians.stet and the handlers):
 - Only the six handlers that write to a draft can change one. Each takes just its own action, on
   the draft that was named, and with the values, points and tolerances, or the `drop` and its versions,
   that were sent. It passes on a refusal untouched, and the rows go to be stored as the rules left them.
+- A new draft is given just what was found under the `tolerances_from` that was sent, and finding it
+  writes nothing. That this finds the right draft or calibration, even during its save, and gives 404
+  if there's none or it's someone else's open draft, is only tested.
 - Signing out, changing a password, closing or reopening an account and finding that a session has
   expired never run code that changes a draft. That the library's own SQL for accounts and sessions
   leaves drafts alone is only tested.

@@ -61,6 +61,8 @@ pub fn technician_names() -> sql.Rows<members_sql.MemberName> { members_sql.memb
 // Fails with 404 unless this id is that of the caller's own open draft, or of anyone's saved one.
 // It takes no lock, and has to be one statement, so that it can't miss a draft that's being saved.
 pub fn find_earlier(edit tx: Tx, caller: SignedIn<Text>, id: Int) -> Earlier {
+  claim never uses Db.write
+
   error.found(tx.one<Earlier>("""
     select layout_version, units, tolerances from {own_drafts(caller)} where id = {id}
     union all
@@ -165,6 +167,12 @@ fn keep_rules(edit work: Work, current: Layout, who: Str, action: Action) {
         },
       )
     }
+  }
+
+  // Starting a draft never changes one that's already there, or a calibration.
+  claim if action is :start(_)
+      and ((old work).draft is not none or (old work).calibration is not none) {
+    fails and identical(work, old work)
   }
 
   // A rebase moves a draft to the current layout, and nothing else moves it.
