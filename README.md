@@ -155,42 +155,46 @@ right, `drop` counts as empty, so it never agrees to a change that wasn't listed
 - A new draft is blank, with no points, and has the device's current layout. If it's started from an
   earlier one, it has just that one's tolerances for the channels with the same id and unit, and
   otherwise it has none. Starting it never changes another draft or a calibration.
-- An entry changes just the channels that it names, to just the values, points and tolerances that it
-  gives. Added points go after the channel's own. It's refused just when it has another version, names
-  an unknown channel, mixes a typed value with points or would leave a channel with over 25.
+- Entering values, points or tolerances changes just the channels that are named, to just what's
+  given. Added points go after the channel's own. An entry is refused just when its version isn't the
+  draft's, or it names an unknown channel, mixes a typed value with points or would leave a channel
+  with over 25 points.
 - A channel with points has the value that the fit gives for just those points, in a draft and in a
-  calibration as it's saved. It's blank just when no two of its references differ, or no two of its
-  readings do. That the fit is the least-squares line, and that it never panics, are only tested,
-  against exact fractions.
+  calibration as it's saved. It's blank just when its references are all the same, or its readings
+  are. That the fit is the least-squares line, and that it never panics, are only tested, against
+  exact fractions.
 - A rebase moves the draft to the current layout. It keeps exactly the values, points and tolerances
   of channels whose id and unit are unchanged, and leaves every other channel with none. It's refused
-  just when a removed or changed channel isn't in a `drop` that was sent for just that move, from that
-  version to that one.
+  just when a removed or changed channel isn't in `drop`, which only counts if it was sent with the
+  draft's version and the device's.
 - A save is accepted just when the draft has the device's current layout and a value for every
   channel, and each channel that has a tolerance has three different references, three different
-  readings and no error greater in size. So it was checked somewhere between its ends. The calibration
-  has exactly the draft's values, points, tolerances and owner, and doesn't change afterward.
-- A refused rebase or save has the right code. It lists just the removed and changed channels, for
-  `incomplete` just the blank ones, or for `not_verified` just those that fail their tolerances, each
-  once and with its true reason and units. A stale draft's refusal has its version and the device's.
+  readings and no `error` greater in size than that tolerance. The references needn't be far apart, so
+  0, 10 and 10.001 will do. The calibration has exactly the draft's values, points, tolerances and
+  owner, and doesn't change afterward.
+- A refused rebase or save has the right code, and lists just the channels at fault, each once and
+  with its true reason and units. For a stale draft, those are the removed and changed ones, and the
+  refusal has its version and the device's. For `incomplete` they're the blank ones, and for
+  `not_verified` those that fail their tolerances.
 - Nobody but its owner changes, discards or saves a draft, and it lasts until they discard or save
-  it. An owner's valid action is never refused by these rules.
+  it. These rules refuse its owner only for the reasons above.
 
 **Proved, or checked by the compiler, of the code around those rules** (src/main.stet, src/records.stet,
 src/technicians.stet and the handlers):
 - Only the six handlers that write to a draft can change one. Each takes just its own action, on
   the draft that was named, and with the values, points and tolerances, or the `drop` and its versions,
   that were sent. It passes on a refusal untouched, and the rows go to be stored as the rules left them.
-- A new draft is given just what was found under the `tolerances_from` that was sent, and finding it
-  writes nothing. That this finds the right draft or calibration, even during its save, and gives 404
-  if there's none or it's someone else's open draft, is only tested.
+  That it acts just once, and so never adds the same points twice, is only tested.
+- A new draft's tolerances come only from looking up the `tolerances_from` that was sent, and the
+  lookup writes nothing. It's only tested that the lookup finds the right draft or calibration, even
+  during its save, and gives 404 if there's none or it's someone else's open draft.
 - Signing out, changing a password, closing or reopening an account and finding that a session has
   expired never run code that changes a draft. That the library's own SQL for accounts and sessions
   leaves drafts alone is only tested.
 - A query can only ask for the caller's own drafts, and an action on someone else's is refused just
   as on a missing one. That the library's SQL picks out just the caller's rows is only tested, and so
-  is that no reply depends on someone else's draft. Timing isn't tested, and a new draft's id does show
-  how many came before it (NOTES.md).
+  is that no reply depends on someone else's open draft. Timing isn't tested, and a new draft's id does
+  show how many came before it (NOTES.md).
 - An accepted report or correction leaves the device with just the version, channels and units that
   were sent. A layout only goes back by a correction that names the current version, and a change to
   a draft never alters it. Neither a report nor a correction runs code that changes a draft.
