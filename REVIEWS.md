@@ -52,3 +52,53 @@ All of it was on the built server, mostly with two copies on one database.
 - An upgrade from the first release (0975bb6), which then couldn't start again. The build from just
   before `tolerances_from` (96aadff) still can, though README.md says that an older one can't. That's
   harmless, since it has the same rules for saving.
+
+## 2027-01-07, at e967837
+This looked where the review above didn't, and found no new bug. That review's bug is still there:
+closing `dana@lab.example` gets 404.
+
+### For the owner to decide
+None of these breaks a written rule, but each could hurt a user. The numbers go on from the list above.
+
+8. **The admin who adds an account can act as its technician, until they change the password.** Nothing
+   makes them change it, and README.md's walk-through doesn't. With the password that the admin gave
+   Fay, a second session typed gain 9 in her draft and saved it under her name. NOTES.md leaves out a
+   password reset to prevent just that.
+9. **Correcting a point can silently remove one that another bench added.** Ann had (1, 0), (5, 2) and
+   (12, 4), with tolerance 0.5, and added (20, 6) at another bench. At the first, she replaced the list
+   to change 12 to 9, as README.md shows. That got 200, (20, 6) was gone, and the draft was saved,
+   though it would have failed its tolerance with that point.
+10. **A channel that was removed and then put back keeps its old value.** `a` was in version 1, missing
+    from 2 and back in 3, as when a module is swapped. A draft on version 1 was rebased to 3 with no
+    refusal, and saved with the value from before. A rebase during version 2 would have listed `a`.
+11. **`GET /healthz` says `ok` while the database can't be reached.** It did so throughout a 16 s outage,
+    in which signing in and `GET /drafts` got 503. README.md calls it a readiness check, so a proxy
+    would keep sending benches to a copy that can't serve them.
+12. **Restoring a backup brings back sessions that were signed out since.** After `pg_dump`, Ann's
+    `POST /logout` and `pg_restore`, her old token got 200. That lasts until its 12 hours are up.
+    README.md says nothing of backups, and `stet doc SQL-OPERATIONS.backups` has the step that ends them.
+
+NOTES.md's list of refused serials is a little short. `.` or `..` that's set off by `\` or `;`, as in
+`..\a`, gets 400 too. No real serial is likely to have that.
+
+### Tried, with nothing else found
+All of it was on the built server.
+- A relay cut the database's connections about 2,700 times while six benches retried under keys. Each
+  of 2,009 drafts was saved once, with just its points. Four requests got 500 in place of 503, and
+  their retries worked. Without a key, every write that was done but got 503 said that it may have been.
+- A copy that was frozen during a write held up its device for 3 s, and the retry was then right.
+- Four copies starting at once on an empty schema, and kills during a first start. An upgrade from the
+  first release with points (b97e7c5), with repeats across it. A database role with another time zone,
+  date style and isolation level.
+- Two changes of password at once, racing sign-ins with the old one. Long and odd passwords, the limit
+  of 20 sessions over two copies, an expired session, and a technician's name as `ADMIN_NAME`. Of some
+  300 odd names with no `@`, each was refused or could be closed.
+- README.md's settings for a proxy. One address's wrong guesses didn't hold up another's sign-in, and
+  neither a forged X-Forwarded-For nor a change of case got around the wait. No log had a password or
+  a token.
+- Keys that were reused for another draft or account, repeated JSON names, other encodings, 0 after -0,
+  reordered channels through a rebase and a correction, and layouts of up to 4,096 channels whose ids
+  and units were mostly escapes.
+- With 300,000 drafts and as many calibrations, the lists, a start and a save each took under 0.1 s.
+  Of 48 writes at once to the largest draft, 37 were done and 11 got 503 within 30 s, and just those
+  37 were kept. Meanwhile a write for another device took 1.4 s.
