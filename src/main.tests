@@ -1441,6 +1441,46 @@ test "a closed account can do nothing, and is as it was once it's reopened" {
   })
 }
 
+test "an account that's named by an email address is closed and reopened like any other" {
+  with_server(() => {
+    (dana, bob) = (add_technician("dana@lab.example"), add_technician("bob"))
+    (admin, draft) = (log_in("admin"), draft_with(dana, "a:mV", "a=1/2"))
+    left = dana.get(draft).body
+
+    expect close(bob, "dana@lab.example").status() == 403
+    expect close(admin, "dana@lab.example").status() == 204
+    expect dana.get(draft).status() == 401
+    expect try_login("dana@lab.example", "secret of dana@lab.example").status() == 403
+
+    expect reopen(admin, "DANA%40lab.example").status() == 204
+    expect log_in("dana@lab.example").get(draft).body == left
+    expect close(admin, "nobody@lab.example").status() == 404
+  })
+}
+
+// A name is made of these, since each means something in an address or in a path.
+const name_parts: List<Text> = [
+  "d", "@", "lab.example", " ", ".", "/", "\\", ";", "%", "?", "+", "É",
+]
+
+type NamePart = Int where 0 <= it < name_parts.size
+type NameParts = List<NamePart> where it.size <= 5
+
+test "any name that can sign in can be closed and reopened" (drawn: [NameParts; 4]) {
+  set_time_limit(5m)
+  with_server(() => {
+    admin = log_in("admin")
+    for name in drawn.map(parts => parts.map(part => copy name_parts[part]).join("")) + ["d @ l"] {
+      _ = admin.post("/technicians", credentials(name, "a long secret"))
+      if try_login(name, "a long secret").status() != 200 { continue }
+      expect close(admin, name.percent_encode()).status() == 204
+      expect try_login(name, "a long secret").status() == 403
+      expect reopen(admin, name.percent_encode()).status() == 204
+      expect try_login(name, "a long secret").status() == 200
+    }
+  })
+}
+
 test "an admin can't close their own account, or one that doesn't exist" {
   with_server(() => {
     (ann, admin) = (add_technician("ann"), log_in("admin"))
@@ -1477,6 +1517,8 @@ test "a name closes just the account that it signs in to" {
     ("Ann Lee", "ann lee"),
     ("Ann Lee", "ann  lee"),
     ("a+b%41?", "A+B%41?"),
+    ("d @ l", "D @ L"),
+    ("ann@lab.example", "ann"),
   )
 
   with_server(() => {
