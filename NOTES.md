@@ -15,7 +15,8 @@
 5. Ending a session never discards my draft.
 6. What's saved is what I entered, and it never changes afterward.
 7. Only an admin's correction takes a layout back, and one version never means two sets of channels.
-8. A closed account can do nothing, and loses nothing.
+8. An admin can close any account but their own, whatever its name. A closed account can do nothing,
+   and loses nothing.
 9. A channel with points has just the value that those points give, and never one left over from
    others. A calibration keeps the one that they gave when it was saved.
 10. No calibration is saved with a channel that fails its tolerance.
@@ -30,9 +31,8 @@
 
 ## Other rules
 - An admin makes accounts. There's no password reset, since that would let an admin take over drafts.
-- An admin may close or reopen any account, even another admin's, but can't close their own. Closing
-  ends all of its sessions for good. Its name stays taken and on its calibrations, and its drafts are
-  kept, hidden from everyone.
+- An admin may close or reopen even another admin's account. Closing ends all of its sessions for
+  good. Its name stays taken and on its calibrations, and its drafts are kept, hidden from everyone.
 - A closed account's wrong password gets 401, as anyone's does. Only the right one gets 403.
 - A session ends 12 hours after signing in. A technician may have 20, and one more ends the least
   recently used, to within a minute or two. A draft never expires.

@@ -11,4 +11,7 @@ limits src/main.stet
 
   // An admin may close or reopen another admin's account, which the library's own rule refuses.
   only src/technicians may use members.allowed_by_app
+
+  // An admin chose each account's name, so one that's an email address needs no confirming.
+  only src/technicians may use members_sql.any_by_name
   nobody may use other opt-outs

@@ -50,9 +50,10 @@ fn add_technician(_: Staff<Text>, request: Request, new: NewTechnician) -> Respo
 }
 
 // Returns the account's id. The library looks names up outside a transaction, which is safe since
-// an account is never renamed or removed.
+// an account is never renamed or removed. A name may be an email address, and nothing here confirms
+// one, so `by_name` wouldn't find it.
 fn find_account(_: Staff<Text>, take _: http.CallKey, name: Str) -> Text {
-  error.found(members_sql.by_name(name)).id
+  error.found(members_sql.any_by_name(name)).id
 }
 
 // These two don't use `members.as_staff`, since that wouldn't cover an admin who has left.
