@@ -38,9 +38,26 @@ fn log_in(name: Str) -> TestClient {
   as_user(name).with_login(try_login(name, "secret of {name}"))
 }
 
+fn try_change(client: TestClient, password: Str, new_password: Str) -> Reply {
+  change = json.object().put("password", password).put("new_password", new_password)
+  client.post("/password", change.finish())
+}
+
+// The password that the admin gives each new account.
+const handed_out = "from the admin"
+
+fn log_in_as_given(name: Str) -> TestClient {
+  as_user(name).with_login(try_login(name, handed_out))
+}
+
+// Adds an account, and signs in without changing its password.
+fn add_newcomer(name: Str) -> TestClient {
+  expect log_in("admin").post("/technicians", credentials(name, handed_out)).status() == 201
+  log_in_as_given(name)
+}
+
 fn add_technician(name: Str) -> TestClient {
-  expect log_in("admin").post("/technicians", credentials(name, "secret of {name}")).status() == 201
-  log_in(name)
+  as_user(name).with_login(try_change(add_newcomer(name), handed_out, "secret of {name}"))
 }
 
 test "signing in takes the right password" {
@@ -1547,6 +1564,84 @@ test "an admin who has left is closed like anyone else, and a restart doesn't le
     expect try_login("admin", "secret of admin").status() == 403
     expect reopen(successor, "admin").status() == 204
     expect close(log_in("admin"), "dee").status() == 204
+  })
+}
+
+// ## First passwords
+
+fn try_start(client: TestClient) -> Reply { client.post("/drafts", `{"device":"DL-1"}`) }
+
+test "a new account starts no draft until its password has been changed" {
+  with_server(() => {
+    (fay, as_fay, admin) = (add_newcomer("fay"), log_in_as_given("fay"), log_in("admin"))
+    expect report(fay, 1, "a:mV").status() == 204 and fay.get("/devices").status() == 200
+    for reply in [try_start(fay), start_from(fay, "null", "DL-2"), start_from(fay, "999")] {
+      expect refusal(reply) == "403 first_password"
+    }
+
+    expect fay.post("/drafts", `{"device":""}`).status() == 400
+    expect fay.get("/drafts").int_at("items.size") == 0
+
+    expect refusal(try_change(fay, handed_out, handed_out)) == "400 same_password"
+    for client in [fay, as_fay] { expect refusal(try_start(client)) == "403 first_password" }
+
+    expect close(admin, "fay").status() == 204 and reopen(admin, "fay").status() == 204
+    expect refusal(try_start(log_in_as_given("fay"))) == "403 first_password"
+    kill()
+    start([])
+    (fay_again, as_fay_again) = (log_in_as_given("fay"), log_in_as_given("fay"))
+    expect refusal(try_start(fay_again)) == "403 first_password"
+
+    changed = try_change(fay_again, handed_out, "secret of fay")
+    expect try_start(as_user("fay").with_login(changed)).status() == 201
+    expect try_start(as_fay_again).status() == 401 and try_login("fay", handed_out).status() == 401
+  })
+}
+
+test "no account's password is changed to itself, however its accents are encoded" {
+  with_server(() => {
+    (composed, decomposed) = ("caf\u{e9} secret\0", "cafe\u{301} secret\0")
+    ann = as_user("ann").with_login(try_change(add_newcomer("ann"), handed_out, composed))
+    expect try_login("ann", decomposed).status() == 200
+    for (password, new_password) in [(composed, decomposed), (decomposed, composed)] {
+      expect refusal(try_change(ann, password, new_password)) == "400 same_password"
+    }
+
+    admin = log_in("admin")
+    expect refusal(try_change(admin, "secret of admin", "secret of admin")) == "400 same_password"
+    expect refusal(try_change(admin, "a wrong guess", "a wrong guess")) == "403 bad_password"
+    expect try_change(admin, "secret of admin", "Secret of admin").status() == 200
+  })
+}
+
+test "an account from before first passwords were marked works as it did, and can be closed" {
+  settings: List<Str> = ["ADMIN_NAME=admin", "ADMIN_PASSWORD=secret of admin"]
+  inserts: List<Sql> = [
+    `
+      insert into st_member (id, name, login_name, stamp)
+      values ('m1', 'eve@lab.example', 'eve@lab.example', '')
+      `,
+    `
+      with first as (insert into device values ('DL-1', 1, '{"a":"mV"}') returning *)
+      insert into accepted_layout select * from first
+      `,
+    `
+      insert into draft (device, owner_id, layout_version, units, channel_values)
+      select serial, 'm1', 1, units, '{"a":{"points":[{"reference":1,"reading":0},
+        {"reference":5,"reading":2},{"reference":12,"reading":4}]}}' from device
+      `,
+  ]
+
+  test_db.run(main, database.Migrations.steps[..20], settings: settings, inserts: inserts, () => {
+    // A hash has to be made during the test, so Eve gets the admin's.
+    expect is_accepted("update st_member set stamp = (select max(stamp) from st_member)")
+    eve = as_user("eve").with_login(try_login("eve@lab.example", "secret of admin"))
+    expect sheet(eve.get("/drafts/1")) == "1 a:mV={fit_of_three}"
+    expect enter(eve, "/drafts/1", 1, "a=(1,0)(5,2)(9,4)").status() == 200
+    expect save(eve, "/drafts/1").status() == 201 and try_start(eve).status() == 201
+
+    admin = log_in("admin")
+    expect try_start(admin).status() == 201 and close(admin, "eve@lab.example").status() == 204
   })
 }
 

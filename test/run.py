@@ -104,6 +104,16 @@ def any_level(rng):
     return rng.choice([-1, 1]) * 10 ** rng.uniform(-29.9, 29.9)
 
 
+def ann_is_added_and_changes_her_password():
+    given = {**ANN, "password": "\u00e9" * 1365}  # Decomposed, it's within a byte of the limit.
+    Bench(PORTS[0], ADMIN).expect(201, "POST", "/technicians", given)
+    bench = Bench(PORTS[0], given)
+    same = {"password": given["password"], "new_password": "e\u0301" * 1365}
+    assert bench.expect(400, "POST", "/password", same)["code"] == "same_password"
+    assert bench.expect(403, "POST", "/drafts", {"device": "any"})["code"] == "first_password"
+    bench.expect(200, "POST", "/password", {**same, "new_password": ANN["password"]})
+
+
 def largest_draft_outlasts_a_kill():
     serial, ids = "S" * 100, ["%064d" % n for n in range(MAX_CHANNELS)]
     path = f"/devices/{serial}/layout"
@@ -282,7 +292,7 @@ def saves_race_a_closing_across_copies():
 
 try:
     start(PORTS[0])
-    Bench(PORTS[0], ADMIN).expect(201, "POST", "/technicians", ANN)
+    ann_is_added_and_changes_her_password()
     largest_draft_outlasts_a_kill()
     fits_are_exact_for_close_readings_of_any_size()
     largest_measured_draft_is_rebased_saved_and_started_from()
