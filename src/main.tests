@@ -1614,6 +1614,56 @@ test "no account's password is changed to itself, however its accents are encode
   })
 }
 
+// What may happen to either of two new accounts.
+type AccountStep =
+  | change(is_right: Bool, is_same: Bool)
+  | sign_out
+  | close_and_reopen
+  | add_again
+  | restart
+
+type AccountSteps = List<(Person, AccountStep)> where it.size <= 6
+
+test "whatever happens to an account, the password that it was given never reaches a draft" (
+  steps: AccountSteps,
+) {
+  set_time_limit(5m)
+  with_server(() => {
+    // The admin keeps a session as each technician, and tries for another after every step.
+    (admin, kept) = (log_in("admin"), Person.all.map(person => add_newcomer(person.name)))
+    var passwords: List<Text> = [handed_out, handed_out]
+    _ = report(admin, 1, "a:mV")
+
+    for number, (person, step) in steps {
+      (name, password) = (person.name, copy passwords[Int(person)])
+      own = as_user(name).with_login(try_login(name, password))
+      match step {
+        :change(is_right, is_same) => {
+          sent = if is_right { copy password } else { "a wrong guess" }
+          new = if is_same { copy sent } else { "secret number {number}" }
+          if try_change(own, sent, new).status() == 200 { passwords[Int(person)] = new }
+        }
+        :sign_out => _ = own.post("/logout", "")
+        :close_and_reopen => _ = (close(admin, name), reopen(admin, name))
+        :add_again => _ = admin.post("/technicians", credentials(name, handed_out))
+        :restart => {
+          kill()
+          start([])
+        }
+      }
+
+      wait(2m)  // Signing in has a rate limit.
+      for each in Person.all {
+        current = passwords[Int(each)]
+        status = try_start(as_user(each.name).with_login(try_login(each.name, current))).status()
+        expect status == if current == handed_out { 403 } else { 201 }
+        expect (try_login(each.name, handed_out).status() == 200) == (current == handed_out)
+        expect try_start(kept[Int(each)]).status() is 401 | 403
+      }
+    }
+  })
+}
+
 test "an account from before first passwords were marked works as it did, and can be closed" {
   settings: List<Str> = ["ADMIN_NAME=admin", "ADMIN_PASSWORD=secret of admin"]
   inserts: List<Sql> = [
@@ -2044,6 +2094,27 @@ test "a session that begins during a closing is ended too" {
   })
 }
 
+test "a session from the first password starts no draft while that's being changed" (
+  delays: [Micros; 2],
+) {
+  set_time_limit(5m)
+  with_server(() => {
+    (fay, as_fay) = (add_newcomer("fay"), log_in_as_given("fay"))
+    _ = report(fay, 1, "a:mV")
+    statuses = tasks.map_index(2, i => {
+      wait(1us * delays[i])
+      (if i == 0 {
+        try_change(fay, handed_out, "secret of fay")
+      } else {
+        try_start(as_fay)
+      }).status()
+    })
+
+    expect statuses[0] == 200 and statuses[1] is 401 | 403
+    expect all_sheets(log_in("fay")).is_empty()
+  })
+}
+
 test "two admins who close each other at once aren't both shut out" {
   with_server(() => {
     (admins, logins) = ([log_in("admin"), add_admin("dee")], ["admin", "dee"])
@@ -2107,6 +2178,27 @@ test "a refused save runs again when it's retried under the same key" {
     expect refusal(save(with_key, draft)) == "409 incomplete"
     _ = enter(ann, draft, 1, "a=1/2")
     expect save(with_key, draft).status() == 201
+  })
+}
+
+test "whatever fails as an account is added or its password is changed, just a new one starts drafts" {
+  set_time_limit(5m)
+  is_change = each(false, true)
+  with_server(() => {
+    admin = log_in("admin")
+    _ = report(admin, 1, "a:mV")
+    if is_change {
+      fay = add_newcomer("fay")
+      _ = simulate(() => try_change(fay, handed_out, "secret of fay"))
+    } else {
+      _ = simulate(() => admin.post("/technicians", credentials("fay", handed_out)))
+    }
+
+    for (password, status) in [(handed_out, 403), ("secret of fay", 201)] {
+      login = try_login("fay", password)
+      if login.status() == 401 { continue }
+      expect try_start(as_user("fay").with_login(login)).status() == status
+    }
   })
 }
 
