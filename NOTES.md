@@ -28,9 +28,14 @@
     id and unit, and no value or point. Those tolerances count as entered.
 14. Taking tolerances never changes the earlier draft or its calibration, and a later change to either
     draft leaves the other as it was.
+15. An account that's added by `POST /technicians` has no draft until its password is changed. Those
+    from before this rule, and admins who are added at startup, needn't change theirs.
 
 ## Other rules
 - An admin makes accounts. There's no password reset, since that would let an admin take over drafts.
+- `first_password` comes after a malformed body's 400, and before any other refusal of `POST /drafts`.
+- Passwords that only encode their accents differently (the same in Unicode's NFC) are the same one,
+  so that change gets `same_password` too. A wrong password that's given twice gets 403 `bad_password`.
 - An admin may close or reopen even another admin's account. Closing ends all of its sessions for
   good. Its name stays taken and on its calibrations, and its drafts are kept, hidden from everyone.
 - A closed account's wrong password gets 401, as anyone's does. Only the right one gets 403.

@@ -12,10 +12,11 @@ has to be rebased before it's saved.
     ADMIN_NAME=admin ADMIN_PASSWORD='choose a long secret' tmp/main
 
 It creates its tables, and listens on 127.0.0.1:8080 unless you set HOST or PORT. Several copies can
-share a database. **When upgrading, stop the older copies first.** One that's still running would save
-drafts without counting their references, and one from before there were points wouldn't check their
-tolerances at all. Once the new build has started, an older one can't start again. Open drafts follow
-the new rules, and saved calibrations read as they did, even those with too few references.
+share a database. **When upgrading, stop the older copies first.** One that's still running wouldn't
+keep the newer rules, such as that a new account has to change its password, and one from before there
+were points wouldn't check tolerances at all. Once the new build has started, an older one can't start
+again. Open drafts follow the new rules, and saved calibrations read as they did, even those with too
+few references.
 
 Serve it to other machines behind a TLS proxy that sends X-Forwarded-For. Set HOSTS to the server's
 names, and set STET_BEHIND_PROXY=https. Without that, all benches count as one address, so anyone's
@@ -27,7 +28,11 @@ This walk-through needs bash, curl and sed:
     log_in() { token=$(call POST /login "$1" | sed 's/.*"token":"\([^"]*\)".*/\1/'); }
 
     log_in '{"name":"admin","password":"choose a long secret"}'
-    call POST /technicians '{"name":"ann","password":"a secret for ann"}'
+    call POST /technicians '{"name":"ann","password":"from the admin"}'
+
+    # Ann can't start a draft until she's changed the password that she was given.
+    log_in '{"name":"ann","password":"from the admin"}'
+    call POST /password '{"password":"from the admin","new_password":"a secret for ann"}'
 
     log_in '{"name":"ann","password":"a secret for ann"}'
     call PUT /devices/DL-1/layout '{"version":1,"channels":[{"id":"a","unit":"mV"},{"id":"b","unit":"K"}]}'
@@ -42,6 +47,12 @@ This walk-through needs bash, curl and sed:
     call POST /drafts/1/rebase '{"drop":["a"],"layout_version":1,"device_layout_version":2}'  # b keeps its value
     call PATCH /drafts/1 '{"layout_version":2,"values":{"a":{"offset":0.0005,"gain":1.002}}}'
     call POST /drafts/1/save
+
+An account that's added by `POST /technicians` gets 403 `first_password` from `POST /drafts` until its
+password has been changed, and its other routes work as usual. **The desk can't know who changed a
+password, or who else knows it.** An admin who changes it first can act as that technician, and so can
+one who's told the new one, or if it's changed back. Accounts from before this rule and the first admin
+aren't made to change theirs.
 
 ## Measuring a channel
 A point is a `reference` that was applied and the `reading` that it gave, in the channel's unit. Each
@@ -105,7 +116,7 @@ an id that isn't a whole number gets 400. Neither starts a draft. With `toleranc
 | Route | What it does |
 |-|-|
 | `POST /login`, `POST /logout` | Begins or ends a session. Every route below needs its token |
-| `POST /password` | Takes `password` and `new_password`, ends the caller's sessions and begins a new one |
+| `POST /password` | Takes `password` and `new_password`, ends the caller's sessions and begins a new one. If they're the same, it gets 400 `same_password` and changes nothing |
 | `POST /technicians` | Adds an account. Only an admin may |
 | `POST /technicians/:name/close` | Ends an account's sessions, and signing in to it then gets 403. It keeps its name, drafts and calibrations. Only an admin may, and their own gets 409 `own_account` |
 | `POST /technicians/:name/reopen` | Lets it sign in again, with its old password. Only an admin may |
@@ -185,6 +196,9 @@ src/technicians.stet and the handlers):
   the draft that was named, and with the values, points and tolerances, or the `drop` and its versions,
   that were sent. It passes on a refusal untouched, and the rows go to be stored as the rules left them.
   That it acts just once, and so never adds the same points twice, is only tested.
+- No draft is started until a lookup has said that the caller's password isn't a first one, and only
+  the handler that changes a password can clear that mark. It's only tested that a new account gets the
+  mark, that the lookup finds it, and that it's cleared just when the password becomes a different one.
 - A new draft's tolerances come only from looking up the `tolerances_from` that was sent, and the
   lookup writes nothing. It's only tested that the lookup finds the right draft or calibration, even
   during its save, and gives 404 if there's none or it's someone else's open draft.

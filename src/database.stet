@@ -120,5 +120,14 @@ pub Migrations is db.Schema {
     ).block_rollback(),
     // This changes no data. An older build would save a channel that has too few references.
     db.step("count_references", "select 1 as count_references").block_rollback(),
+    // It starts empty, so existing accounts can still start drafts. An older build would let any.
+    db.step(
+      "create_first_password",
+      """
+        create table first_password (
+          member_id text primary key references st_member,
+          given_at timestamptz not null)
+        """,
+    ).block_rollback(),
   ]
 }

@@ -104,8 +104,17 @@ fn start_draft(caller: SignedIn<Text>, edit tx: Tx, new: NewDraft) -> Created<Dr
     }
   }
 
+  // No draft is started by an account whose password is one that an admin chose.
+  claim before records.update_work(_, owner, _, _, _) {
+    any records.has_first_password(_, checked) returned false { checked.id == owner.id }
+  }
+
   claim if succeeds { records.update_work returned _ }
   claim if fails { fails error.Error(sent) and records.is_true_error(sent) }
+
+  if records.has_first_password(edit tx, caller) {
+    fail error.forbidden("change the password that you were given first", "first_password")
+  }
 
   earlier = new.tolerances_from.map(from => records.find_earlier(edit tx, caller, from))
   id = records.start_draft(edit tx, caller, new.device, earlier)

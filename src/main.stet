@@ -19,7 +19,16 @@ import ./records
 import ./technicians
 
 // Nothing else writes to the database, so no route gets around the claims in records.stet.
-claim never uses Db.write except [records.report_layout, records.update_work, records.start_draft]
+claim never uses Db.write except [
+  records.report_layout,
+  records.update_work,
+  records.start_draft,
+  records.mark_first_password,
+  records.clear_first_password,
+]
+
+// Nothing but a change of password lets a new account start drafts.
+claim never uses records.clear_first_password except [technicians.change_password]
 
 // Only these handlers change a draft, and each claims which action it takes.
 claim never uses records.update_work except [
@@ -41,7 +50,7 @@ claim never uses records.report_layout except [
 // Nobody else sees a draft. A statement can only read drafts through `own_drafts`, and the two
 // functions that can reach any row return nothing.
 claim never uses tables.OfMember.readable except [records.own_drafts]
-claim never uses tables.OfMember.writable
+claim never uses tables.OfMember.writable except [records.first_password_of]
 claim never uses tables.OfMember.whole except [records.Drafts.column]
 claim never uses db.unchecked except [records.report_layout, records.update_work]
 

@@ -1,7 +1,8 @@
-// The only way to the tables. Every write locks its device first, so the writes that concern one
-// device take turns, across all copies of the server.
+// The only way to the tables. Every write that concerns a device locks it first, so those writes
+// take turns, across all copies of the server.
 import error
 import sql
+import server/auth { Owner }
 import server/db { Db, Tx }
 import server/db_group
 import server/http { SignedIn }
@@ -68,6 +69,36 @@ pub fn find_earlier(edit tx: Tx, caller: SignedIn<Text>, id: Int) -> Earlier {
     union all
     select layout_version, units, tolerances from {calibrations()} where draft_id = {id}
     """))
+}
+
+// ## First passwords
+
+// An account has a row here while its password is still the one that an admin gave it.
+type FirstPasswords {}
+
+FirstPasswords is tables.OfMember {
+  name = "first_password"
+  member_column = "member_id"
+}
+
+fn first_password_of(account: Owner) -> sql.Writable<FirstPasswords> {
+  FirstPasswords.writable(account)
+}
+
+pub fn mark_first_password(edit tx: Tx, account: Owner) {
+  claim never uses tables.Shared.rows
+
+  tx.execute("insert into {first_password_of(account)} (given_at) values (now())")
+}
+
+pub fn clear_first_password(edit tx: Tx, account: Owner) {
+  claim never uses tables.Shared.rows
+
+  tx.execute("delete from {first_password_of(account)}")
+}
+
+pub fn has_first_password(edit tx: Tx, caller: SignedIn<Text>) -> Bool {
+  tx.one<Text>("select member_id from {first_password_of(caller.owner())}") is not none
 }
 
 // ## Changing a device

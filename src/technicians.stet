@@ -1,6 +1,7 @@
 // Technicians' accounts and sessions.
 import error
 import json { Json }
+import unicode
 import server/account { Password }
 import server/auth
 import server/db { Tx }
@@ -44,7 +45,8 @@ pub fn add_first_admin() {
 data NewTechnician is Json { name: Text, password: Password }
 
 fn add_technician(_: Staff<Text>, request: Request, new: NewTechnician) -> Response {
-  members.sign_up(request, members.Login(new.name, new.password), accounts, (_, member) => {
+  members.sign_up(request, members.Login(new.name, new.password), accounts, (tx, member) => {
+    records.mark_first_password(edit tx, member.owner())
     member.to_member().to_response(201)
   })
 }
@@ -83,14 +85,31 @@ fn log_out(caller: SignedIn<Text>, request: Request) -> Response {
 
 data PasswordChange is Json { password: Password, new_password: Password }
 
+// A Password can't be compared, so this goes by the body's text. Passwords are hashed in NFC, so
+// two that only encode their accents differently are the same one.
+fn repeats_password(body: json.Doc) -> Bool {
+  unicode.nfc(body.at("password").text()) == unicode.nfc(body.at("new_password").text())
+}
+
 // This ends all of the caller's sessions, and replies with a new one.
-fn change_password(caller: SignedIn<Text>, request: Request, change: PasswordChange) -> Response {
+fn change_password(
+  caller: SignedIn<Text>,
+  request: Request,
+  body: http.Later<json.Doc>,
+  change: PasswordChange,
+) -> Response {
+  is_same = repeats_password(body.read())
   members.new_password(
     request,
     caller,
     change.password,
     change.new_password,
     accounts,
-    (_, member) => { member.to_response() },
+    // This only runs if the old password was right, and failing undoes the change.
+    (tx, member) => {
+      error.check(not is_same, "the new password has to be a different one", "same_password")
+      records.clear_first_password(edit tx, caller.owner())
+      member.to_response()
+    },
   )
 }
