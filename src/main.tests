@@ -253,6 +253,10 @@ fn by_channel(words: Str, to_json: fn(Str) -> Text) -> Text {
 }
 
 fn entry_json(entry: Str) -> Text {
+  if entry.cut('>') is (seen, some(points)) {
+    return "\{\"points\":{points_json(points)},\"replaces\":{points_json(seen)}}"
+  }
+
   if entry.starts_with("(") { return "\{\"points\":{points_json(entry)}}" }
   match entry.cut('/') {
     (offset, some(gain)) => "\{\"offset\":{offset},\"gain\":{gain}}"
@@ -261,7 +265,7 @@ fn entry_json(entry: Str) -> Text {
 }
 
 // `values` is like "a=0.5/2 b=null c=(1,0)(5,2)", which gives a an offset and a gain, clears b, and
-// replaces c's points.
+// gives c points. "c=(1,0)>(5,2)" replaces c's points, and says that the bench saw just (1,0).
 fn enter(client: TestClient, draft: Str, version: Int, values: Str) -> Reply {
   client.patch(draft, "\{\"layout_version\":{version},\"values\":{by_channel(values, entry_json)}}")
 }
@@ -826,6 +830,86 @@ test "a draft and a calibration from before there were points keep their values"
     expect sheet(ann.get("/drafts/1")) == "1 a:mV=-0.5/1e+300 b:K=null/null"
     expect add_points(ann, "/drafts/1", 1, "b={three}").status() == 200
     expect sheet(save(ann, "/drafts/1")) == "1 a:mV=-0.5/1e+300 b:K={fit_of_three}"
+  })
+}
+
+// ## Replacing points
+
+// `three`, once its last reference has been put right.
+const corrected_three = "(1,0)(5,2)(9,4)"
+
+test "correcting a point never loses one that another bench added" {
+  with_server(() => {
+    (first_bench, second_bench) = (add_technician("ann"), log_in("ann"))
+    draft = draft_with(first_bench, "a:mV", "a={three}")
+    _ = tolerate(first_bench, draft, 1, "a=0.5")
+    all_four = add_points(second_bench, draft, 1, "a=(20,6)").body
+
+    for entry in ["a={corrected_three}", "a={three}>{corrected_three}"] {
+      reply = enter(first_bench, draft, 1, entry)
+      expect blame(reply) == "409 points_changed a" and reply.text_at("field") == "a"
+      expect first_bench.get(draft).body == all_four
+    }
+
+    shown = enter(first_bench, draft, 1, "a={three}(20,6)>{corrected_three}(20,6)")
+    expect (number_at(shown, "channels.0.gain") - 3.05).abs() <= 0.000001
+    expect (number_at(shown, "channels.0.offset") + 0.4).abs() <= 0.000001
+    expect objections(save(first_bench, draft)) == "409 not_verified a:mV=out_of_tolerance"
+  })
+}
+
+test "a replacement has to give just the channel's points, in order" {
+  with_server(() => {
+    ann = add_technician("ann")
+    draft = draft_with(ann, "a:mV b:mV c:mV", "a={three} c=1/2")
+    expect blame(enter(ann, draft, 1, "b={three}>{three}")) == "409 points_changed b"
+    expect enter(ann, draft, 1, "b={corrected_three}").status() == 200
+    correction = "a={three}>{corrected_three}"
+    for _ in 0..2 {
+      expect enter(keyed(ann), draft, 1, correction).status() == 200
+    }
+
+    before = ann.get(draft).body
+    for seen in [three, "(9,4)(5,2)(1,0)", "(1,0)(5,2)", "{corrected_three}(9,4)", ""] {
+      expect blame(tolerate(ann, draft, 1, "b=1", "a={seen}>{three}")) == "409 points_changed a"
+    }
+
+    // A channel is checked for mixed_entry first, and for too_many_points last.
+    too_many = "(1,0)".repeat(26)
+    expect blame(enter(ann, draft, 1, "c={three}>{three}")) == "409 mixed_entry c"
+    expect blame(enter(ann, draft, 1, "a={too_many}>{too_many}")) == "409 points_changed a"
+    expect blame(enter(ann, draft, 1, "a={corrected_three}>{too_many} b={three}"))
+      == "400 too_many_points a"
+
+    expect ann.get(draft).body == before
+    expect enter(ann, draft, 1, "a=null").int_at("channels.0.points.size") == 0
+  })
+}
+
+test "replaces may be null, and a list there needs points beside it" {
+  with_server(() => {
+    ann = add_technician("ann")
+    draft = draft_with(ann, "a:mV b:mV", "")
+    for bad in [
+      `{"offset":0,"gain":1,"replaces":` + points_json(three) + "}",
+      `{"offset":0,"gain":1,"replaces":[]}`,
+      `{"replaces":[]}`,
+      `{"replaces":null}`,
+      `{"points":null,"replaces":[]}`,
+      "(1,0)>",
+      "(1,1e31)>(1,0)",
+      `{"points":[{"reference":1,"reading":0}],"replaces":[{"reference":1,"reading":0,"error":0}]}`,
+    ] {
+      expect enter(ann, draft, 1, "a={bad}").status() == 400
+    }
+
+    with_null = `a={"points":[{"reference":1,"reading":-0.0}],"replaces":null}`
+    expect enter(ann, draft, 1, with_null + ` b={"offset":0,"gain":1,"replaces":null}`).status()
+      == 200
+    expect blame(enter(ann, draft, 1, with_null)) == "409 points_changed a"
+
+    // Numbers are compared, and not how they're written.
+    expect sheet(enter(ann, draft, 1, "a=(1.0,0)>{three}")) == "1 a:mV={fit_of_three} b:mV=0/1"
   })
 }
 
@@ -1903,6 +1987,21 @@ test "a repeated point is added once, and points from two benches at once are bo
     expect ["1 a:mV={fit_of_three}", "1 a:mV=0.5/2.75(1,0,-0.5)(12,4,-0.5)(5,2,1)"].has(
       sheet(benches[0].get(draft))
     )
+  })
+}
+
+test "of two benches that replace the same points at once, only one does" {
+  with_server(() => {
+    (benches, points) = ([add_technician("ann"), log_in("ann")], [three, "(0,0)"])
+    draft = draft_with(benches[0], "b:mV", "b={corrected_three}")
+    replies = simulate(only: [], () => {
+      tasks.map_index(2, i => enter(benches[i], draft, 1, "b={corrected_three}>{points[i]}"))
+    })
+
+    taken = if replies[0].status() == 200 { 0 } else { 1 }
+    expect replies[taken].status() == 200 and blame(replies[1 - taken]) == "409 points_changed b"
+    expect sheet(benches[0].get(draft))
+      == ["1 b:mV={fit_of_three}", "1 b:mV=null/null(0,0,null)"][taken]
   })
 }
 
