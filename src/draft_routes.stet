@@ -8,7 +8,7 @@ import server/owned
 import server/row_ids { Id }
 import server/verbs { Verbs }
 import ./drafts { Draft }
-import ./entries { Entry, Points }
+import ./entries { Change, Points }
 import ./fits { PointView, Tolerance }
 import ./layouts { ChannelId, Move, Version }
 import ./records { Drafts, Serial }
@@ -123,7 +123,7 @@ fn start_draft(caller: SignedIn<Text>, edit tx: Tx, new: NewDraft) -> Created<Dr
 
 data Entries is Json {
   layout_version: Version,
-  values: Map<ChannelId, Entry?> = Map(),
+  values: Map<ChannelId, Change?> = Map(),
   tolerances: Map<ChannelId, Tolerance?> = Map(),
 }
 

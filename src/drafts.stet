@@ -2,7 +2,7 @@
 import error
 import json
 import sql { Row }
-import ./entries { Entry, Points, max_points }
+import ./entries { Change, Entry, Points, max_points }
 import ./fits { Point, Tolerance, Value }
 import ./layouts { ChannelId, Layout, Move, Version }
 import ./refusals { Reason, Refusal, Trouble }
@@ -73,12 +73,29 @@ pub fn Draft.tolerance_of(self, channel: Str) -> Tolerance? {
 
 // ## Entering
 
-// Whether the draft has this channel, and it may be given this entry.
-pub spec fn takes_entry(draft: Draft, channel: Str, entry: Entry?) -> Bool {
-  draft.layout.units.value.has(channel) and match entry {
-    some(:typed(_)) => draft.entry_of(channel) is not some(:measured(_))
-    some(:measured(points)) => draft.entry_of(channel) is not some(:typed(_)) and points.size <= 25
-    none => true
+// Whether the draft has this channel, and it may be given this change.
+pub spec fn takes_change(draft: Draft, channel: Str, change: Change?) -> Bool {
+  if not draft.layout.units.value.has(channel) { return false }
+  given = change else return true
+  match given.entry {
+    :typed(_) => draft.entry_of(channel) is not some(:measured(_))
+    :measured(points) => draft.entry_of(channel) is not some(:typed(_))
+      and given.replaces == draft.points_of(channel)
+      and points.size <= 25
+  }
+}
+
+// Whether the channel has just the entry that `changes` gives it, or else is as it was.
+pub spec fn has_entered(
+  now: Draft,
+  was: Draft,
+  channel: Str,
+  changes: Map<ChannelId, Change?>,
+) -> Bool {
+  match changes.get(channel) {
+    some(some(change)) => identical(now.entry_of(channel), some(change.entry))
+    some(none) => now.entry_of(channel) is none
+    none => identical(now.entry_of(channel), was.entry_of(channel))
   }
 }
 
@@ -88,17 +105,17 @@ pub spec fn takes_entry(draft: Draft, channel: Str, entry: Entry?) -> Bool {
 pub fn Draft.enter(
   edit self,
   seen: Version,
-  changes: Map<ChannelId, Entry?>,
+  changes: Map<ChannelId, Change?>,
   tolerances: Map<ChannelId, Tolerance?>,
 ) {
   claim succeeds
     == (seen == @layout.version
-      and (every id, entry in changes { takes_entry(old self, id, entry) })
+      and (every id, change in changes { takes_change(old self, id, change) })
       and every id, _ in tolerances { @layout.units.value.has(id) })
   claim if fails { identical(self, old self) }
   claim every id: ChannelId {
     if succeeds {
-      identical(@entry_of(id), changes.get(id) else (old self).entry_of(id))
+      has_entered(self, old self, id, changes)
         and identical(@tolerance_of(id), tolerances.get(id) else (old self).tolerance_of(id))
     }
   }
@@ -109,21 +126,18 @@ pub fn Draft.enter(
 
   for id, _ in changes { @check_channel(id) }
   for id, _ in tolerances { @check_channel(id) }
-  for id, entry in changes { @check_entry(id, entry) }
-  apply(edit @entries.value, changes)
-  apply(edit @tolerances.value, tolerances)
-}
-
-fn apply<V: Copy + Owned>(edit held: Map<ChannelId, V>, changes: Map<ChannelId, V?>) {
-  claim every id: ChannelId {
-    identical(held.get(id), changes.get(id) else (old held).get(id))
+  for id, change in changes {
+    if change is some(given) { @check_change(id, given) }
   }
 
-  for id, change in changes {
-    match change {
-      some(given) => held[id] = given
-      none => _ = held.swap_remove(id)
-    }
+  for id, change in changes { set(edit @entries.value, id, change?.entry) }
+  for id, tolerance in tolerances { set(edit @tolerances.value, id, tolerance) }
+}
+
+fn set<V: Owned>(edit held: Map<ChannelId, V>, id: ChannelId, take value: V?) {
+  match take value {
+    some(given) => held[id] = given
+    none => _ = held.swap_remove(id)
   }
 }
 
@@ -155,18 +169,25 @@ pub fn Draft.add_points(edit self, seen: Version, added: Map<ChannelId, Points>)
     }
   }
 
-  @enter(seen, @entries_with(added), tolerances: Map())
+  @enter(seen, @changes_adding(added), tolerances: Map())
 }
 
-// The entry that each channel in `added` would have, with those points after its own.
-fn Draft.entries_with(self, added: Map<ChannelId, Points>) -> Map<ChannelId, Entry?> {
+// For each channel in `added`, the change that puts those points after its own.
+fn Draft.changes_adding(self, added: Map<ChannelId, Points>) -> Map<ChannelId, Change?> {
   claim every id, _ in result { added.has(id) }
   claim every id, points in added {
-    result.get(id) is some(some(:measured(all))) and identical(all[..], @points_of(id) + points)
+    result.get(id) is some(some(change))
+      and identical(change.replaces[..], @points_of(id))
+      and change.entry is :measured(all)
+      and identical(all[..], @points_of(id) + points)
   }
 
-  var changes = Map<ChannelId, Entry?>()
-  for id, points in added { changes[id] = some(:measured(@points_of(id) + points)) }
+  var changes = Map<ChannelId, Change?>()
+  for id, points in added {
+    changes[id] =
+      some(Change { entry: :measured(@points_of(id) + points), replaces: @points_of(id) })
+  }
+
   changes
 }
 
@@ -177,14 +198,15 @@ fn Draft.check_channel(self, channel: Str) {
   }
 }
 
-fn Draft.check_entry(self, channel: Str, entry: Entry?) {
-  if (@entry_of(channel), entry) is (some(:typed(_)), some(:measured(_)))
-      | (some(:measured(_)), some(:typed(_))) {
+fn Draft.check_change(self, channel: Str, change: Change) {
+  if (@entry_of(channel), change.entry) is (some(:typed(_)), :measured(_))
+      | (some(:measured(_)), :typed(_)) {
     mixed = error.conflict("it can't be both typed and measured, so clear it first", "mixed_entry")
     fail error.with_field(mixed, channel)
   }
 
-  if entry is some(:measured(points)) and points.size > max_points {
+  :measured(points) = change.entry else return
+  if points.size > max_points {
     too_many = error.bad_request("it can only hold {max_points} points", "too_many_points")
     fail error.with_field(too_many, channel)
   }

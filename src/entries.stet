@@ -1,4 +1,4 @@
-// What a technician has entered for one channel. It's sent and stored in the same form.
+// What a technician has entered for one channel, as it's stored and as it's sent.
 import json { Json }
 import ./fits { Finite, Point, Value }
 
@@ -35,6 +35,37 @@ pub Entry is StandIn {
       (some(offset), some(gain), none) => :typed(Value { offset, gain })
       (none, none, some(points)) => :measured(points)
       else => none
+    }
+  }
+}
+
+// An entry as a bench sends it. If it's measured, `replaces` is the points that the bench last saw.
+pub data Change { entry: Entry, replaces: List<Point> }
+
+pub data ChangeFields {
+  offset: Finite? = none,
+  gain: Finite? = none,
+  points: Points? = none,
+  replaces: List<Point>?? = none,
+} where points is not none or replaces is not some(some(_)), "must have points if it has replaces"
+
+pub ChangeFields is Json { null_is_none = false }
+
+pub Change is StandIn {
+  rejection = Entry.rejection
+
+  fn stand_in(self) -> ChangeFields {
+    match @entry {
+      :typed(value) => ChangeFields { offset: value.offset, gain: value.gain }
+      :measured(points) => ChangeFields { points, replaces: some(some(@replaces)) }
+    }
+  }
+
+  fn from_stand_in(take fields: ChangeFields) -> Change? {
+    ChangeFields { offset, gain, points, replaces } = take fields
+    Change {
+      entry: try Entry.from_stand_in(EntryFields { offset, gain, points }),
+      replaces: if take replaces is some(some(seen)) { seen } else { [] },
     }
   }
 }

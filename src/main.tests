@@ -2528,6 +2528,9 @@ type Notch = Int where 0 <= it <= 3
 data ModelPoint { reference: Notch, reading: Notch }
 type ModelPoints = List<ModelPoint> where 1 <= it.size <= 15
 
+// Points are added, or else replace those that the bench saw: the channel's, or some others.
+type Measuring = adding | seeing_all | missing_last | seeing_backward | seeing(ModelPoints)
+
 // `pick` chooses among the open drafts. A step is its owner's, unless it pries. A correction's
 // chooses among the accepted versions, and it has that version's own channels unless it gives
 // `units`. `start_from`'s chooses among all drafts, whoever's they are and whatever became of them.
@@ -2539,7 +2542,7 @@ type Step =
   | fill(pick: u8)
   | blank(pick: u8, channel: Channel)
   | retype(pick: u8, channel: Channel)
-  | measure(pick: u8, channel: Channel, points: ModelPoints, replaces: Bool)
+  | measure(pick: u8, channel: Channel, points: ModelPoints, how: Measuring)
   | tolerate(pick: u8, channel: Channel, halves: Notch)
   | rebase(pick: u8, keep: Channel?, outdated: Outdated)
   | save(pick: u8)
@@ -2631,17 +2634,28 @@ fn listed_channels(reply: Reply) -> List<Text> {
   List.filled_by(reply.int_at("reasons.size"), n => reply.text_at("reasons.{n}.channel"))
 }
 
+// Returns what a replacement says that it replaces, if the channel has `held`.
+fn Measuring.seen(self, held: [ModelPoint]) -> List<ModelPoint> {
+  match self {
+    :adding | :seeing_all => copy held
+    :missing_last => copy held.first_items(max(held.size - 1, 0))
+    :seeing_backward => held.reversed()
+    :seeing(others) => copy others
+  }
+}
+
+fn pairs_of(points: [ModelPoint]) -> Text {
+  points.map(point => "({point.reference},{point.reading})").join("")
+}
+
 fn send_for_channel(owner: TestClient, draft: ModelDraft, id: Str, step: Step) -> Reply {
   (path, version) = (draft.path, draft.sheet.version)
   match step {
     :retype(_, _) => enter(owner, path, version, "{id}=-1/-2")
-    :measure(_, _, points, replaces) => {
-      given = "{id}=" + points.map(point => "({point.reference},{point.reading})").join("")
-      if replaces {
-        enter(owner, path, version, given)
-      } else {
-        add_points(owner, path, version, given)
-      }
+    :measure(_, _, points, :adding) => add_points(owner, path, version, "{id}={pairs_of(points)}")
+    :measure(_, channel, points, how) => {
+      held = draft.sheet.lines.filter(line => line.channel == channel).flat_map(line => line.points)
+      enter(owner, path, version, "{id}={pairs_of(how.seen(held))}>{pairs_of(points)}")
     }
     :tolerate(_, _, 0) => tolerate(owner, path, version, "{id}=null")
     :tolerate(_, _, halves) => tolerate(owner, path, version, "{id}={F64(halves) / 2.0}")
@@ -2656,9 +2670,10 @@ fn ModelLine.follow(edit self, step: Step) -> Text? {
       if not @points.is_empty() { return "409 mixed_entry" }
       @typed = "-1/-2"
     }
-    :measure(_, _, points, replaces) => {
+    :measure(_, _, points, how) => {
       if @typed is not none { return "409 mixed_entry" }
-      all = if replaces { points } else { @points + points }
+      if how.seen(@points) != @points { return "409 points_changed" }
+      all = if how is :adding { @points + points } else { points }
       if all.size > 25 { return "400 too_many_points" }
       @points = all
     }
@@ -2782,7 +2797,7 @@ fn repeat_at(references: Int, points: ModelPoints, halves: Notch) -> List<Step> 
   repeats = points.map(point => ModelPoint { ..point, reference: point.reference % references })
   [
     :start(:bo),
-    :measure(0, :a, repeats, false),
+    :measure(0, :a, repeats, :adding),
     :tolerate(0, :a, halves),
     :fill(0),
     :save(0),
@@ -2790,7 +2805,12 @@ fn repeat_at(references: Int, points: ModelPoints, halves: Notch) -> List<Step> 
   ]
 }
 
-test "the server agrees with a plain model" (steps: Steps, points: ModelPoints, halves: Notch) {
+test "the server agrees with a plain model" (
+  steps: Steps,
+  points: ModelPoints,
+  how: Measuring,
+  halves: Notch,
+) {
   set_time_limit(5m)
   with_server(() => {
     var clients = [add_technician("ann"), add_technician("bo")]
@@ -2805,7 +2825,8 @@ test "the server agrees with a plain model" (steps: Steps, points: ModelPoints, 
       :start(:ann),
       :fill(0),
       :start(:ann),
-      :measure(1, :a, points, false),
+      :measure(1, :a, points, :adding),
+      :measure(1, :a, points.reversed(), how),
       :tolerate(1, :a, halves),
       :fill(1),
       :start_from(:ann, 1),

@@ -10,7 +10,7 @@ import server/members_sql
 import server/row_ids
 import server/tables
 import ./drafts { Calibration, Draft, Earlier }
-import ./entries { Entry, Points }
+import ./entries { Change, Points }
 import ./fits { Tolerance }
 import ./layouts { Accepted, ChannelId, Known, Layout, Move, Version }
 import ./refusals { Refusal, Verdict }
@@ -149,7 +149,7 @@ pub fn report_layout(edit tx: Tx, serial: Serial, reported: Layout, replaces: Ve
 // What a technician has asked for. `seen` is the version or the move that they were looking at.
 pub type Action =
   | start(earlier: Earlier?)
-  | enter(seen: Version, changes: Map<ChannelId, Entry?>, tolerances: Map<ChannelId, Tolerance?>)
+  | enter(seen: Version, changes: Map<ChannelId, Change?>, tolerances: Map<ChannelId, Tolerance?>)
   | add_points(seen: Version, added: Map<ChannelId, Points>)
   | rebase(seen: Move?, drop: Set<ChannelId>)
   | save
@@ -220,7 +220,7 @@ fn keep_rules(edit work: Work, current: Layout, who: Str, action: Action) {
   claim every id: ChannelId {
     if succeeds and (old work).draft is some(was) and work.draft is some(now) {
       match action {
-        :enter(_, changes, _) => identical(now.entry_of(id), changes.get(id) else was.entry_of(id))
+        :enter(_, changes, _) => drafts.has_entered(now, was, id, changes)
         :add_points(_, added) => drafts.has_added(now, was, id, added)
         :rebase(_, _) if not drafts.is_unchanged(id, was.layout, current) =>
           now.entry_of(id) is none
@@ -240,7 +240,23 @@ fn keep_rules(edit work: Work, current: Layout, who: Str, action: Action) {
     }
   }
 
-  // None of those is ever carried to a layout where its channel is missing or has another unit.
+  // A channel that's left with any points has only lost those that its owner said they had seen.
+  claim every id: ChannelId {
+    if succeeds
+        and (old work).draft is some(was)
+        and work.draft is some(now)
+        and not now.points_of(id).is_empty() {
+      every point in was.points_of(id) {
+        now.points_of(id).has(point)
+          or (action is :enter(_, changes, _)
+            and changes.get(id) is some(some(change))
+            and change.replaces.has(point))
+      }
+    }
+  }
+
+  // No value, point or tolerance is ever carried to a layout where its channel is missing or has
+  // another unit.
   claim every id: ChannelId {
     if succeeds and (old work).draft is some(was) and work.draft is some(now) {
       identical(now.layout, was.layout)
@@ -373,7 +389,7 @@ spec fn is_valid(work: Work, current: Layout, who: Str, action: Action) -> Bool 
   draft.owner_id == who and match action {
     :start(_) => false
     :enter(seen, changes, tolerances) => seen == draft.layout.version
-      and (every id, entry in changes { drafts.takes_entry(draft, id, entry) })
+      and (every id, change in changes { drafts.takes_change(draft, id, change) })
       and every id, _ in tolerances { units.has(id) }
     :add_points(seen, added) => seen == draft.layout.version
       and every id, points in added { drafts.takes_points(draft, id, points) }
