@@ -30,6 +30,7 @@
     draft leaves the other as it was.
 15. An account that's added by `POST /technicians` has no draft until its password is changed. Those
     from before this rule, and admins who are added at startup, needn't change theirs.
+16. Replacing a channel's points never removes one that I hadn't seen.
 
 ## Other rules
 - An admin makes accounts. There's no password reset, since that would let an admin take over drafts.
@@ -69,7 +70,10 @@
 - A request that names no channel changes nothing and gets 200, even a `PATCH` that leaves out both
   `values` and `tolerances`.
 - A request with several faults is refused for the first of these: a malformed body, `other_version`,
-  `unknown_channel`, and then, channel by channel, `mixed_entry` and `too_many_points`.
+  `unknown_channel`, and then, channel by channel, `mixed_entry`, `points_changed` and
+  `too_many_points`.
+- `replaces` is compared number by number, so 0 and -0 are the same. Its numbers have a point's limits,
+  and it may have any length. Beside an `offset` and a `gain`, it may be `null`, but not `[]`.
 - A blank channel may have a tolerance.
 - A stale draft can still be edited, against its own layout.
 - A draft is stale whenever its version differs from the device's, even if its channels are the same.

@@ -87,9 +87,15 @@ on from the walk-through:
     call POST /drafts/2/save  # refused: out_of_tolerance, since the errors are -0.5, 1 and -0.5
 
     # The last reference was really 9, so replace the channel's points.
-    call PATCH /drafts/2 '{"layout_version":1,"values":{"a":{"points":[
-      {"reference":1,"reading":0},{"reference":5,"reading":2},{"reference":9,"reading":4}]}}}'
+    call PATCH /drafts/2 '{"layout_version":1,"values":{"a":{
+      "replaces":[{"reference":1,"reading":0},{"reference":5,"reading":2},{"reference":12,"reading":4}],
+      "points":[{"reference":1,"reading":0},{"reference":5,"reading":2},{"reference":9,"reading":4}]}}}'
     call POST /drafts/2/save
+
+`replaces` is the channel's points as the bench last saw them, each with just its `reference` and
+`reading`. Left out or `null`, it counts as `[]`. Unless it's just the channel's points, in order, the
+request gets 409 `points_changed`, so a point from another bench isn't lost. A list there without
+`points` gets 400. Clearing a channel with `null` takes no `replaces`, and removes whatever it has.
 
 The calibration shows the channel as the draft did. A typed one has `"points":[]`.
 
@@ -125,7 +131,7 @@ an id that isn't a whole number gets 400. Neither starts a draft. With `toleranc
 | `GET /devices`, `GET /devices/:serial/layout` | Lists the devices, or shows one's current layout |
 | `POST /drafts` | Starts a blank draft against the current layout of `device`. If `tolerances_from` is an earlier draft's id, it gets that one's tolerances for the channels with the same id and unit |
 | `GET /drafts`, `GET /drafts/:id` | Shows the caller's drafts. One is stale if `device_layout_version` differs from its `layout_version` |
-| `PATCH /drafts/:id` | Gives each channel in `values` an `offset` and a `gain`, or `points` in place of its own, or clears both if it's `null`. Sets each one in `tolerances`, or removes it if it's `null`. `layout_version` has to be the draft's |
+| `PATCH /drafts/:id` | Gives each channel in `values` an `offset` and a `gain`, or `points` in place of those that it `replaces`, or clears both if it's `null`. Sets each one in `tolerances`, or removes it if it's `null`. `layout_version` has to be the draft's |
 | `POST /drafts/:id/points` | Adds each list in `points` after its channel's own. `layout_version` has to be the draft's |
 | `POST /drafts/:id/rebase` | Moves the draft to the current layout, if `drop` names every channel that was removed or changed units. Only the others keep their values, points and tolerances |
 | `POST /drafts/:id/save` | Turns the draft into a calibration |
@@ -137,8 +143,9 @@ readiness check.
 
 A channel is typed or measured, and has to be cleared before it's given the other kind of entry, or
 that gets 409 `mixed_entry`. Clearing it keeps its tolerance. A 26th point gets 400 `too_many_points`,
-and a channel that isn't in the draft's layout gets 400 `unknown_channel`. These three begin their
-`error` with a channel at fault, and give it as `field`. A refused request changes no channel.
+and a channel that isn't in the draft's layout gets 400 `unknown_channel`. These three and
+`points_changed` begin their `error` with a channel at fault, and give it as `field`. A refused request
+changes no channel.
 
 A version that's been accepted for a device keeps its channels for good, even a mistaken one, and a
 report or a correction that gives it others gets 409 `version_reused`. **So a device has to skip a
@@ -168,8 +175,9 @@ right, `drop` counts as empty, so it never agrees to a change that wasn't listed
   otherwise it has none. Starting it never changes another draft or a calibration.
 - Entering values, points or tolerances changes just the channels that are named, to just what's
   given. Added points go after the channel's own. An entry is refused just when its version isn't the
-  draft's, or it names an unknown channel, mixes a typed value with points or would leave a channel
-  with over 25 points.
+  draft's, or it names an unknown channel, mixes a typed value with points, gives points whose
+  `replaces` isn't just the channel's own or would leave a channel with over 25 points. So a replacement
+  only removes points that were in its `replaces`.
 - A channel with points has the value that the fit gives for just those points, in a draft and in a
   calibration as it's saved. It's blank just when its references are all the same, or its readings
   are. That the fit is the least-squares line, and that it never panics, are only tested, against

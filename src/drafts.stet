@@ -206,6 +206,12 @@ fn Draft.check_change(self, channel: Str, change: Change) {
   }
 
   :measured(points) = change.entry else return
+  if change.replaces != @points_of(channel) {
+    changed =
+      error.conflict("its points aren't those in replaces, so look at it again", "points_changed")
+    fail error.with_field(changed, channel)
+  }
+
   if points.size > max_points {
     too_many = error.bad_request("it can only hold {max_points} points", "too_many_points")
     fail error.with_field(too_many, channel)

@@ -736,8 +736,9 @@ test "a channel's points are replaced as a whole, and leave no value behind" {
     ann = add_technician("ann")
     draft = draft_with(ann, "a:mV", "a={three}")
     expect sheet(ann.get(draft)) == "1 a:mV={fit_of_three}"
-    expect sheet(enter(ann, draft, 1, "a=(1,0)(5,2)(9,4)")) == "1 a:mV=1/2(1,0,0)(5,2,0)(9,4,0)"
-    expect sheet(enter(ann, draft, 1, "a=(1,0)")) == "1 a:mV=null/null(1,0,null)"
+    expect sheet(enter(ann, draft, 1, "a={three}>{corrected_three}"))
+      == "1 a:mV=1/2(1,0,0)(5,2,0)(9,4,0)"
+    expect sheet(enter(ann, draft, 1, "a={corrected_three}>(1,0)")) == "1 a:mV=null/null(1,0,null)"
     expect save(ann, draft).json_at("reasons") == `[{"channel":"a","reason":"blank","unit":"mV"}]`
   })
 }
@@ -764,7 +765,8 @@ test "a bad list of points changes nothing" {
     ann = add_technician("ann")
     draft = draft_with(ann, "a:mV b:mV", "a={"(1,0)".repeat(25)}")
     before = ann.get(draft).body
-    expect blame(enter(ann, draft, 1, "b=1/2 a={"(1,0)".repeat(26)}")) == "400 too_many_points a"
+    expect blame(enter(ann, draft, 1, "b=1/2 a={"(1,0)".repeat(25)}>{"(1,0)".repeat(26)}"))
+      == "400 too_many_points a"
     expect blame(enter(ann, draft, 1, "b={three} zz={three}")) == "400 unknown_channel zz"
     for bad in [
       "(1,1e31)",
@@ -798,7 +800,7 @@ test "points are rebased and saved with their channel" {
     expect sheet(rebase(ann, draft, ["a"]))
       == "2 c:mV={fit_of_three} b:mV=null/null(1,0,null) a:V=null/null"
 
-    _ = enter(ann, draft, 2, "a=3/4 b=(1,0)(5,2)")
+    _ = enter(ann, draft, 2, "a=3/4 b=(1,0)>(1,0)(5,2)")
     expect sheet(save(ann, draft)) == "2 c:mV={fit_of_three} b:mV=1/2(1,0,0)(5,2,0) a:V=3/4"
   })
 }
@@ -934,9 +936,10 @@ test "a tolerance never makes an entry fail, and outlasts its channel being clea
     draft = draft_with(ann, "a:mV b:mV", "")
     expect sheet(tolerate(ann, draft, 1, "a=0.5", "a={three}"))
       == "1 a:mV={fit_of_three}±0.5 b:mV=null/null"
-    expect sheet(enter(ann, draft, 1, "a=(1,0)(5,2)(9,4)"))
+    expect sheet(enter(ann, draft, 1, "a={three}>{corrected_three}"))
       == "1 a:mV=1/2(1,0,0)(5,2,0)(9,4,0)±0.5 b:mV=null/null"
-    expect sheet(enter(ann, draft, 1, "a=(1,0)")) == "1 a:mV=null/null(1,0,null)±0.5 b:mV=null/null"
+    expect sheet(enter(ann, draft, 1, "a={corrected_three}>(1,0)"))
+      == "1 a:mV=null/null(1,0,null)±0.5 b:mV=null/null"
     expect blame(enter(ann, draft, 1, "a=1/2")) == "409 mixed_entry a"
     expect sheet(enter(ann, draft, 1, "a=null")) == "1 a:mV=null/null±0.5 b:mV=null/null"
     expect enter(ann, draft, 1, "a=1/2").status() == 200
@@ -1221,7 +1224,7 @@ test "repeats at the two ends pass no tolerance until a reference between them i
     expect objections(save(ann, draft)) == "409 not_verified a:mV=too_few_points"
     _ = add_points(ann, draft, 1, "a=(5,6)")
     expect objections(save(ann, draft)) == "409 not_verified a:mV=out_of_tolerance"
-    _ = enter(ann, draft, 1, "a={noisy_ends}(5,5)")
+    _ = enter(ann, draft, 1, "a={noisy_ends}(5,6)>{noisy_ends}(5,5)")
     expect save(ann, draft).status() == 201
   })
 }
@@ -1240,7 +1243,7 @@ test "two references give a value, and are too few for a tolerance however large
     expect sheet(save(ann, draft)) == fitted
 
     second = draft_with(ann, "a:mV", "a=(1,0)(1,2)(6,2)(6,4)")
-    expect sheet(enter(ann, second, 1, "a=(1,0)(1,2)")) == blank
+    expect sheet(enter(ann, second, 1, "a=(1,0)(1,2)(6,2)(6,4)>(1,0)(1,2)")) == blank
   })
 }
 
@@ -1771,7 +1774,7 @@ test "an account from before first passwords were marked works as it did, and ca
     expect is_accepted("update st_member set stamp = (select max(stamp) from st_member)")
     eve = as_user("eve").with_login(try_login("eve@lab.example", "secret of admin"))
     expect sheet(eve.get("/drafts/1")) == "1 a:mV={fit_of_three}"
-    expect enter(eve, "/drafts/1", 1, "a=(1,0)(5,2)(9,4)").status() == 200
+    expect enter(eve, "/drafts/1", 1, "a={three}>{corrected_three}").status() == 200
     expect save(eve, "/drafts/1").status() == 201 and try_start(eve).status() == 201
 
     admin = log_in("admin")
@@ -2472,7 +2475,10 @@ test "a key is for one request of one technician, and lasts a day" {
 // Sends the writes whose inputs `two_worlds` can't make up, or that have to agree with each other.
 fn pry(client: TestClient, draft: Str) {
   for version in [1, 2] {
-    for values in ["a=1/2", "z=1/2"] { _ = enter(client, draft, version, values) }
+    for values in ["a=1/2", "z=1/2", "a={three}>(1,0)"] {
+      _ = enter(client, draft, version, values)
+    }
+
     for points in ["a=(1,0)", "b=(1,0)"] { _ = add_points(client, draft, version, points) }
     _ = tolerate(client, draft, version, "a=1")
   }
@@ -2908,8 +2914,9 @@ fn set_up_technician(name: Str) -> Customer {
   id = technician.post("/drafts", json.object().put("device", serial).finish()).int_at("id")
   _ = report(technician, 2, "a:mV b:K", serial)
   _ = add_points(technician, "/drafts/{id}", 1, "a=(1,0) b=(1,0)")
-  _ = tolerate(technician, "/drafts/{id}", 1, "a=1 b=2", "a={three} b=null")
+  _ = tolerate(technician, "/drafts/{id}", 1, "a=1 b=2", "a=(1,0)>{three} b=null")
   _ = started(start_from(technician, "{id}", serial))
+  _ = technician.get("/drafts/{id}")
 
   _ = correct(log_in("admin"), 1, 1, "a:mV")
   _ = technician.get("/drafts?after={technician.get("/drafts?limit=1").text_at("next")}")

@@ -182,8 +182,12 @@ def largest_measured_draft_is_rebased_saved_and_started_from():
 
     too_many = {"layout_version": 1, "points": {ids[0]: [{"reference": 0, "reading": 0}] * 60_000}}
     assert bench.expect(400, "POST", draft + "/points", too_many)["code"] == "too_many_points"
-    replaced = {id: {"points": points[id]} for id in ids[:600]}
-    bench.expect(200, "PATCH", draft, {"layout_version": 1, "values": replaced, "tolerances": dict.fromkeys(ids, 1e-300)})
+    unseen = {ids[0]: {"points": points[ids[0]], "replaces": too_many["points"][ids[0]]}}
+    assert bench.expect(409, "PATCH", draft, {"layout_version": 1, "values": unseen})["code"] == "points_changed"
+    for batch in [ids[:300], ids[300:600]]:
+        replaced = {id: {"points": points[id][::-1], "replaces": points[id]} for id in batch}
+        bench.expect(200, "PATCH", draft, {"layout_version": 1, "values": replaced, "tolerances": dict.fromkeys(ids, 1e-300)})
+        points.update({id: replaced[id]["points"] for id in batch})
     assert [reason["channel"] for reason in bench.expect(409, "POST", draft + "/save")["reasons"]] == ids
 
     bench.expect(204, "PUT", path, layout(2, units))
