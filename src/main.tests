@@ -1151,6 +1151,28 @@ test "a tolerance that matched no channel doesn't turn up after a rebase" {
   })
 }
 
+test "an earlier draft that would give no tolerance starts no draft" {
+  with_server(() => {
+    (ann, bob) = (add_technician("ann"), add_technician("bob"))
+    _ = (report(ann, 1, "x:K", "DL-2"), report(ann, 1, "a:mV b:K", "DL-3"))
+    unrelated = started(start_from(ann, "null", "DL-2"))
+    expect tolerate(ann, unrelated, 1, "x=2").status() == 200
+    saved = save(ann, verified_draft(ann))
+    expect unrelated == "/drafts/{saved.int_at("id")}"  // It's the calibration's id too.
+    unchecked = started(ann.post("/drafts", `{"device":"DL-3"}`))
+
+    listed = ann.get("/drafts").body
+    for earlier in [unrelated, unchecked] {
+      expect refusal(start_from(ann, earlier, "DL-3")) == "409 no_tolerances"
+      expect start_from(bob, earlier, "DL-3").status() == 404
+      expect start_from(ann, earlier, "DL-4").status() == 404
+    }
+
+    expect ann.get("/drafts").body == listed
+    expect sheet(start_from(ann, saved.json_at("draft_id"), "DL-3")) == from_verified
+  })
+}
+
 test "a bad id or an unknown device starts no draft" {
   with_server(() => {
     ann = add_technician("ann")
