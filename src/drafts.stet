@@ -21,8 +21,16 @@ pub Draft is Row { entries as "channel_values" }
 // All that a new draft is told of an earlier one, so no value or point can come with it.
 pub data Earlier is Row { layout: Layout, tolerances: json.AsText<Map<ChannelId, Tolerance>> }
 
+// An earlier draft, if one is named, has to give some channel a tolerance.
+pub spec fn can_start(earlier: Earlier?, layout: Layout) -> Bool {
+  source = earlier else return true
+  any id, _ in source.tolerances.value { is_unchanged(id, source.layout, layout) }
+}
+
 // Each channel gets the tolerance of the one in `earlier` that has the same id and unit, if any.
 pub fn Draft.blank(owner_id: Str, layout: Layout, earlier: Earlier?) -> Draft {
+  claim succeeds == can_start(earlier, layout)
+
   var tolerances = Map<ChannelId, Tolerance>()
   if earlier is some(source) {
     tolerances = source.tolerances.value

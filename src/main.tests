@@ -2813,6 +2813,11 @@ fn follow_start_from(
 
   var blank = copy device
   for edit line in blank.lines { line.tolerance = earlier.sheet.line_like(line)?.tolerance }
+  if blank.lines.all(line => line.tolerance is none) {
+    expect refusal(reply) == "409 no_tolerances"
+    return none
+  }
+
   expect sheet(reply) == blank.text()
   ModelDraft { path: started(reply), owner: by, sheet: blank }
 }

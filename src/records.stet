@@ -200,6 +200,11 @@ fn keep_rules(edit work: Work, current: Layout, who: Str, action: Action) {
     }
   }
 
+  // Whoever asked for tolerances never gets a draft that nothing would check.
+  claim if succeeds and action is :start(some(_)) and work.draft is some(new) {
+    any id, _ in new.tolerances.value { new.layout.units.value.has(id) }
+  }
+
   // Starting a draft never changes one that's already there, or a calibration.
   claim if action is :start(_)
       and ((old work).draft is not none or (old work).calibration is not none) {
@@ -384,7 +389,7 @@ fn keep_rules(edit work: Work, current: Layout, who: Str, action: Action) {
 
 spec fn is_valid(work: Work, current: Layout, who: Str, action: Action) -> Bool {
   if work.calibration is not none { return false }
-  draft = work.draft else return action is :start(_)
+  draft = work.draft else return action is :start(earlier) and drafts.can_start(earlier, current)
   units = draft.layout.units.value
   draft.owner_id == who and match action {
     :start(_) => false
