@@ -1,10 +1,5 @@
 # Notes
 
-## Open questions
-- May a technician take tolerances from someone else's draft while it's still open? The ticket for
-  `tolerances_from` doesn't say whose the earlier draft may be, but that would show them its
-  tolerances, against rules 4 and 11. So it gets 404, as a missing draft does, until it's been saved.
-
 ## Rules that must always hold
 1. A calibration is saved only against the device's current layout, with a value for every channel.
 2. A rebase keeps exactly the values of channels whose id and unit are unchanged, and never makes one
@@ -31,6 +26,7 @@
 15. An account that's added by `POST /technicians` has no draft until its password is changed. Those
     from before this rule, and admins who are added at startup, needn't change theirs.
 16. Replacing a channel's points never removes one that I hadn't seen.
+17. I'm told whenever `tolerances_from` would give no tolerance, and no draft is started.
 
 ## Other rules
 - An admin makes accounts. There's no password reset, since that would let an admin take over drafts.
@@ -45,9 +41,10 @@
 - A technician may have several drafts for one device. Saving one leaves the others open.
 - Draft ids may count up across technicians.
 - There's no quota on what a technician stores.
-- Someone else's draft gets 404, even for an admin. So does a draft that's been saved, and its
-  calibration has its `draft_id`. But anyone may name a saved one in `tolerances_from`, even if its
-  technician's account is closed.
+- Someone else's open draft gets 404, even for an admin, and even in `tolerances_from`, whatever it
+  holds. So does a draft that's been saved, and its calibration has its `draft_id`. But anyone may name
+  a saved one in `tolerances_from`, even if its technician's account is closed.
+- An unknown device gets 404, and never `no_tolerances`.
 - In `tolerances_from`, `17.0` counts as 17, and `"17"` or a number that doesn't fit in a signed 64 bits
   gets 400. But 0 or a negative one gets 404, like any id that was never given out.
 - Every technician can read every device's layout and calibrations.

@@ -110,12 +110,15 @@ one of your own open drafts, or the `draft_id` of anyone's calibration. This goe
     call POST /drafts '{"device":"DL-3","tolerances_from":2}'  # a has tolerance 0.5, and b has none
 
 Each channel gets the tolerance of the earlier draft's channel with the same id and unit, by that
-draft's own layout, even if it's stale. **Any other channel gets none, and it's no error if none
-matches,** so look at the reply. No value or point is copied. The copy is made once, and each tolerance
-then counts as one that you entered.
+draft's own layout, even if it's stale. Any other channel gets none. No value or point is copied. The copy
+is made once, and each tolerance then counts as one that you entered.
+
+If no channel would get a tolerance, the request gets 409 `no_tolerances`, and one match is enough.
+**The desk can't know that an id is mistaken if its draft does match,** as it may if you send a
+calibration's `id` in place of its `draft_id`. So look at the reply.
 
 An earlier draft that's been discarded, never existed or is someone else's and still open gets 404, and
-an id that isn't a whole number gets 400. Neither starts a draft. With `tolerances_from` left out or
+an id that isn't a whole number gets 400. No refusal starts a draft. With `tolerances_from` left out or
 `null`, the draft has no tolerances.
 
 ## Routes
@@ -172,7 +175,8 @@ right, `drop` counts as empty, so it never agrees to a change that wasn't listed
 **Proved of every change to a draft** (`keep_rules` in src/records.stet, src/drafts.stet and src/fits.stet):
 - A new draft is blank, with no points, and has the device's current layout. If it's started from an
   earlier one, it has just that one's tolerances for the channels with the same id and unit, and
-  otherwise it has none. Starting it never changes another draft or a calibration.
+  otherwise it has none. A start from an earlier one is refused just when it would give no tolerance.
+  Starting a draft never changes another draft or a calibration.
 - Entering values, points or tolerances changes just the channels that are named, to just what's
   given. Added points go after the channel's own. An entry is refused just when its version isn't the
   draft's, or it names an unknown channel, mixes a typed value with points, gives points whose
@@ -239,8 +243,8 @@ only tested (src/main.tests and test/run.py):
 - Finding, loading and storing the rows, that a refused request stores nothing, and the locking that
   orders saves, rebases, reports and corrections.
 - Retries of each write to a draft, after failures and in races.
-- The code of a refused entry, report or correction, the channel that a message names, the order of a
-  refusal's reasons, a calibration's time, the pages of each list, and the other limits on sizes.
+- The code of a refused start, entry, report or correction, the channel that a message names, the order
+  of a refusal's reasons, a calibration's time, the pages of each list, and the other limits on sizes.
 
 **Checked at run time.** Postgres checks that a new calibration has the current version, that none is
 changed or deleted, and that a device's layout is one of its stored versions, with the same channels.

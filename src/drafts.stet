@@ -35,6 +35,9 @@ pub fn Draft.blank(owner_id: Str, layout: Layout, earlier: Earlier?) -> Draft {
   if earlier is some(source) {
     tolerances = source.tolerances.value
     tolerances.retain((id, _) => carries_over(id, source.layout, layout))
+    if tolerances.is_empty() {
+      fail error.conflict("that draft has no tolerance for any of these channels", "no_tolerances")
+    }
   }
 
   Draft {

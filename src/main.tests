@@ -828,7 +828,7 @@ test "a draft and a calibration from before there were points keep their values"
     ann = add_technician("ann")
     expect is_accepted("update draft set owner_id = (select id from st_member where name = 'ann')")
     expect sheet(ann.get("/calibrations/1")) == "1 a:mV=1/2 b:K=3/4"
-    expect sheet(start_from(ann, "101")) == "1 a:mV=null/null b:K=null/null"
+    expect refusal(start_from(ann, "101")) == "409 no_tolerances"
     expect sheet(ann.get("/drafts/1")) == "1 a:mV=-0.5/1e+300 b:K=null/null"
     expect add_points(ann, "/drafts/1", 1, "b={three}").status() == 200
     expect sheet(save(ann, "/drafts/1")) == "1 a:mV=-0.5/1e+300 b:K={fit_of_three}"
@@ -1096,7 +1096,7 @@ test "a saved draft is named by its own id, and keeps its units, even once its a
     expect close(log_in("admin"), "ann").status() == 204
 
     expect start_from(bob, left_open).status() == 404
-    expect sheet(start_from(bob, draft)) == "2 a:V=null/null b:K=null/null"
+    expect refusal(start_from(bob, draft)) == "409 no_tolerances"
     expect sheet(start_from(bob, draft, "DL-2")) == from_verified
   })
 }
@@ -1131,8 +1131,7 @@ test "a copied tolerance is rebased, changed and removed like any other, in its 
     first = verified_draft(ann)
     (before, second) = (sheet(ann.get(first)), started(start_from(ann, first)))
     _ = report(ann, 1, "c:V a:V d:K", "DL-3")
-    expect sheet(ann.get(started(start_from(ann, second, "DL-3"))))
-      == "1 c:V=null/null a:V=null/null d:K=null/null"
+    expect refusal(start_from(ann, second, "DL-3")) == "409 no_tolerances"
 
     _ = report(ann, 2, "a:mV b:K")
     expect sheet(rebase(ann, second)) == "2 a:mV=null/null±0.5 b:K=null/null"
@@ -1144,10 +1143,11 @@ test "a copied tolerance is rebased, changed and removed like any other, in its 
 test "a tolerance that matched no channel doesn't turn up after a rebase" {
   with_server(() => {
     ann = add_technician("ann")
-    _ = report(ann, 1, "b:K", "DL-2")
-    draft = started(start_from(ann, verified_draft(ann), "DL-2"))
+    earlier = verified_draft(ann)
+    _ = (tolerate(ann, earlier, 1, "b=2"), report(ann, 1, "b:K", "DL-2"))
+    draft = started(start_from(ann, earlier, "DL-2"))
     _ = report(ann, 2, "a:mV b:K", "DL-2")
-    expect sheet(rebase(ann, draft)) == "2 a:mV=null/null b:K=null/null"
+    expect sheet(rebase(ann, draft)) == "2 a:mV=null/null b:K=null/null±2"
   })
 }
 
