@@ -983,6 +983,28 @@ test "a rebase keeps the points and the tolerances of just the unchanged channel
   })
 }
 
+test "a refusal gives each tolerance that a rebase would drop" {
+  with_server(() => {
+    ann = add_technician("ann")
+    draft = draft_with(ann, "a:mV b:K c:V d:K", "")
+    _ = tolerate(ann, draft, 1, "a=0.5 b=2 d=1")
+    incomplete = save(ann, draft)
+    expect refusal(incomplete) == "409 incomplete" and not incomplete.contains("tolerance")
+
+    _ = report(ann, 2, "a:V d:K")
+    (saved, rebased) = (save(ann, draft), ann.post("{draft}/rebase", "\{}"))
+    expect refusal(saved) == "409 stale_layout" and refusal(rebased) == "409 channels_changed"
+    reasons = [
+      `{"channel":"a","reason":"unit_changed","unit":"mV","new_unit":"V","tolerance":0.5}`,
+      `{"channel":"b","reason":"removed","unit":"K","tolerance":2}`,
+      `{"channel":"c","reason":"removed","unit":"V"}`,
+    ]
+
+    for reply in [saved, rebased] { expect reply.json_at("reasons") == "[{reasons.join(",")}]" }
+    expect sheet(rebase(ann, draft, ["a", "b", "c"])) == "2 a:V=null/null d:K=null/null±1"
+  })
+}
+
 test "dropped points and tolerances don't return with their channel" {
   with_server(() => {
     ann = add_technician("ann")
