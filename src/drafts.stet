@@ -246,10 +246,11 @@ pub spec fn has_nothing(draft: Draft, channel: Str) -> Bool {
   draft.entry_of(channel) is none and draft.tolerance_of(channel) is none
 }
 
-// Whether a reason tells the truth about what became of its channel, and about both units.
-pub spec fn is_true_conflict(listed: Reason, from: Layout, to: Layout) -> Bool {
-  from.units.value.get(listed.channel) == some(listed.unit)
+// Whether a reason tells the truth about what became of its channel, both units and its tolerance.
+pub spec fn is_true_conflict(listed: Reason, draft: Draft, to: Layout) -> Bool {
+  draft.layout.units.value.get(listed.channel) == some(listed.unit)
     and to.units.value.get(listed.channel) == listed.new_unit
+    and identical(listed.tolerance, draft.tolerance_of(listed.channel))
     and match listed.reason {
       :removed => listed.new_unit is none
       :unit_changed => listed.new_unit is some(new_unit) and new_unit != listed.unit
@@ -264,17 +265,17 @@ pub spec fn names_each_once(reasons: [Reason]) -> Bool {
 }
 
 // Whether the reasons are just the channels that were removed or changed units.
-pub spec fn lists_conflicts(reasons: [Reason], from: Layout, to: Layout) -> Bool {
+pub spec fn lists_conflicts(reasons: [Reason], draft: Draft, to: Layout) -> Bool {
   names_each_once(reasons)
-    and (every listed in reasons { is_true_conflict(listed, from, to) })
-    and every id, _ in from.units.value {
-      is_unchanged(id, from, to) or reasons.any(listed => listed.channel == id)
+    and (every listed in reasons { is_true_conflict(listed, draft, to) })
+    and every id, _ in draft.layout.units.value {
+      is_unchanged(id, draft.layout, to) or reasons.any(listed => listed.channel == id)
     }
 }
 
 // Lists the draft's channels that `current` has removed, or given another unit.
 fn Draft.conflicts(self, current: Layout) -> List<Reason> {
-  claim lists_conflicts(result, @layout, current)
+  claim lists_conflicts(result, self, current)
   claim every id: ChannelId {
     result.any(listed => listed.channel == id)
       == (@layout.units.value.has(id) and not is_unchanged(id, @layout, current))
@@ -310,7 +311,7 @@ pub fn Draft.rebase(edit self, current: Layout, seen: Move?, drop: Set<ChannelId
   claim if fails {
     fails Refusal(refusal)
       and refusal.code == :channels_changed
-      and lists_conflicts(refusal.reasons, @layout, current)
+      and lists_conflicts(refusal.reasons, self, current)
       and layouts.is_move(refusal.move, @layout, current)
   }
 
@@ -384,6 +385,7 @@ pub spec fn lists_blanks(reasons: [Reason], draft: Draft) -> Bool {
       listed.reason == :blank
         and draft.layout.units.value.get(listed.channel) == some(listed.unit)
         and listed.new_unit is none
+        and listed.tolerance is none
         and draft.value_of(listed.channel) is none
     })
     and every id, _ in draft.layout.units.value {
@@ -410,6 +412,7 @@ pub spec fn is_true_failure(listed: Reason, draft: Draft) -> Bool {
   failure_of(draft, listed.channel) == some(listed.reason)
     and draft.layout.units.value.get(listed.channel) == some(listed.unit)
     and listed.new_unit is none
+    and listed.tolerance is none
 }
 
 // Whether the reasons are just the channels that fail their tolerances, each with why and its unit.
@@ -433,7 +436,7 @@ pub spec fn explains_unsaved(refusal: Refusal, draft: Draft, current: Layout) ->
       }
   } else {
     refusal.code == :stale_layout
-      and lists_conflicts(refusal.reasons, draft.layout, current)
+      and lists_conflicts(refusal.reasons, draft, current)
       and layouts.is_move(refusal.move, draft.layout, current)
   }
 }

@@ -2734,6 +2734,18 @@ fn ModelLine.follow(edit self, step: Step) -> Text? {
   none
 }
 
+// Returns the reason that a stale draft is given for this line, if a rebase would lose it.
+fn ModelLine.loss(self, device: ModelSheet) -> Text? {
+  new_unit = device.lines.first_where(line => line.channel == @channel)?.unit
+  if new_unit == @unit { return none }
+  var reason = json.object().put("channel", @channel.name)
+  reason = reason.put("reason", if new_unit is none { "removed" } else { "unit_changed" })
+  reason = reason.put("unit", @unit.name)
+  if new_unit is some(unit) { reason = reason.put("new_unit", unit.name) }
+  if @tolerance is some(size) { reason = reason.put("tolerance", size) }
+  reason.finish()
+}
+
 // Takes one of the steps that name a draft. `device` is its current layout, as a blank sheet.
 fn take_step(
   owner: TestClient,
@@ -2744,6 +2756,7 @@ fn take_step(
 ) {
   was = copy draft.sheet
   lost = was.lines.filter(line => device.line_like(line) is none).map(line => line.channel)
+  losses = "[{was.lines.filter_map(line => line.loss(device)).join(",")}]"
   blanks =
     was.lines.filter(line => line.typed is none and line.fit() is none).map(line => line.channel)
   match step {
@@ -2783,7 +2796,7 @@ fn take_step(
         if outdated == :to { device.version - 1 } else { device.version },
       )
       if lost.any(channel => some(channel) == keep or outdated != :neither) {
-        expect refusal(reply) == "409 channels_changed" and listed_channels(reply) == names(lost)
+        expect refusal(reply) == "409 channels_changed" and reply.json_at("reasons") == losses
         expect move_in(reply) == (was.version, device.version)
       } else {
         expect reply.status() == 200
@@ -2796,7 +2809,7 @@ fn take_step(
     :save(_) => {
       reply = save(owner, draft.path)
       if was.version != device.version {
-        expect refusal(reply) == "409 stale_layout" and listed_channels(reply) == names(lost)
+        expect refusal(reply) == "409 stale_layout" and reply.json_at("reasons") == losses
         expect move_in(reply) == (was.version, device.version)
       } else if not blanks.is_empty() {
         expect refusal(reply) == "409 incomplete" and listed_channels(reply) == names(blanks)
@@ -2860,11 +2873,26 @@ fn repeat_at(references: Int, points: ModelPoints, halves: Notch) -> List<Step> 
   ]
 }
 
+// Changes a channel that has a tolerance, and tries to save and rebase its draft. It too needs no
+// other draft to be open, and leaves none.
+fn rewire(wiring: Wiring, halves: Notch) -> List<Step> {
+  [
+    :start(:bo),
+    :tolerate(0, :a, halves),
+    :report([wiring, :volt, :absent]),
+    :save(0),
+    :rebase(0, :a, :neither),
+    :discard(0),
+    :report([:volt, :volt, :absent]),
+  ]
+}
+
 test "the server agrees with a plain model" (
   steps: Steps,
   points: ModelPoints,
   how: Measuring,
   halves: Notch,
+  wiring: Wiring,
 ) {
   set_time_limit(5m)
   with_server(() => {
@@ -2876,7 +2904,7 @@ test "the server agrees with a plain model" (
     var ended = List<ModelDraft>()
     var saved = List<Text>()
     repeats = repeat_at(1, points, halves) + repeat_at(2, points, halves)
-    first: List<Step> = [:report([:volt, :volt, :absent])] + repeats + [
+    first: List<Step> = [:report([:volt, :volt, :absent])] + repeats + rewire(wiring, halves) + [
       :start(:ann),
       :fill(0),
       :start(:ann),

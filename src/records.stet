@@ -359,10 +359,19 @@ fn keep_rules(edit work: Work, current: Layout, who: Str, action: Action) {
     match action {
       :rebase(_, _) => fails Refusal(refusal)
         and refusal.code == :channels_changed
-        and drafts.lists_conflicts(refusal.reasons, was.layout, current)
+        and drafts.lists_conflicts(refusal.reasons, was, current)
         and layouts.is_move(refusal.move, was.layout, current)
       :save => fails Refusal(refusal) and drafts.explains_unsaved(refusal, was, current)
       else => true
+    }
+  }
+
+  // Whatever the refusal of a stale draft is, it gives every tolerance that a rebase would drop.
+  claim if fails Refusal(refusal) and (old work).draft is some(was) {
+    every id, _ in was.layout.units.value {
+      drafts.is_unchanged(id, was.layout, current) or refusal.reasons.any(listed => {
+        listed.channel == id and identical(listed.tolerance, was.tolerance_of(id))
+      })
     }
   }
 

@@ -2,12 +2,20 @@
 import json { Json }
 import server/http { Response }
 import server/row_ids
+import ./fits { Tolerance }
 import ./layouts { ChannelId, Move, Unit }
 
 pub type Trouble = removed | unit_changed | blank | too_few_points | out_of_tolerance
 
 // `unit` is the channel's in the draft, and `new_unit` is the device's, if it has changed.
-pub data Reason is Json { channel: ChannelId, reason: Trouble, unit: Unit, new_unit: Unit? = none }
+// `tolerance` is one that a rebase would drop, in the draft's unit.
+pub data Reason is Json {
+  channel: ChannelId,
+  reason: Trouble,
+  unit: Unit,
+  new_unit: Unit? = none,
+  tolerance: Tolerance? = none,
+}
 
 pub table Code     | message: Str {
   channels_changed | "channels were removed or changed units, so name each in drop, or discard the draft"
