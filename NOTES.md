@@ -1,5 +1,10 @@
 # Notes
 
+## Open questions
+- Should `drop` also say which tolerances it agrees to lose? Rule 17 is kept by the refusal, which gives
+  them as they are then. If another of my benches sets one on a listed channel afterward, the same `drop`
+  still goes ahead and takes it. The ticket keeps `drop` as it was, so the desk can't tell.
+
 ## Rules that must always hold
 1. A calibration is saved only against the device's current layout, with a value for every channel.
 2. A rebase keeps exactly the values of channels whose id and unit are unchanged, and never makes one
@@ -26,7 +31,7 @@
 15. An account that's added by `POST /technicians` has no draft until its password is changed. Those
     from before this rule, and admins who are added at startup, needn't change theirs.
 16. Replacing a channel's points never removes one that I hadn't seen.
-17. I'm told whenever `tolerances_from` would give no tolerance, and no draft is started.
+17. I'm told whenever a rebase would drop a tolerance, or `tolerances_from` would give none.
 
 ## Other rules
 - An admin makes accounts. There's no password reset, since that would let an admin take over drafts.

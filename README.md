@@ -165,9 +165,13 @@ A refused rebase or save is a 409 that leaves the draft as it was. Its `code` is
 as `removed`, `unit_changed`, `blank`, `too_few_points` or `out_of_tolerance`:
 
     {"error":"…","code":"channels_changed","layout_version":1,"device_layout_version":2,
-     "reasons":[{"channel":"a","reason":"unit_changed","unit":"mV","new_unit":"V"}]}
+     "reasons":[{"channel":"a","reason":"unit_changed","unit":"mV","new_unit":"V","tolerance":0.5}]}
 
-The first two codes also give the draft's `layout_version` and the `device_layout_version`. Send both
+In the first two codes, a reason has its channel's `tolerance`, in the draft's unit, if it has one.
+Dropping the channel drops that too, even one that's been set since the refusal. **A dropped channel is
+unchecked until it's given a new tolerance.**
+
+Those two codes also give the draft's `layout_version` and the `device_layout_version`. Send both
 back with `drop`, or a `drop` that isn't empty gets 400 `versions_needed`. Unless both are still
 right, `drop` counts as empty, so it never agrees to a change that wasn't listed.
 
@@ -196,9 +200,9 @@ right, `drop` counts as empty, so it never agrees to a change that wasn't listed
   0, 10 and 10.001 will do. The calibration has exactly the draft's values, points, tolerances and
   owner, and doesn't change afterward.
 - A refused rebase or save has the right code, and lists just the channels at fault, each once and
-  with its true reason and units. For a stale draft, those are the removed and changed ones, and the
-  refusal has its version and the device's. For `incomplete` they're the blank ones, and for
-  `not_verified` those that fail their tolerances.
+  with its true reason and units. For a stale draft, those are the removed and changed ones, each with
+  any tolerance that it has, and the refusal has its version and the device's. For `incomplete` they're
+  the blank ones, and for `not_verified` those that fail their tolerances. Neither gives a tolerance.
 - Nobody but its owner changes, discards or saves a draft, and it lasts until they discard or save
   it. These rules refuse its owner only for the reasons above.
 

@@ -283,10 +283,11 @@ fn Draft.conflicts(self, current: Layout) -> List<Reason> {
 
   var reasons = List<Reason>()
   for channel, unit in @layout.units.value {
+    tolerance = @tolerance_of(channel)
     match current.unit_of(channel) {
-      none => reasons.push(Reason { channel, reason: :removed, unit })
+      none => reasons.push(Reason { channel, reason: :removed, unit, tolerance })
       some(new_unit) => if new_unit != unit {
-        reasons.push(Reason { channel, reason: :unit_changed, unit, new_unit })
+        reasons.push(Reason { channel, reason: :unit_changed, unit, new_unit, tolerance })
       }
     }
   }

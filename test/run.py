@@ -190,11 +190,17 @@ def largest_measured_draft_is_rebased_saved_and_started_from():
         points.update({id: replaced[id]["points"] for id in batch})
     assert [reason["channel"] for reason in bench.expect(409, "POST", draft + "/save")["reasons"]] == ids
 
-    bench.expect(204, "PUT", path, layout(2, units))
-    bench.expect(200, "POST", draft + "/rebase", {})
-    bench.expect(200, "PATCH", draft, {"layout_version": 2, "tolerances": dict.fromkeys(ids, 1e300)})
-    channels = bench.expect(200, "GET", draft)["channels"]
+    bench.expect(204, "PUT", path, layout(2, dict.fromkeys(ids, "\x02" * 32)))
+    for action in ["/save", "/rebase"]:
+        reasons = bench.expect(409, "POST", draft + action, {})["reasons"]
+        assert [(reason["channel"], reason["tolerance"]) for reason in reasons] == [(id, 1e-300) for id in ids]
     start_from = {"device": "measured", "tolerances_from": int(draft.removeprefix("/drafts/"))}
+    assert bench.expect(409, "POST", "/drafts", start_from)["code"] == "no_tolerances"
+
+    bench.expect(204, "PUT", path, layout(3, units))
+    bench.expect(200, "POST", draft + "/rebase", {})
+    bench.expect(200, "PATCH", draft, {"layout_version": 3, "tolerances": dict.fromkeys(ids, 1e300)})
+    channels = bench.expect(200, "GET", draft)["channels"]
     blanks = [{**channel, "offset": None, "gain": None, "points": []} for channel in channels]
     assert bench.expect(201, "POST", "/drafts", start_from)["channels"] == blanks
     saved = bench.expect(201, "POST", draft + "/save")
