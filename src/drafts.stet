@@ -141,14 +141,28 @@ pub fn Draft.enter(
     if change is some(given) { @check_change(id, given) }
   }
 
-  for id, change in changes { set(edit @entries.value, id, change?.entry) }
-  for id, tolerance in tolerances { set(edit @tolerances.value, id, tolerance) }
+  apply(edit @entries.value, changes, change => change.entry)
+  apply(edit @tolerances.value, tolerances, tolerance => tolerance)
 }
 
-fn set<V: Owned>(edit held: Map<ChannelId, V>, id: ChannelId, take value: V?) {
-  match take value {
-    some(given) => held[id] = given
-    none => _ = held.swap_remove(id)
+fn apply<C, V: Copy + Owned>(
+  edit held: Map<ChannelId, V>,
+  changes: Map<ChannelId, C?>,
+  value_in: pure fn(C) -> V,
+) {
+  claim every id: ChannelId {
+    identical(held.get(id), match changes.get(id) {
+      some(some(given)) => some(value_in(given))
+      some(none) => none
+      none => (old held).get(id)
+    })
+  }
+
+  for id, change in changes {
+    match change {
+      some(given) => held[id] = value_in(given)
+      none => _ = held.swap_remove(id)
+    }
   }
 }
 
@@ -283,6 +297,15 @@ fn Draft.conflicts(self, current: Layout) -> List<Reason> {
 
   var reasons = List<Reason>()
   for channel, unit in @layout.units.value {
+    invariant names_each_once(reasons)
+    invariant every listed in reasons { not _rest.has(listed.channel) }
+    invariant every listed in reasons { is_true_conflict(listed, self, current) }
+    invariant every id, _ in @layout.units.value {
+      _rest.has(id)
+        or is_unchanged(id, @layout, current)
+        or reasons.any(listed => listed.channel == id)
+    }
+
     tolerance = @tolerance_of(channel)
     match current.unit_of(channel) {
       none => reasons.push(Reason { channel, reason: :removed, unit, tolerance })
