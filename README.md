@@ -50,9 +50,9 @@ This walk-through needs bash, curl and sed:
 
 An account that's added by `POST /technicians` gets 403 `first_password` from `POST /drafts` until its
 password has been changed, and its other routes work as usual. **The desk can't know who changed a
-password, or who else knows it.** An admin who changes it first can act as that technician, and so can
-one who's told the new one, or if it's changed back. Accounts from before this rule and the first admin
-aren't made to change theirs.
+password, or who else knows it.** An admin can still act as the technician by changing it first, by
+learning the new one, or if it's changed back to the one that they gave. Accounts from before this rule
+and the first admin aren't made to change theirs.
 
 ## Measuring a channel
 A point is a `reference` that was applied and the `reading` that it gave, in the channel's unit. Each

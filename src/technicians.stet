@@ -85,10 +85,14 @@ fn log_out(caller: SignedIn<Text>, request: Request) -> Response {
 
 data PasswordChange is Json { password: Password, new_password: Password }
 
+fn password_text(body: json.Doc, field: Str) -> Text {
+  body.at(field).as_text() else panic("the body was read as a PasswordChange")
+}
+
 // A Password can't be compared, so this goes by the body's text. Passwords are hashed in NFC, so
 // two that only encode their accents differently are the same one.
 fn repeats_password(body: json.Doc) -> Bool {
-  unicode.nfc(body.at("password").text()) == unicode.nfc(body.at("new_password").text())
+  unicode.nfc(password_text(body, "password")) == unicode.nfc(password_text(body, "new_password"))
 }
 
 // This ends all of the caller's sessions, and replies with a new one.
@@ -98,16 +102,21 @@ fn change_password(
   body: http.Later<json.Doc>,
   change: PasswordChange,
 ) -> Response {
-  is_same = repeats_password(body.read())
+  sent = body.read()
   members.new_password(
     request,
     caller,
     change.password,
     change.new_password,
     accounts,
-    // This only runs if the old password was right, and failing undoes the change.
+    // This only runs if the old password was right and the new one is allowed, so both are short.
+    // Failing undoes the change.
     (tx, member) => {
-      error.check(not is_same, "the new password has to be a different one", "same_password")
+      error.check(
+        not repeats_password(sent),
+        "the new password has to be a different one",
+        "same_password",
+      )
       records.clear_first_password(edit tx, caller.owner())
       member.to_response()
     },

@@ -110,6 +110,8 @@ def ann_is_added_and_changes_her_password():
     bench = Bench(PORTS[0], given)
     same = {"password": given["password"], "new_password": "e\u0301" * 1365}
     assert bench.expect(400, "POST", "/password", same)["code"] == "same_password"
+    huge = {**same, "new_password": "e" + "\u0301\u0323" * 160_000}
+    assert bench.expect(400, "POST", "/password", huge)["code"] == "bad_password"
     assert bench.expect(403, "POST", "/drafts", {"device": "any"})["code"] == "first_password"
     bench.expect(200, "POST", "/password", {**same, "new_password": ANN["password"]})
 
