@@ -103,8 +103,7 @@ test "a session ends 12 hours after signing in, whether or not it's in use" {
 test "a new password shuts out whoever knew the old one" {
   with_server(() => {
     (ann, other_session) = (add_technician("ann"), log_in("ann"))
-    change = `{"password":"secret of ann","new_password":"known to ann alone"}`
-    expect ann.post("/password", change).status() == 200
+    expect try_change(ann, "secret of ann", "known to ann alone").status() == 200
     expect other_session.post("/logout", "").status() == 401
     expect try_login("ann", "secret of ann").status() == 401
     expect try_login("ann", "known to ann alone").status() == 200
@@ -136,7 +135,7 @@ test "a device's first report adds it, and a newer one replaces its layout" {
     expect report(anonymous(), 1, "a:mV").status() == 401
     expect report(ann, 1, "a:mV").status() == 204
     expect report(bo, 5, "z:°C a:V count:").status() == 204
-    expect ann.get("/devices/DL-1/layout").body == layout_json(5, "z:°C a:V count:")
+    expect layout_of(ann) == layout_json(5, "z:°C a:V count:")
     expect ann.get("/devices").json_at("items") == `[{"serial":"DL-1","layout_version":5}]`
   })
 }
@@ -149,7 +148,7 @@ test "a report never takes a layout back, and a version keeps its channels" {
     expect refusal(report(ann, 1, "a:mV b:K")) == "409 old_layout"
     expect refusal(report(ann, 2, "a:MV b:K")) == "409 version_reused"
     expect refusal(report(ann, 2, "a:mV")) == "409 version_reused"
-    expect ann.get("/devices/DL-1/layout").body == layout_json(2, "a:mV b:K")
+    expect layout_of(ann) == layout_json(2, "a:mV b:K")
   })
 }
 
@@ -185,9 +184,21 @@ test "a serial that would make its path ambiguous is refused" {
 
 // ## Drafts
 
-// Returns the path of a new draft for DL-1.
-fn start_draft(client: TestClient) -> Text {
-  "/drafts/{client.post("/drafts", `{"device":"DL-1"}`).int_at("id")}"
+// `from` is sent as `tolerances_from`. It's a draft's path, or else just the JSON to send as its
+// id.
+fn start_draft(client: TestClient, serial: Str = "DL-1", from: Str? = none) -> Reply {
+  var members = "\"device\":{json.quote(serial)}"
+  if from is some(earlier) {
+    members.add(",\"tolerances_from\":{earlier.trim_prefix("/drafts/")}")
+  }
+
+  client.post("/drafts", "\{{members}}")
+}
+
+// Returns the path of the draft that a reply started.
+fn path_of(reply: Reply) -> Text {
+  expect reply.status() == 201
+  "/drafts/{reply.int_at("id")}"
 }
 
 // Returns a reply's layout version and channels, like "1 a:mV=0.5/2 b:K=null/null". A channel's
@@ -213,14 +224,14 @@ fn sheet(reply: Reply) -> Text {
 test "a draft starts blank, and stays with the layout that it was made against" {
   with_server(() => {
     ann = add_technician("ann")
-    expect ann.post("/drafts", `{"device":"DL-1"}`).status() == 404
+    expect start_draft(ann).status() == 404
     _ = report(ann, 1, "b:K a:mV")
-    draft = start_draft(ann)
+    draft = path_of(start_draft(ann))
     _ = report(ann, 2, "c:V")
     expect sheet(ann.get(draft)) == "1 b:K=null/null a:mV=null/null"
     expect ann.get(draft).int_at("device_layout_version") == 2
     expect ann.get("/drafts").int_at("items.0.device_layout_version") == 2
-    expect sheet(ann.get(start_draft(ann))) == "2 c:V=null/null"
+    expect sheet(ann.get(path_of(start_draft(ann)))) == "2 c:V=null/null"
   })
 }
 
@@ -228,7 +239,7 @@ test "nobody else sees a draft, not even an admin" {
   with_server(() => {
     ann = add_technician("ann")
     _ = report(ann, 1, "a:mV")
-    draft = start_draft(ann)
+    draft = path_of(start_draft(ann))
     for other in [add_technician("bo"), log_in("admin")] {
       expect other.get(draft).status() == 404
       expect other.get("/drafts").int_at("items.size") == 0
@@ -273,7 +284,7 @@ fn enter(client: TestClient, draft: Str, version: Int, values: Str) -> Reply {
 // Reports version 1 of DL-1, and returns the path of a draft for it that has these values.
 fn draft_with(client: TestClient, channels: Str, values: Str) -> Text {
   expect report(client, 1, channels).status() == 204
-  draft = start_draft(client)
+  draft = path_of(start_draft(client))
   expect enter(client, draft, 1, values).status() == 200
   draft
 }
@@ -337,10 +348,7 @@ test "a draft is resumed at another bench, however the session ended" {
       }
       :new_password => {
         password = "another secret"
-        _ = first_bench.post(
-          "/password",
-          `{"password":"secret of ann","new_password":"another secret"}`,
-        )
+        _ = try_change(first_bench, "secret of ann", password)
       }
       :crowded_out => for _ in 0..20 {
         wait(2m)  // Signing in has a rate limit.
@@ -663,7 +671,7 @@ fn add_points(client: TestClient, draft: Str, version: Int, points: Str) -> Repl
 
 test "a channel is measured at two benches, and its calibration shows what it rests on" {
   with_server(() => {
-    (first_bench, bob) = (add_technician("ann"), add_technician("bob"))
+    (first_bench, bo) = (add_technician("ann"), add_technician("bo"))
     draft = draft_with(first_bench, "a:mV", "")
     first = first_bench.post(
       "{draft}/points",
@@ -679,7 +687,7 @@ test "a channel is measured at two benches, and its calibration shows what it re
     saved = save(second_bench, draft)
     kill()
     start([])
-    expect sheet(bob.get("/calibrations/{saved.int_at("id")}")) == "1 a:mV={fit_of_three}"
+    expect sheet(bo.get("/calibrations/{saved.int_at("id")}")) == "1 a:mV={fit_of_three}"
   })
 }
 
@@ -714,7 +722,7 @@ test "points that are refused for one channel are added to none" {
       expect add_points(ann, draft, 1, "b={bad}").status() == 400
     }
 
-    for other in [add_technician("bob"), log_in("admin")] {
+    for other in [add_technician("bo"), log_in("admin")] {
       expect add_points(other, draft, 1, "b=(1,0)").status() == 404
     }
 
@@ -828,7 +836,7 @@ test "a draft and a calibration from before there were points keep their values"
     ann = add_technician("ann")
     expect is_accepted("update draft set owner_id = (select id from st_member where name = 'ann')")
     expect sheet(ann.get("/calibrations/1")) == "1 a:mV=1/2 b:K=3/4"
-    expect refusal(start_from(ann, "101")) == "409 no_tolerances"
+    expect refusal(start_draft(ann, from: "101")) == "409 no_tolerances"
     expect sheet(ann.get("/drafts/1")) == "1 a:mV=-0.5/1e+300 b:K=null/null"
     expect add_points(ann, "/drafts/1", 1, "b={three}").status() == 200
     expect sheet(save(ann, "/drafts/1")) == "1 a:mV=-0.5/1e+300 b:K={fit_of_three}"
@@ -963,7 +971,7 @@ test "values and tolerances that are sent together are taken or refused together
     }
 
     expect ann.patch(draft, `{"layout_version":1,"values":null}`).status() == 400
-    expect tolerate(add_technician("bob"), draft, 1, "b=1").status() == 404
+    expect tolerate(add_technician("bo"), draft, 1, "b=1").status() == 404
     expect ann.patch(draft, `{"layout_version":1}`).body == before
   })
 }
@@ -1055,18 +1063,6 @@ test "a stale draft is told to rebase before it's told of its tolerances" {
 
 // ## Tolerances from an earlier draft
 
-// `earlier` is a draft's path, or else just the JSON to send as its id.
-fn start_from(client: TestClient, earlier: Str, serial: Str = "DL-1") -> Reply {
-  id = earlier.trim_prefix("/drafts/")
-  client.post("/drafts", "\{\"device\":\"{serial}\",\"tolerances_from\":{id}}")
-}
-
-// Returns the path of the draft that a reply started.
-fn started(reply: Reply) -> Text {
-  expect reply.status() == 201
-  "/drafts/{reply.int_at("id")}"
-}
-
 // Returns the path of a draft for DL-1 that's ready to save, with a tolerance of 0.5 on a.
 fn verified_draft(client: TestClient) -> Text {
   draft = draft_with(client, "a:mV b:K", "a=(1,0)(5,2)(9,4) b=-2/1")
@@ -1082,11 +1078,11 @@ test "a draft starts with an earlier one's tolerances, and none of its values or
     ann = add_technician("ann")
     first = verified_draft(ann)
     before = ann.get(first).body
-    reply = start_from(ann, first)
-    expect sheet(reply) == from_verified and ann.get(started(reply)).body == reply.body
+    reply = start_draft(ann, from: first)
+    expect sheet(reply) == from_verified and ann.get(path_of(reply)).body == reply.body
     expect ann.get(first).body == before
 
-    for plain in [start_draft(ann), started(start_from(ann, "null"))] {
+    for plain in [path_of(start_draft(ann)), path_of(start_draft(ann, from: "null"))] {
       expect sheet(ann.get(plain)) == "1 a:mV=null/null b:K=null/null"
     }
   })
@@ -1094,32 +1090,32 @@ test "a draft starts with an earlier one's tolerances, and none of its values or
 
 test "anyone takes a saved draft's tolerances, and a save has to meet them" {
   with_server(() => {
-    (ann, bob) = (add_technician("ann"), add_technician("bob"))
+    (ann, bo) = (add_technician("ann"), add_technician("bo"))
     saved = save(ann, verified_draft(ann))
-    draft = started(start_from(bob, saved.json_at("draft_id")))
-    expect sheet(bob.get(draft)) == from_verified and ann.get(draft).status() == 404
+    draft = path_of(start_draft(bo, from: saved.json_at("draft_id")))
+    expect sheet(bo.get(draft)) == from_verified and ann.get(draft).status() == 404
 
-    _ = (enter(bob, draft, 1, "b=3/4"), add_points(bob, draft, 1, "a={three}"))
-    expect objections(save(bob, draft)) == "409 not_verified a:mV=out_of_tolerance"
-    _ = tolerate(bob, draft, 1, "a=1")
-    second = save(bob, draft)
+    _ = (enter(bo, draft, 1, "b=3/4"), add_points(bo, draft, 1, "a={three}"))
+    expect objections(save(bo, draft)) == "409 not_verified a:mV=out_of_tolerance"
+    _ = tolerate(bo, draft, 1, "a=1")
+    second = save(bo, draft)
     expect sheet(second) == "1 a:mV={fit_of_three}±1 b:K=3/4"
-    expect second.text_at("technician") == "bob"
+    expect second.text_at("technician") == "bo"
     expect ann.get("/calibrations/{saved.int_at("id")}").body == saved.body
   })
 }
 
 test "a saved draft is named by its own id, and keeps its units, even once its account is closed" {
   with_server(() => {
-    (ann, bob) = (add_technician("ann"), add_technician("bob"))
+    (ann, bo) = (add_technician("ann"), add_technician("bo"))
     (left_open, draft) = (verified_draft(ann), verified_draft(ann))
     expect left_open == "/drafts/{save(ann, draft).int_at("id")}"  // It's the calibration's id too.
-    _ = (report(bob, 1, "a:mV b:K", "DL-2"), report(bob, 2, "a:V b:K"))
+    _ = (report(bo, 1, "a:mV b:K", "DL-2"), report(bo, 2, "a:V b:K"))
     expect close(log_in("admin"), "ann").status() == 204
 
-    expect start_from(bob, left_open).status() == 404
-    expect refusal(start_from(bob, draft)) == "409 no_tolerances"
-    expect sheet(start_from(bob, draft, "DL-2")) == from_verified
+    expect start_draft(bo, from: left_open).status() == 404
+    expect refusal(start_draft(bo, from: draft)) == "409 no_tolerances"
+    expect sheet(start_draft(bo, "DL-2", from: draft)) == from_verified
   })
 }
 
@@ -1127,22 +1123,22 @@ test "tolerances are matched by id and by the earlier draft's own units, and are
   with_server(() => {
     ann = add_technician("ann")
     _ = (report(ann, 1, "a:mV b:K"), report(ann, 1, "a:mV b:K c:V", "DL-2"))
-    earlier = started(ann.post("/drafts", `{"device":"DL-2"}`))
+    earlier = path_of(start_draft(ann, "DL-2"))
     _ = (tolerate(ann, earlier, 1, "a=0.5 b=2 c=0.1"), report(ann, 1, "c:V a:V d:K", "DL-3"))
-    expect sheet(start_from(ann, earlier, "DL-3"))
+    expect sheet(start_draft(ann, "DL-3", from: earlier))
       == "1 c:V=null/null±0.1 a:V=null/null d:K=null/null"
 
     _ = report(ann, 2, "a:V b:K", "DL-2")
-    replies = [start_from(ann, earlier, "DL-2"), start_from(ann, earlier, "DL-1")]
+    replies = [start_draft(ann, "DL-2", from: earlier), start_draft(ann, "DL-1", from: earlier)]
     expect sheet(replies[0]) == "2 a:V=null/null b:K=null/null±2"
     expect sheet(replies[1]) == "1 a:mV=null/null±0.5 b:K=null/null±2"
 
     expect tolerate(ann, earlier, 1, "b=3").status() == 200 and ann.delete(earlier).status() == 204
-    for reply in replies { expect ann.get(started(reply)).body == reply.body }
+    for reply in replies { expect ann.get(path_of(reply)).body == reply.body }
 
     listed = ann.get("/drafts").body
-    for gone in [earlier[..], "999"] { expect start_from(ann, gone).status() == 404 }
-    expect start_from(ann, "1.5").status() == 400
+    for gone in [earlier[..], "999"] { expect start_draft(ann, from: gone).status() == 404 }
+    expect start_draft(ann, from: "1.5").status() == 400
     expect ann.get("/drafts").body == listed
   })
 }
@@ -1151,9 +1147,9 @@ test "a copied tolerance is rebased, changed and removed like any other, in its 
   with_server(() => {
     ann = add_technician("ann")
     first = verified_draft(ann)
-    (before, second) = (sheet(ann.get(first)), started(start_from(ann, first)))
+    (before, second) = (sheet(ann.get(first)), path_of(start_draft(ann, from: first)))
     _ = report(ann, 1, "c:V a:V d:K", "DL-3")
-    expect refusal(start_from(ann, second, "DL-3")) == "409 no_tolerances"
+    expect refusal(start_draft(ann, "DL-3", from: second)) == "409 no_tolerances"
 
     _ = report(ann, 2, "a:mV b:K")
     expect sheet(rebase(ann, second)) == "2 a:mV=null/null±0.5 b:K=null/null"
@@ -1167,7 +1163,7 @@ test "a tolerance that matched no channel doesn't turn up after a rebase" {
     ann = add_technician("ann")
     earlier = verified_draft(ann)
     _ = (tolerate(ann, earlier, 1, "b=2"), report(ann, 1, "b:K", "DL-2"))
-    draft = started(start_from(ann, earlier, "DL-2"))
+    draft = path_of(start_draft(ann, "DL-2", from: earlier))
     _ = report(ann, 2, "a:mV b:K", "DL-2")
     expect sheet(rebase(ann, draft)) == "2 a:mV=null/null b:K=null/null±2"
   })
@@ -1175,23 +1171,23 @@ test "a tolerance that matched no channel doesn't turn up after a rebase" {
 
 test "an earlier draft that would give no tolerance starts no draft" {
   with_server(() => {
-    (ann, bob) = (add_technician("ann"), add_technician("bob"))
+    (ann, bo) = (add_technician("ann"), add_technician("bo"))
     _ = (report(ann, 1, "x:K", "DL-2"), report(ann, 1, "a:mV b:K", "DL-3"))
-    unrelated = started(start_from(ann, "null", "DL-2"))
+    unrelated = path_of(start_draft(ann, "DL-2", from: "null"))
     expect tolerate(ann, unrelated, 1, "x=2").status() == 200
     saved = save(ann, verified_draft(ann))
     expect unrelated == "/drafts/{saved.int_at("id")}"  // It's the calibration's id too.
-    unchecked = started(ann.post("/drafts", `{"device":"DL-3"}`))
+    unchecked = path_of(start_draft(ann, "DL-3"))
 
     listed = ann.get("/drafts").body
     for earlier in [unrelated, unchecked] {
-      expect refusal(start_from(ann, earlier, "DL-3")) == "409 no_tolerances"
-      expect start_from(bob, earlier, "DL-3").status() == 404
-      expect start_from(ann, earlier, "DL-4").status() == 404
+      expect refusal(start_draft(ann, "DL-3", from: earlier)) == "409 no_tolerances"
+      expect start_draft(bo, "DL-3", from: earlier).status() == 404
+      expect start_draft(ann, "DL-4", from: earlier).status() == 404
     }
 
     expect ann.get("/drafts").body == listed
-    expect sheet(start_from(ann, saved.json_at("draft_id"), "DL-3")) == from_verified
+    expect sheet(start_draft(ann, "DL-3", from: saved.json_at("draft_id"))) == from_verified
   })
 }
 
@@ -1201,25 +1197,25 @@ test "a bad id or an unknown device starts no draft" {
     expect verified_draft(ann) == "/drafts/1"
     listed = ann.get("/drafts").body
     for never_given in [0, -1, 2, Int.max_value()] {
-      expect start_from(ann, "{never_given}").status() == 404
+      expect start_draft(ann, from: "{never_given}").status() == 404
     }
 
     for bad in ["1.0000000000000001", `"1"`, "true", "[1]", "9223372036854775808"] {
-      expect start_from(ann, bad).status() == 400
+      expect start_draft(ann, from: bad).status() == 400
     }
 
-    expect start_from(ann, "1", "DL-2").status() == 404
+    expect start_draft(ann, "DL-2", from: "1").status() == 404
     expect ann.get("/drafts").body == listed
-    expect sheet(start_from(ann, "1.0")) == from_verified  // This is still a whole number.
+    expect sheet(start_draft(ann, from: "1.0")) == from_verified  // This is still a whole number.
   })
 }
 
 test "nobody else takes an open draft's tolerances, not even an admin" {
   with_server(() => {
     draft = verified_draft(add_technician("ann"))
-    for other in [add_technician("bob"), log_in("admin")] {
-      reply = start_from(other, draft)
-      expect reply.status() == 404 and reply.body == start_from(other, "999").body
+    for other in [add_technician("bo"), log_in("admin")] {
+      reply = start_draft(other, from: draft)
+      expect reply.status() == 404 and reply.body == start_draft(other, from: "999").body
       expect other.get("/drafts").int_at("items.size") == 0
     }
   })
@@ -1422,7 +1418,7 @@ test "a version may come back with its own channels, in any order" {
     expect layout_of(ann) == layout_json(300, "x:K y:K")
     expect correct(admin, 300, 1, "b:K a:mV").status() == 204
     expect layout_of(ann) == layout_json(1, "b:K a:mV")
-    expect sheet(rebase(ann, start_draft(ann))) == "1 b:K=null/null a:mV=null/null"
+    expect sheet(rebase(ann, path_of(start_draft(ann)))) == "1 b:K=null/null a:mV=null/null"
     expect rebase(ann, draft).status() == 200 and save(ann, draft).status() == 201
     expect report(ann, 300, "y:K x:K").status() == 204
   })
@@ -1432,9 +1428,9 @@ test "a correction changes no draft or calibration, and a draft is rebased to th
   with_server(() => {
     (ann, bo) = (add_technician("ann"), add_technician("bo"))
     _ = report(ann, 3, "a:mV")
-    first = start_draft(ann)
+    first = path_of(start_draft(ann))
     _ = (enter(ann, first, 3, "a=1/1"), report(bo, 300, "a:mV x:K"))
-    (of_bo, second) = (start_draft(bo), start_draft(ann))
+    (of_bo, second) = (path_of(start_draft(bo)), path_of(start_draft(ann)))
     _ = (enter(bo, of_bo, 300, "a=2/1 x=3/1"), enter(ann, second, 300, "a=4/1 x=5/1"))
     saved = save(bo, of_bo)
 
@@ -1591,11 +1587,11 @@ test "a closed account can do nothing, and is as it was once it's reopened" {
 
 test "an account that's named by an email address is closed and reopened like any other" {
   with_server(() => {
-    (dana, bob) = (add_technician("dana@lab.example"), add_technician("bob"))
+    (dana, bo) = (add_technician("dana@lab.example"), add_technician("bo"))
     (admin, draft) = (log_in("admin"), draft_with(dana, "a:mV", "a=1/2"))
     left = dana.get(draft).body
 
-    expect close(bob, "dana@lab.example").status() == 403
+    expect close(bo, "dana@lab.example").status() == 403
     expect close(admin, "dana@lab.example").status() == 204
     expect dana.get(draft).status() == 401
     expect try_login("dana@lab.example", "secret of dana@lab.example").status() == 403
@@ -1700,32 +1696,35 @@ test "an admin who has left is closed like anyone else, and a restart doesn't le
 
 // ## First passwords
 
-fn try_start(client: TestClient) -> Reply { client.post("/drafts", `{"device":"DL-1"}`) }
-
 test "a new account starts no draft until its password has been changed" {
   with_server(() => {
     (fay, as_fay, admin) = (add_newcomer("fay"), log_in_as_given("fay"), log_in("admin"))
     expect report(fay, 1, "a:mV").status() == 204 and fay.get("/devices").status() == 200
-    for reply in [try_start(fay), start_from(fay, "null", "DL-2"), start_from(fay, "999")] {
+    for reply in [
+      start_draft(fay),
+      start_draft(fay, "DL-2", from: "null"),
+      start_draft(fay, from: "999"),
+    ] {
       expect refusal(reply) == "403 first_password"
     }
 
-    expect fay.post("/drafts", `{"device":""}`).status() == 400
+    expect start_draft(fay, "").status() == 400
     expect fay.get("/drafts").int_at("items.size") == 0
 
     expect refusal(try_change(fay, handed_out, handed_out)) == "400 same_password"
-    for client in [fay, as_fay] { expect refusal(try_start(client)) == "403 first_password" }
+    for client in [fay, as_fay] { expect refusal(start_draft(client)) == "403 first_password" }
 
     expect close(admin, "fay").status() == 204 and reopen(admin, "fay").status() == 204
-    expect refusal(try_start(log_in_as_given("fay"))) == "403 first_password"
+    expect refusal(start_draft(log_in_as_given("fay"))) == "403 first_password"
     kill()
     start([])
     (fay_again, as_fay_again) = (log_in_as_given("fay"), log_in_as_given("fay"))
-    expect refusal(try_start(fay_again)) == "403 first_password"
+    expect refusal(start_draft(fay_again)) == "403 first_password"
 
     changed = try_change(fay_again, handed_out, "secret of fay")
-    expect try_start(as_user("fay").with_login(changed)).status() == 201
-    expect try_start(as_fay_again).status() == 401 and try_login("fay", handed_out).status() == 401
+    expect start_draft(as_user("fay").with_login(changed)).status() == 201
+    expect start_draft(as_fay_again).status() == 401
+      and try_login("fay", handed_out).status() == 401
   })
 }
 
@@ -1786,10 +1785,10 @@ test "whatever happens to an account, the password that it was given never reach
       wait(2m)  // Signing in has a rate limit.
       for each in Person.all {
         current = passwords[Int(each)]
-        status = try_start(as_user(each.name).with_login(try_login(each.name, current))).status()
+        status = start_draft(as_user(each.name).with_login(try_login(each.name, current))).status()
         expect status == if current == handed_out { 403 } else { 201 }
         expect (try_login(each.name, handed_out).status() == 200) == (current == handed_out)
-        expect try_start(kept[Int(each)]).status() is 401 | 403
+        expect start_draft(kept[Int(each)]).status() is 401 | 403
       }
     }
   })
@@ -1819,10 +1818,10 @@ test "an account from before first passwords were marked works as it did, and ca
     eve = as_user("eve").with_login(try_login("eve@lab.example", "secret of admin"))
     expect sheet(eve.get("/drafts/1")) == "1 a:mV={fit_of_three}"
     expect enter(eve, "/drafts/1", 1, "a={three}>{corrected_three}").status() == 200
-    expect save(eve, "/drafts/1").status() == 201 and try_start(eve).status() == 201
+    expect save(eve, "/drafts/1").status() == 201 and start_draft(eve).status() == 201
 
     admin = log_in("admin")
-    expect try_start(admin).status() == 201 and close(admin, "eve@lab.example").status() == 204
+    expect start_draft(admin).status() == 201 and close(admin, "eve@lab.example").status() == 204
   })
 }
 
@@ -1859,15 +1858,13 @@ test "the pages of a list give each item once, in order" {
         wanted = (serials + ["DL-1", "DL-2"]).sorted().map(serial => json.quote(serial))
       }
       :drafts => for n in 0..102 {
-        if n % 25 == 0 { _ = start_draft(bo) }
-        wanted.push(ann.post("/drafts", `{"device":"DL-1"}`).json_at("id"))
+        if n % 25 == 0 { expect start_draft(bo).status() == 201 }
+        wanted.push(start_draft(ann).json_at("id"))
       }
       :calibrations => for n in 0..102 {
-        if n % 25 == 0 {
-          _ = save(bo, "/drafts/{bo.post("/drafts", `{"device":"DL-2"}`).int_at("id")}")
-        }
+        if n % 25 == 0 { _ = save(bo, path_of(start_draft(bo, "DL-2"))) }
 
-        wanted.insert(0, save(ann, start_draft(ann)).json_at("id"))
+        wanted.insert(0, save(ann, path_of(start_draft(ann))).json_at("id"))
       }
     }
 
@@ -1918,12 +1915,9 @@ test "an id, a unit and a serial may be as long as their limits, and not a byte 
     expect ann.get("/devices").int_at("items.size") == 0
 
     expect report(ann, 1, "{id}:{unit}", in_path).status() == 204
-    for bad in ["", "{serial}x"] {
-      expect ann.post("/drafts", json.object().put("device", bad).finish()).status() == 400
-    }
+    for bad in ["", "{serial}x"] { expect start_draft(ann, bad).status() == 400 }
 
-    draft =
-      "/drafts/{ann.post("/drafts", json.object().put("device", serial).finish()).int_at("id")}"
+    draft = path_of(start_draft(ann, serial))
     expect enter(ann, draft, 1, "{id}x=1/2").status() == 400
     expect enter(ann, draft, 1, "{id}=1/2").status() == 200
     expect rebase(ann, draft, ["{id}x"]).status() == 400
@@ -1946,9 +1940,9 @@ test "the lowest and highest versions work, and so does a layout with no channel
   with_server(() => {
     ann = add_technician("ann")
     expect report(ann, 0, "").status() == 204
-    expect sheet(save(ann, start_draft(ann))) == "0"
+    expect sheet(save(ann, path_of(start_draft(ann)))) == "0"
 
-    draft = start_draft(ann)
+    draft = path_of(start_draft(ann))
     expect report(ann, Int.max_value(), "a:").status() == 204
     _ = (rebase(ann, draft), enter(ann, draft, Int.max_value(), "a=1/2"))
     expect sheet(save(ann, draft)) == "{Int.max_value()} a:=1/2"
@@ -1960,7 +1954,7 @@ test "a NUL is refused in a serial, an id or a unit" {
   with_server(() => {
     ann = add_technician("ann")
     expect report(ann, 1, "a:mV", serial: "DL%00").status() == 400
-    expect ann.post("/drafts", `{"device":"DL\u0000"}`).status() == 400
+    expect start_draft(ann, "DL\0").status() == 400
     expect report(ann, 1, "a\0:mV").status() == 400 and report(ann, 1, "a:\0").status() == 400
     expect ann.get("/devices").int_at("items.size") == 0
 
@@ -2097,7 +2091,7 @@ test "a draft that's being saved is always found, to take its tolerances" (delay
     draft = verified_draft(first_bench)
     replies = tasks.map_index(2, i => {
       wait(1us * delays[i])
-      if i == 0 { save(first_bench, draft) } else { start_from(second_bench, draft) }
+      if i == 0 { save(first_bench, draft) } else { start_draft(second_bench, from: draft) }
     })
 
     expect replies[0].status() == 201 and sheet(replies[1]) == from_verified
@@ -2219,11 +2213,10 @@ test "a session that begins during a closing is ended too" {
   is_new_password = each(false, true)
   with_server(() => {
     (ann, admin) = (add_technician("ann"), log_in("admin"))
-    change = `{"password":"secret of ann","new_password":"another secret"}`
     (begun, closed) = simulate(only: [], () => {
       tasks.all(
         () => if is_new_password {
-          ann.post("/password", change)
+          try_change(ann, "secret of ann", "another secret")
         } else {
           try_login("ann", "secret of ann")
         },
@@ -2252,7 +2245,7 @@ test "a session from the first password starts no draft while that's being chang
       (if i == 0 {
         try_change(fay, handed_out, "secret of fay")
       } else {
-        try_start(as_fay)
+        start_draft(as_fay)
       }).status()
     })
 
@@ -2291,7 +2284,7 @@ test "however saves overlap, each is dated during its request, and in the order 
     _ = tasks.map_index(saves.size, i => {
       wait(1us * saves[i].delay)
       sent_at = Clock.now()
-      bench = if saves[i].has_key { ann.with_header("idempotency-key", "{i}") } else { copy ann }
+      bench = if saves[i].has_key { keyed(ann, "{i}") } else { copy ann }
       saved = save(bench, paths[i])
       expect sent_at <= time_at(saved, "saved_at") <= Clock.now()
     })
@@ -2309,7 +2302,7 @@ test "whatever fails during a save, a retry gets the one calibration" {
   with_server(() => {
     ann = add_technician("ann")
     draft = draft_with(ann, "a:mV", "a=1/2")
-    with_key = ann.with_header("idempotency-key", "save")
+    with_key = keyed(ann, "save")
     _ = simulate(() => save(with_key, draft))
     expect sheet(save(with_key, draft)) == "1 a:mV=1/2"
     expect count_saved(ann) == 1 and ann.get(draft).status() == 404
@@ -2320,7 +2313,7 @@ test "a refused save runs again when it's retried under the same key" {
   with_server(() => {
     ann = add_technician("ann")
     draft = draft_with(ann, "a:mV", "")
-    with_key = ann.with_header("idempotency-key", "save")
+    with_key = keyed(ann, "save")
     expect refusal(save(with_key, draft)) == "409 incomplete"
     _ = enter(ann, draft, 1, "a=1/2")
     expect save(with_key, draft).status() == 201
@@ -2343,7 +2336,7 @@ test "whatever fails as an account is added or its password is changed, just a n
     for (password, status) in [(handed_out, 403), ("secret of fay", 201)] {
       login = try_login("fay", password)
       if login.status() == 401 { continue }
-      expect try_start(as_user("fay").with_login(login)).status() == status
+      expect start_draft(as_user("fay").with_login(login)).status() == status
     }
   })
 }
@@ -2362,7 +2355,7 @@ fn prepare(client: TestClient, write: Write) -> Text {
 
 fn send(client: TestClient, write: Write, draft: Str) -> Reply {
   match write {
-    :start => client.post("/drafts", `{"device":"DL-1"}`)
+    :start => start_draft(client)
     :enter => enter(client, draft, 1, "a=5/6")
     :add_points => add_points(client, draft, 1, "b=(5,2)")
     :rebase => rebase(client, draft, ["a"])
@@ -2396,7 +2389,9 @@ fn done_once(write: Write) -> (Int, List<Text>) {
   }
 }
 
-fn keyed(client: TestClient) -> TestClient { client.with_header("idempotency-key", "once") }
+fn keyed(client: TestClient, key: Str = "once") -> TestClient {
+  client.with_header("idempotency-key", key)
+}
 
 test "a repeat of any write gets the first reply, even at another bench after a restart" {
   write = each(Write.all)
@@ -2443,7 +2438,7 @@ test "a late repeat of an entry or a rebase doesn't undo later work" {
     expect sheet(ann.get(draft)) == "1 a:mV=3/4"
 
     // The repeat gets its first reply, and leaves the value that was measured in volts.
-    with_key = ann.with_header("idempotency-key", "rebase")
+    with_key = keyed(ann, "rebase")
     _ = (report(ann, 2, "a:V"), rebase(with_key, draft, ["a"]), enter(ann, draft, 2, "a=5/6"))
     _ = report(ann, 3, "a:K")
     expect sheet(rebase(with_key, draft, ["a"])) == "2 a:V=null/null"
@@ -2455,9 +2450,9 @@ test "a late repeat of a start gets its first reply, even if the earlier draft h
   with_server(() => {
     ann = add_technician("ann")
     earlier = verified_draft(ann)
-    first = start_from(keyed(ann), earlier)
-    _ = (tolerate(ann, started(first), 1, "a=1"), ann.delete(earlier))
-    expect start_from(keyed(ann), earlier).body == first.body
+    first = start_draft(keyed(ann), from: earlier)
+    _ = (tolerate(ann, path_of(first), 1, "a=1"), ann.delete(earlier))
+    expect start_draft(keyed(ann), from: earlier).body == first.body
     expect all_sheets(ann) == ["drafts 1 a:mV=null/null±1 b:K=null/null"]
   })
 }
@@ -2466,7 +2461,7 @@ test "a late repeat of a closing or a correction doesn't undo what came after it
   with_server(() => {
     (ann, admin) = (add_technician("ann"), log_in("admin"))
     _ = report(ann, 300, "x:K")
-    with_key = admin.with_header("idempotency-key", "correct")
+    with_key = keyed(admin, "correct")
     _ = (correct(with_key, 300, 3, "a:mV"), report(ann, 300, "x:K"))
     expect correct(with_key, 300, 3, "a:mV").status() == 204
     expect layout_of(ann) == layout_json(300, "x:K")
@@ -2502,14 +2497,14 @@ test "a key is for one request of one technician, and lasts a day" {
   with_server(() => {
     (ann, bo) = (add_technician("ann"), add_technician("bo"))
     _ = report(ann, 1, "a:mV")
-    draft = start_draft(keyed(ann))
+    draft = path_of(start_draft(keyed(ann)))
     expect refusal(keyed(ann).delete(draft)) == "409 key_reused"
-    expect start_draft(keyed(bo)) != draft and all_sheets(bo).size == 1
+    expect path_of(start_draft(keyed(bo))) != draft and all_sheets(bo).size == 1
 
     move_clock(day - 1m)
-    expect start_draft(keyed(log_in("ann"))) == draft
+    expect path_of(start_draft(keyed(log_in("ann")))) == draft
     move_clock(2m)
-    expect start_draft(keyed(log_in("ann"))) != draft
+    expect path_of(start_draft(keyed(log_in("ann")))) != draft
   })
 }
 
@@ -2527,7 +2522,7 @@ fn pry(client: TestClient, draft: Str) {
     _ = tolerate(client, draft, version, "a=1")
   }
 
-  _ = (start_from(client, draft), rebase(client, draft), rebase(client, draft, ["a"]))
+  _ = (start_draft(client, from: draft), rebase(client, draft), rebase(client, draft, ["a"]))
   _ = (save(client, draft), client.delete(draft))
   _ = client.post("/password", `{"password":"a wrong guess","new_password":"another secret"}`)
 }
@@ -2840,7 +2835,7 @@ fn follow_start_from(
   earlier: ModelDraft,
   device: ModelSheet,
 ) -> ModelDraft? {
-  reply = start_from(client, earlier.path)
+  reply = start_draft(client, from: earlier.path)
   if earlier.fate == :discarded or (earlier.fate == :open and earlier.owner != by) {
     expect reply.status() == 404
     return none
@@ -2854,7 +2849,7 @@ fn follow_start_from(
   }
 
   expect sheet(reply) == blank.text()
-  ModelDraft { path: started(reply), owner: by, sheet: blank }
+  ModelDraft { path: path_of(reply), owner: by, sheet: blank }
 }
 
 fn names(channels: [Channel]) -> List<Text> { channels.map(channel => copy channel.name) }
@@ -2928,8 +2923,11 @@ test "the server agrees with a plain model" (
           reply = correct(admin, device.version, sent.version, sent.channels())
           take_layout(reply, sent, edit device, edit accepted)
         }
-        :start(by) =>
-          open.push(ModelDraft { path: start_draft(clients[Int(by)]), owner: by, sheet: device })
+        :start(by) => open.push(ModelDraft {
+          path: path_of(start_draft(clients[Int(by)])),
+          owner: by,
+          sheet: device,
+        })
         :start_from(by, pick) => {
           all = open + ended
           new = follow_start_from(clients[Int(by)], by, all[pick % all.size], device)
@@ -2988,11 +2986,11 @@ fn set_up_technician(name: Str) -> Customer {
   // only this draft does.
   serial = "unit-{name.bytes.sum(byte => Int(byte))}"
   _ = report(technician, 1, "a:{name} b:K", serial)
-  id = technician.post("/drafts", json.object().put("device", serial).finish()).int_at("id")
+  id = start_draft(technician, serial).int_at("id")
   _ = report(technician, 2, "a:mV b:K", serial)
   _ = add_points(technician, "/drafts/{id}", 1, "a=(1,0) b=(1,0)")
   _ = tolerate(technician, "/drafts/{id}", 1, "a=1 b=2", "a=(1,0)>{three} b=null")
-  _ = started(start_from(technician, "{id}", serial))
+  expect start_draft(technician, serial, from: "{id}").status() == 201
   _ = technician.get("/drafts/{id}")
 
   _ = correct(log_in("admin"), 1, 1, "a:mV")
