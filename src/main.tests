@@ -18,9 +18,43 @@ with scenarios
 // The test database accepts any client, so its password is empty.
 with Keys, KeyChecks = FakeKeys.with_keys([("DATABASE_URL", "".bytes)])
 
-fn with_server(scene: fn()) {
+// The database has had `migrations` and then `inserts`. The server runs any other migrations.
+fn with_database(migrations: [db.Step], inserts: [Sql], scene: fn()) {
   settings: List<Str> = ["ADMIN_NAME=admin", "ADMIN_PASSWORD=secret of admin"]
-  test_db.run(main, database.Migrations.steps, settings: settings, scene)
+  test_db.run(main, migrations, settings: settings, inserts: inserts, scene)
+}
+
+fn with_server(scene: fn()) { with_database(database.Migrations.steps, [], scene) }
+
+// Each is known by the first migration that it lacked, whose statement begins with these words.
+table OldBuild            | lacks: Str {
+  before_corrections      | "create table accepted_layout"
+  before_points           | "alter table calibration add column points"
+  before_reference_counts | "select 1 as count_references"
+  before_first_passwords  | "create table first_password"
+}
+
+// Starts today's server on the tables of an older build, which have the rows of `inserts`.
+fn with_upgrade(from: OldBuild, inserts: [Sql], scene: fn()) {
+  steps = database.Migrations.steps
+  first_new = steps.find_where(step => {
+    step.statement().text_if_constant() is some(text) and text.starts_with(from.lacks)
+  })
+
+  with_database(steps[..first_new else panic("a migration is never edited")], inserts, scene)
+}
+
+// Adds an account whose id is m1. It has no password.
+fn insert_member(name: Str) -> Sql {
+  "insert into st_member (id, name, login_name, stamp) values ('m1', {name}, {name}, '')"
+}
+
+// Adds DL-1, with these units as its accepted version 1.
+fn insert_device(units: Str) -> Sql {
+  """
+    with first as (insert into device values ('DL-1', 1, {units}) returning *)
+    insert into accepted_layout select * from first
+    """
 }
 
 // ## Accounts
@@ -814,13 +848,9 @@ test "points are rebased and saved with their channel" {
 }
 
 test "a draft and a calibration from before there were points keep their values" {
-  settings: List<Str> = ["ADMIN_NAME=admin", "ADMIN_PASSWORD=secret of admin"]
   inserts: List<Sql> = [
-    `insert into st_member (id, name, login_name, stamp) values ('m1', 'cy', 'cy', '')`,
-    `
-      with first as (insert into device values ('DL-1', 1, '{"a":"mV","b":"K"}') returning *)
-      insert into accepted_layout select * from first
-      `,
+    insert_member("cy"),
+    insert_device(`{"a":"mV","b":"K"}`),
     `
       insert into calibration (device, draft_id, technician_id, layout_version, units, channel_values)
       select serial, 101, 'm1', 1, units, '{"a":{"offset":1,"gain":2},"b":{"offset":3,"gain":4}}'
@@ -832,7 +862,7 @@ test "a draft and a calibration from before there were points keep their values"
       `,
   ]
 
-  test_db.run(main, database.Migrations.steps[..16], settings: settings, inserts: inserts, () => {
+  with_upgrade(:before_points, inserts, () => {
     ann = add_technician("ann")
     expect is_accepted("update draft set owner_id = (select id from st_member where name = 'ann')")
     expect sheet(ann.get("/calibrations/1")) == "1 a:mV=1/2 b:K=3/4"
@@ -1305,15 +1335,7 @@ test "references are compared exactly, and a typed gain may be 0" {
 // Starts on what a build that didn't count references left of DL-1's channel a. Ann's draft 1 and
 // calibration 1 both have these points and a tolerance of 0.05, and the calibration has `value`.
 fn with_old_points(points: Str, value: Str, scene: fn(TestClient)) {
-  settings: List<Str> = ["ADMIN_NAME=admin", "ADMIN_PASSWORD=secret of admin"]
-  inserts: List<Sql> = [
-    `
-      with first as (insert into device values ('DL-1', 1, '{"a":"mV"}') returning *)
-      insert into accepted_layout select * from first
-      `,
-  ]
-
-  test_db.run(main, database.Migrations.steps[..19], settings: settings, inserts: inserts, () => {
+  with_upgrade(:before_reference_counts, [insert_device(`{"a":"mV"}`)], () => {
     ann = add_technician("ann")
     expect is_accepted("""
       insert into calibration
@@ -1507,12 +1529,10 @@ test "the database itself refuses a layout that wasn't accepted" {
   })
 }
 
-// Starts on what an older build left: DL-1 is on version 300, with drafts on 2 and 3, and
-// calibrations on 1 and 2.
-fn with_old_data(scene: fn()) {
-  settings: List<Str> = ["ADMIN_NAME=admin", "ADMIN_PASSWORD=secret of admin"]
+test "in older data, the accepted versions are those of devices, drafts and calibrations" {
+  // DL-1 is on version 300, with drafts on 2 and 3, and calibrations on 1 and 2.
   inserts: List<Sql> = [
-    `insert into st_member (id, name, login_name, stamp) values ('m1', 'cy', 'cy', '')`,
+    insert_member("cy"),
     `insert into device values ('DL-1', 1, '{"a":"mV"}'), ('DL-2', 1, '{}')`,
     `
       insert into calibration (device, draft_id, technician_id, layout_version, units, channel_values)
@@ -1530,11 +1550,7 @@ fn with_old_data(scene: fn()) {
     `update device set layout_version = 300, units = '{"x":"K"}' where serial = 'DL-1'`,
   ]
 
-  test_db.run(main, database.Migrations.steps[..12], settings: settings, inserts: inserts, scene)
-}
-
-test "in older data, the accepted versions are those of devices, drafts and calibrations" {
-  with_old_data(() => {
+  with_upgrade(:before_corrections, inserts, () => {
     expect accepted_versions() == [
       `DL-1 1 {"a":"mV"}`,
       `DL-1 2 {"a":"V"}`,
@@ -1795,16 +1811,9 @@ test "whatever happens to an account, the password that it was given never reach
 }
 
 test "an account from before first passwords were marked works as it did, and can be closed" {
-  settings: List<Str> = ["ADMIN_NAME=admin", "ADMIN_PASSWORD=secret of admin"]
   inserts: List<Sql> = [
-    `
-      insert into st_member (id, name, login_name, stamp)
-      values ('m1', 'eve@lab.example', 'eve@lab.example', '')
-      `,
-    `
-      with first as (insert into device values ('DL-1', 1, '{"a":"mV"}') returning *)
-      insert into accepted_layout select * from first
-      `,
+    insert_member("eve@lab.example"),
+    insert_device(`{"a":"mV"}`),
     `
       insert into draft (device, owner_id, layout_version, units, channel_values)
       select serial, 'm1', 1, units, '{"a":{"points":[{"reference":1,"reading":0},
@@ -1812,7 +1821,7 @@ test "an account from before first passwords were marked works as it did, and ca
       `,
   ]
 
-  test_db.run(main, database.Migrations.steps[..20], settings: settings, inserts: inserts, () => {
+  with_upgrade(:before_first_passwords, inserts, () => {
     // A hash has to be made during the test, so Eve gets the admin's.
     expect is_accepted("update st_member set stamp = (select max(stamp) from st_member)")
     eve = as_user("eve").with_login(try_login("eve@lab.example", "secret of admin"))
