@@ -1,6 +1,5 @@
 // These tests run the real server beside an empty database, on a simulated network and clock.
 import json
-import keys { FakeKeys }
 import sql
 import tasks
 import time
@@ -12,19 +11,24 @@ import server/scenarios {
 }
 import server/test_db
 import server/two_worlds
-
-with scenarios
-
-// The test database accepts any client, so its password is empty.
-with Keys, KeyChecks = FakeKeys.with_keys([("DATABASE_URL", "".bytes)])
-
-// The database has had `migrations` and then `inserts`. The server runs any other migrations.
-fn with_database(migrations: [db.Step], inserts: [Sql], scene: fn()) {
-  settings: List<Str> = ["ADMIN_NAME=admin", "ADMIN_PASSWORD=secret of admin"]
-  test_db.run(main, migrations, settings: settings, inserts: inserts, scene)
+import /src/database
+import /src/main
+import ./scenes/helpers/replies {
+  blame, listed_channels, move_in, number_at, objections, path_of, refusal, sheet,
+}
+import ./scenes/helpers/requests {
+  add_admin, add_newcomer, add_points, add_technician, all_sheets, by_channel, close, correct,
+  count_saved, credentials, enter, entry_json, handed_out, keyed, layout_json, layout_of, log_in,
+  log_in_as_given, points_json, rebase, reopen, report, save, start_draft, tolerate, try_change,
+  try_login,
+}
+import ./scenes/helpers/rows { accepted_versions, is_accepted }
+import ./scenes/helpers/samples {
+  Person, Write, blank_ten, corrected_three, draft_with, fit_of_three, from_verified, noisy_ends,
+  noisy_ten, send, three, verified_draft,
 }
 
-fn with_server(scene: fn()) { with_database(database.Migrations.steps, [], scene) }
+with main
 
 // Each is known by the first migration that it lacked, whose statement begins with these words.
 table OldBuild            | lacks: Str {
@@ -58,41 +62,6 @@ fn insert_device(units: Str) -> Sql {
 }
 
 // ## Accounts
-
-fn credentials(name: Str, password: Str) -> Text {
-  json.object().put("name", name).put("password", password).finish()
-}
-
-fn try_login(name: Str, password: Str) -> Reply {
-  anonymous().post("/login", credentials(name, password))
-}
-
-// Each call begins a session of its own, as at another bench.
-fn log_in(name: Str) -> TestClient {
-  as_user(name).with_login(try_login(name, "secret of {name}"))
-}
-
-fn try_change(client: TestClient, password: Str, new_password: Str) -> Reply {
-  change = json.object().put("password", password).put("new_password", new_password)
-  client.post("/password", change.finish())
-}
-
-// The password that the admin gives each new account.
-const handed_out = "from the admin"
-
-fn log_in_as_given(name: Str) -> TestClient {
-  as_user(name).with_login(try_login(name, handed_out))
-}
-
-// Adds an account, and signs in without changing its password.
-fn add_newcomer(name: Str) -> TestClient {
-  expect log_in("admin").post("/technicians", credentials(name, handed_out)).status() == 201
-  log_in_as_given(name)
-}
-
-fn add_technician(name: Str) -> TestClient {
-  as_user(name).with_login(try_change(add_newcomer(name), handed_out, "secret of {name}"))
-}
 
 test "signing in takes the right password" {
   with_server(() => {
@@ -145,22 +114,6 @@ test "a new password shuts out whoever knew the old one" {
 }
 
 // ## Devices
-
-// `channels` is like "a:mV b:K".
-fn layout_json(version: Int, channels: Str) -> Text {
-  items = channels.words().map(channel => {
-    (id, unit) = channel.cut(':')
-    json.object().put("id", id).put("unit", unit else "").finish()
-  })
-
-  `{"version":` + "{version}" + `,"channels":[` + items.join(",") + "]}"
-}
-
-fn report(client: TestClient, version: Int, channels: Str, serial: Str = "DL-1") -> Reply {
-  client.put("/devices/{serial}/layout", layout_json(version, channels))
-}
-
-fn refusal(reply: Reply) -> Text { "{reply.status()} {reply.text_at("code")}" }
 
 test "a device's first report adds it, and a newer one replaces its layout" {
   with_server(() => {
@@ -218,43 +171,6 @@ test "a serial that would make its path ambiguous is refused" {
 
 // ## Drafts
 
-// `from` is sent as `tolerances_from`. It's a draft's path, or else just the JSON to send as its
-// id.
-fn start_draft(client: TestClient, serial: Str = "DL-1", from: Str? = none) -> Reply {
-  var members = "\"device\":{json.quote(serial)}"
-  if from is some(earlier) {
-    members.add(",\"tolerances_from\":{earlier.trim_prefix("/drafts/")}")
-  }
-
-  client.post("/drafts", "\{{members}}")
-}
-
-// Returns the path of the draft that a reply started.
-fn path_of(reply: Reply) -> Text {
-  expect reply.status() == 201
-  "/drafts/{reply.int_at("id")}"
-}
-
-// Returns a reply's layout version and channels, like "1 a:mV=0.5/2 b:K=null/null". A channel's
-// value is followed by any points, each as (reference,reading,error), and any tolerance, as ±1.
-fn sheet(reply: Reply) -> Text {
-  var text = "{reply.int_at("layout_version")}"
-  for index in 0..reply.int_at("channels.size") {
-    at = "channels.{index}"
-    text.add(" {reply.text_at("{at}.id")}:{reply.text_at("{at}.unit")}")
-    text.add("={reply.json_at("{at}.offset")}/{reply.json_at("{at}.gain")}")
-    for n in 0..reply.int_at("{at}.points.size") {
-      parts = ["reference", "reading", "error"].map(part => reply.json_at("{at}.points.{n}.{part}"))
-      text.add("({parts.join(",")})")
-    }
-
-    tolerance = reply.json_at("{at}.tolerance")
-    if tolerance != "null" { text.add("±{tolerance}") }
-  }
-
-  text
-}
-
 test "a draft starts blank, and stays with the layout that it was made against" {
   with_server(() => {
     ann = add_technician("ann")
@@ -279,48 +195,6 @@ test "nobody else sees a draft, not even an admin" {
       expect other.get("/drafts").int_at("items.size") == 0
     }
   })
-}
-
-// `pairs` is like "(1,0)(5,2)", where each is a reference and its reading.
-fn points_json(pairs: Str) -> Text {
-  objects = pairs.replace(",", `,"reading":`).replace("(", `{"reference":`).replace(")", "},")
-  "[{objects.trim_suffix(",")}]"
-}
-
-// Turns words like "a=…" into an object, which has a member for each.
-fn by_channel(words: Str, to_json: fn(Str) -> Text) -> Text {
-  members = words.words().map(word => {
-    (id, given) = word.cut('=')
-    "{json.quote(id)}:{to_json(given else "")}"
-  })
-
-  "\{{members.join(",")}}"
-}
-
-fn entry_json(entry: Str) -> Text {
-  if entry.cut('>') is (seen, some(points)) {
-    return "\{\"points\":{points_json(points)},\"replaces\":{points_json(seen)}}"
-  }
-
-  if entry.starts_with("(") { return "\{\"points\":{points_json(entry)}}" }
-  match entry.cut('/') {
-    (offset, some(gain)) => "\{\"offset\":{offset},\"gain\":{gain}}"
-    (other, none) => other
-  }
-}
-
-// `values` is like "a=0.5/2 b=null c=(1,0)(5,2)", which gives a an offset and a gain, clears b, and
-// gives c points. "c=(1,0)>(5,2)" replaces c's points, and says that the bench saw just (1,0).
-fn enter(client: TestClient, draft: Str, version: Int, values: Str) -> Reply {
-  client.patch(draft, "\{\"layout_version\":{version},\"values\":{by_channel(values, entry_json)}}")
-}
-
-// Reports version 1 of DL-1, and returns the path of a draft for it that has these values.
-fn draft_with(client: TestClient, channels: Str, values: Str) -> Text {
-  expect report(client, 1, channels).status() == 204
-  draft = path_of(start_draft(client))
-  expect enter(client, draft, 1, values).status() == 200
-  draft
 }
 
 test "values are set, replaced and blanked one channel at a time" {
@@ -424,18 +298,6 @@ test "no cascade or trigger of the database's can discard a draft" {
 }
 
 // ## Rebasing
-
-// `from` and `to` are the versions that `drop` is for.
-fn rebase(client: TestClient, draft: Str, drop: [Str] = [], from: Int = 1, to: Int = 2) -> Reply {
-  body =
-    json.object().put("drop", drop).put("layout_version", from).put("device_layout_version", to)
-  client.post("{draft}/rebase", body.finish())
-}
-
-// Returns the versions that a refusal gives.
-fn move_in(reply: Reply) -> (Int, Int) {
-  (reply.int_at("layout_version"), reply.int_at("device_layout_version"))
-}
 
 test "a rebase carries values over by id, and leaves new channels blank" {
   with_server(() => {
@@ -575,12 +437,6 @@ test "an old drop, or an empty one, doesn't stop a rebase that loses nothing" {
 
 // ## Saving
 
-fn save(client: TestClient, draft: Str) -> Reply { client.post("{draft}/save", "") }
-
-fn count_saved(client: TestClient) -> Int {
-  client.get("/devices/DL-1/calibrations").int_at("items.size")
-}
-
 test "only its owner saves a draft, and then everyone can read it" {
   with_server(() => {
     (ann, bo) = (add_technician("ann"), add_technician("bo"))
@@ -662,15 +518,6 @@ test "a device lists its own calibrations, with the last saved first" {
   })
 }
 
-// Sends a statement to the database, as another program might.
-fn is_accepted(statement: sql.Statement) -> Bool {
-  with db.Pool = db.new_pool(), db.Db = test_db.of_scene() {
-    db.transaction(tx => tx.execute(statement)) catch _ { return false }
-  }
-
-  true
-}
-
 test "the database itself refuses a stale calibration, and a change to a saved one" {
   with_server(() => {
     ann = add_technician("ann")
@@ -689,19 +536,6 @@ test "the database itself refuses a stale calibration, and a change to a saved o
 }
 
 // ## Points
-
-// Three points, and how a channel that has just those is shown.
-const three = "(1,0)(5,2)(12,4)"
-const fit_of_three = "0.5/2.75(1,0,-0.5)(5,2,1)(12,4,-0.5)"
-
-// Returns a refusal, and the channel that its message begins with.
-fn blame(reply: Reply) -> Text { "{refusal(reply)} {reply.text_at("error").cut(':').0}" }
-
-// `points` is like "a=(1,0) b=(5,2)(12,4)".
-fn add_points(client: TestClient, draft: Str, version: Int, points: Str) -> Reply {
-  body = "\{\"layout_version\":{version},\"points\":{by_channel(points, points_json)}}"
-  client.post("{draft}/points", body)
-}
 
 test "a channel is measured at two benches, and its calibration shows what it rests on" {
   with_server(() => {
@@ -875,9 +709,6 @@ test "a draft and a calibration from before there were points keep their values"
 
 // ## Replacing points
 
-// `three`, once its last reference has been put right.
-const corrected_three = "(1,0)(5,2)(9,4)"
-
 test "correcting a point never loses one that another bench added" {
   with_server(() => {
     (first_bench, second_bench) = (add_technician("ann"), log_in("ann"))
@@ -954,19 +785,6 @@ test "replaces may be null, and a list there needs points beside it" {
 }
 
 // ## Tolerances
-
-// `tolerances` is like "a=0.5 b=null". Any `values` are sent with them.
-fn tolerate(
-  client: TestClient,
-  draft: Str,
-  version: Int,
-  tolerances: Str,
-  values: Str? = none,
-) -> Reply {
-  var body = "\{\"layout_version\":{version}"
-  if values is some(given) { body.add(",\"values\":{by_channel(given, entry_json)}") }
-  client.patch(draft, "{body},\"tolerances\":{by_channel(tolerances, number => copy number)}}")
-}
 
 test "a tolerance never makes an entry fail, and outlasts its channel being cleared" {
   with_server(() => {
@@ -1092,16 +910,6 @@ test "a stale draft is told to rebase before it's told of its tolerances" {
 }
 
 // ## Tolerances from an earlier draft
-
-// Returns the path of a draft for DL-1 that's ready to save, with a tolerance of 0.5 on a.
-fn verified_draft(client: TestClient) -> Text {
-  draft = draft_with(client, "a:mV b:K", "a=(1,0)(5,2)(9,4) b=-2/1")
-  expect tolerate(client, draft, 1, "a=0.5").status() == 200
-  draft
-}
-
-// How a draft for DL-1 is shown when it's just been started from that one.
-const from_verified = "1 a:mV=null/null±0.5 b:K=null/null"
 
 test "a draft starts with an earlier one's tolerances, and none of its values or points" {
   with_server(() => {
@@ -1253,24 +1061,6 @@ test "nobody else takes an open draft's tolerances, not even an admin" {
 
 // ## Several readings at one reference
 
-const noisy_ten = "(10,9.98)(10,9.99)(10,10.01)"
-const blank_ten = "null/null(10,9.98,null)(10,9.99,null)(10,10.01,null)"
-
-// Returns a refusal and its reasons, like "409 incomplete a:mV=blank".
-fn objections(reply: Reply) -> Text {
-  var text = refusal(reply)
-  for n in 0..reply.int_at("reasons.size") {
-    parts = ["channel", "unit", "reason"].map(part => reply.text_at("reasons.{n}.{part}"))
-    text.add(" {parts[0]}:{parts[1]}={parts[2]}")
-  }
-
-  text
-}
-
-fn number_at(reply: Reply, path: Str) -> F64 {
-  reply.json_at(path).to_float() else panic("it's a number")
-}
-
 test "a channel that was read at just one reference is blank, and still counts as measured" {
   with_server(() => {
     ann = add_technician("ann")
@@ -1282,8 +1072,6 @@ test "a channel that was read at just one reference is blank, and still counts a
     expect blame(enter(ann, draft, 1, "a=0/1")) == "409 mixed_entry a"
   })
 }
-
-const noisy_ends = "(0,0.01)(0,-0.01)(10,9.99)(10,10.01)"
 
 test "repeats at the two ends pass no tolerance until a reference between them is checked" {
   with_server(() => {
@@ -1376,19 +1164,6 @@ test "an old calibration from two references reads as it did, and an old draft n
 }
 
 // ## Corrections
-
-fn correct(
-  client: TestClient,
-  replaces: Int,
-  version: Int,
-  channels: Str,
-  serial: Str = "DL-1",
-) -> Reply {
-  body = `{"replaces":` + "{replaces}," + layout_json(version, channels)[1..]
-  client.post("/devices/{serial}/correction", body)
-}
-
-fn layout_of(client: TestClient) -> Text { client.get("/devices/DL-1/layout").body }
 
 test "an admin takes back a mistaken report, and the device has to skip its number" {
   with_server(() => {
@@ -1499,14 +1274,6 @@ test "a correction has a report's limits, and never adds a device" {
 
 // ## Accepted versions
 
-fn accepted_versions() -> List<Text> {
-  test_db.rows("""
-    select device || ' ' || layout_version || ' ' || units from accepted_layout
-    order by device, layout_version
-    """)
-    .map(row => row[0] else "")
-}
-
 test "each accepted version is remembered for its own device, and a refused one isn't" {
   with_server(() => {
     ann = add_technician("ann")
@@ -1571,9 +1338,6 @@ test "in older data, the accepted versions are those of devices, drafts and cali
 }
 
 // ## Closed accounts
-
-fn close(client: TestClient, name: Str) -> Reply { client.post("/technicians/{name}/close", "") }
-fn reopen(client: TestClient, name: Str) -> Reply { client.post("/technicians/{name}/reopen", "") }
 
 test "a closed account can do nothing, and is as it was once it's reopened" {
   with_server(() => {
@@ -1687,13 +1451,6 @@ test "a name closes just the account that it signs in to" {
     expect close(admin, typed.percent_encode()).status() == if is_match { 204 } else { 404 }
     expect technician.get("/drafts").status() == if is_match { 401 } else { 200 }
   })
-}
-
-// Restarts the server with another admin's name and password.
-fn add_admin(name: Str) -> TestClient {
-  kill()
-  start(["ADMIN_NAME={name}", "ADMIN_PASSWORD=secret of {name}"])
-  log_in(name)
 }
 
 test "an admin who has left is closed like anyone else, and a restart doesn't let them back" {
@@ -2352,38 +2109,12 @@ test "whatever fails as an account is added or its password is changed, just a n
 
 // ## Retries
 
-type Write = start | enter | add_points | rebase | discard | save
-
 // Returns the path of a stale draft, which is current if the write is a save.
 fn prepare(client: TestClient, write: Write) -> Text {
   values = if write == :add_points { "a=1/2 b=(1,0)" } else { "a=1/2 b=3/4" }
   draft = draft_with(client, "a:mV b:K", values)
   if write != :save { _ = report(client, 2, "a:V b:K") }
   draft
-}
-
-fn send(client: TestClient, write: Write, draft: Str) -> Reply {
-  match write {
-    :start => start_draft(client)
-    :enter => enter(client, draft, 1, "a=5/6")
-    :add_points => add_points(client, draft, 1, "b=(5,2)")
-    :rebase => rebase(client, draft, ["a"])
-    :discard => client.delete(draft)
-    :save => save(client, draft)
-  }
-}
-
-// Returns the sheet of each of the caller's drafts, and then that of each calibration.
-fn all_sheets(client: TestClient) -> List<Text> {
-  var sheets = List<Text>()
-  for (list, kind) in [("/drafts", "drafts"), ("/devices/DL-1/calibrations", "calibrations")] {
-    listed = client.get(list)
-    for index in 0..listed.int_at("items.size") {
-      sheets.push("{kind} {sheet(client.get("/{kind}/{listed.int_at("items.{index}.id")}"))}")
-    }
-  }
-
-  sheets
 }
 
 // The status that a write gets after `prepare`, and the sheets once it's been done just once.
@@ -2396,10 +2127,6 @@ fn done_once(write: Write) -> (Int, List<Text>) {
     :discard => (204, [])
     :save => (201, ["calibrations 1 a:mV=1/2 b:K=3/4"])
   }
-}
-
-fn keyed(client: TestClient, key: Str = "once") -> TestClient {
-  client.with_header("idempotency-key", key)
 }
 
 test "a repeat of any write gets the first reply, even at another bench after a restart" {
@@ -2572,7 +2299,6 @@ test "nobody else can tell whether a draft is still open" {
 
 type Channel = a | b | c
 type Wiring = absent | volt | ohm
-type Person = ann | bo
 
 // Which of a rebase's versions is out of date, if either is.
 type Outdated = neither | from | to
@@ -2682,10 +2408,6 @@ fn take_layout(
     accepted.push_unique(sent)
     device = sent
   }
-}
-
-fn listed_channels(reply: Reply) -> List<Text> {
-  List.filled_by(reply.int_at("reasons.size"), n => reply.text_at("reasons.{n}.channel"))
 }
 
 // Returns what a replacement says that it replaces, if the channel has `held`.
