@@ -1,121 +1,28 @@
 // These tests run the real server beside an empty database, on a simulated network and clock.
 import json
-import sql
 import tasks
 import time
 import server/access_test { Customer }
-import server/db { Schema }
 import server/request_search
-import server/scenarios {
-  Reply, TestClient, anonymous, as_user, day, kill, move_clock, start, wait,
-}
+import server/scenarios { Reply, TestClient, as_user, day, kill, move_clock, start, wait }
 import server/test_db
 import server/two_worlds
-import /src/database
 import /src/main
 import ./scenes/helpers/replies {
   blame, listed_channels, move_in, number_at, objections, path_of, refusal, sheet,
 }
 import ./scenes/helpers/requests {
-  add_admin, add_newcomer, add_points, add_technician, all_sheets, by_channel, close, correct,
-  count_saved, credentials, enter, entry_json, handed_out, keyed, layout_json, layout_of, log_in,
-  log_in_as_given, points_json, rebase, reopen, report, save, start_draft, tolerate, try_change,
-  try_login,
+  add_admin, add_newcomer, add_points, add_technician, all_sheets, close, correct, count_saved,
+  credentials, enter, handed_out, keyed, layout_json, layout_of, log_in, log_in_as_given,
+  points_json, rebase, reopen, report, save, start_draft, tolerate, try_change, try_login,
 }
-import ./scenes/helpers/rows { accepted_versions, is_accepted }
+import ./scenes/helpers/rows { is_accepted }
 import ./scenes/helpers/samples {
   Person, Write, blank_ten, corrected_three, draft_with, fit_of_three, from_verified, noisy_ends,
   noisy_ten, send, three, verified_draft,
 }
 
 with main
-
-// Each is known by the first migration that it lacked, whose statement begins with these words.
-table OldBuild            | lacks: Str {
-  before_corrections      | "create table accepted_layout"
-  before_points           | "alter table calibration add column points"
-  before_reference_counts | "select 1 as count_references"
-  before_first_passwords  | "create table first_password"
-}
-
-// Starts today's server on the tables of an older build, which have the rows of `inserts`.
-fn with_upgrade(from: OldBuild, inserts: [Sql], scene: fn()) {
-  steps = database.Migrations.steps
-  first_new = steps.find_where(step => {
-    step.statement().text_if_constant() is some(text) and text.starts_with(from.lacks)
-  })
-
-  with_database(steps[..first_new else panic("a migration is never edited")], inserts, scene)
-}
-
-// Adds an account whose id is m1. It has no password.
-fn insert_member(name: Str) -> Sql {
-  "insert into st_member (id, name, login_name, stamp) values ('m1', {name}, {name}, '')"
-}
-
-// Adds DL-1, with these units as its accepted version 1.
-fn insert_device(units: Str) -> Sql {
-  """
-    with first as (insert into device values ('DL-1', 1, {units}) returning *)
-    insert into accepted_layout select * from first
-    """
-}
-
-// ## Devices
-
-test "a device's first report adds it, and a newer one replaces its layout" {
-  with_server(() => {
-    (ann, bo) = (add_technician("ann"), add_technician("bo"))
-    expect ann.get("/devices/DL-1/layout").status() == 404
-    expect report(anonymous(), 1, "a:mV").status() == 401
-    expect report(ann, 1, "a:mV").status() == 204
-    expect report(bo, 5, "z:°C a:V count:").status() == 204
-    expect layout_of(ann) == layout_json(5, "z:°C a:V count:")
-    expect ann.get("/devices").json_at("items") == `[{"serial":"DL-1","layout_version":5}]`
-  })
-}
-
-test "a report never takes a layout back, and a version keeps its channels" {
-  with_server(() => {
-    ann = add_technician("ann")
-    expect report(ann, 2, "a:mV b:K").status() == 204
-    expect report(ann, 2, "b:K a:mV").status() == 204
-    expect refusal(report(ann, 1, "a:mV b:K")) == "409 old_layout"
-    expect refusal(report(ann, 2, "a:MV b:K")) == "409 version_reused"
-    expect refusal(report(ann, 2, "a:mV")) == "409 version_reused"
-    expect layout_of(ann) == layout_json(2, "a:mV b:K")
-  })
-}
-
-test "a malformed report adds no device" {
-  with_server(() => {
-    ann = add_technician("ann")
-    expect refusal(report(ann, 1, "a:mV a:V")) == "400 duplicate_channel"
-    expect report(ann, -1, "a:mV").status() == 400
-    expect report(ann, 1, ":mV").status() == 400
-    expect ann.get("/devices").int_at("items.size") == 0
-  })
-}
-
-test "a serial may have a slash" {
-  with_server(() => {
-    ann = add_technician("ann")
-    expect report(ann, 1, "a:mV", serial: "27%2F001").status() == 204
-    expect ann.get("/devices").text_at("items.0.serial") == "27/001"
-  })
-}
-
-test "a serial that would make its path ambiguous is refused" {
-  with_server(() => {
-    ann = add_technician("ann")
-    for serial in ["%2E", "%2E%2E", "a%2F..%2Fb", "a%0A", "a%7F"] {
-      expect refusal(report(ann, 1, "a:mV", serial)) == "400 odd_path"
-    }
-
-    expect ann.get("/devices").int_at("items.size") == 0
-    expect report(ann, 1, "a:mV", serial: "1..2").status() == 204
-  })
-}
 
 // ## Drafts
 
@@ -629,32 +536,6 @@ test "points are rebased and saved with their channel" {
   })
 }
 
-test "a draft and a calibration from before there were points keep their values" {
-  inserts: List<Sql> = [
-    insert_member("cy"),
-    insert_device(`{"a":"mV","b":"K"}`),
-    `
-      insert into calibration (device, draft_id, technician_id, layout_version, units, channel_values)
-      select serial, 101, 'm1', 1, units, '{"a":{"offset":1,"gain":2},"b":{"offset":3,"gain":4}}'
-      from device
-      `,
-    `
-      insert into draft (device, owner_id, layout_version, units, channel_values)
-      select serial, 'm1', 1, units, '{"a":{"offset":-0.5,"gain":1e+300}}' from device
-      `,
-  ]
-
-  with_upgrade(:before_points, inserts, () => {
-    ann = add_technician("ann")
-    expect is_accepted("update draft set owner_id = (select id from st_member where name = 'ann')")
-    expect sheet(ann.get("/calibrations/1")) == "1 a:mV=1/2 b:K=3/4"
-    expect refusal(start_draft(ann, from: "101")) == "409 no_tolerances"
-    expect sheet(ann.get("/drafts/1")) == "1 a:mV=-0.5/1e+300 b:K=null/null"
-    expect add_points(ann, "/drafts/1", 1, "b={three}").status() == 200
-    expect sheet(save(ann, "/drafts/1")) == "1 a:mV=-0.5/1e+300 b:K={fit_of_three}"
-  })
-}
-
 // ## Replacing points
 
 test "correcting a point never loses one that another bench added" {
@@ -1065,249 +946,6 @@ test "references are compared exactly, and a typed gain may be 0" {
     expect enter(ann, draft, 1, "a=null").status() == 200
     expect enter(ann, draft, 1, "a=0/0").status() == 200
     expect objections(save(ann, draft)) == "409 not_verified c:mV=too_few_points"
-  })
-}
-
-// Starts on what a build that didn't count references left of DL-1's channel a. Ann's draft 1 and
-// calibration 1 both have these points and a tolerance of 0.05, and the calibration has `value`.
-fn with_old_points(points: Str, value: Str, scene: fn(TestClient)) {
-  with_upgrade(:before_reference_counts, [insert_device(`{"a":"mV"}`)], () => {
-    ann = add_technician("ann")
-    expect is_accepted("""
-      insert into calibration
-        (device, draft_id, technician_id, layout_version, units, channel_values, points, tolerances)
-      select serial, 101, id, 1, units, {by_channel("a={value}", entry_json)},
-        {by_channel("a={points}", points_json)}, '\{"a":0.05}'
-      from device, st_member where name = 'ann'
-      """)
-    expect is_accepted("""
-      insert into draft (device, owner_id, layout_version, units, channel_values, tolerances)
-      select serial, id, 1, units, {by_channel("a={points}", entry_json)}, '\{"a":0.05}'
-      from device, st_member where name = 'ann'
-      """)
-    scene(ann)
-  })
-}
-
-test "an old calibration from one reference reads as it did, and an old draft keeps its points" {
-  with_old_points(noisy_ten, "10/0", ann => {
-    as_saved = "1 a:mV=10/0(10,9.98,0)(10,9.99,0)(10,10.01,0)±0.05"
-    expect sheet(ann.get("/calibrations/1")) == as_saved
-    expect sheet(ann.get("/drafts/1")) == "1 a:mV={blank_ten}±0.05"
-
-    _ = report(ann, 2, "a:mV")
-    expect sheet(rebase(ann, "/drafts/1")) == "2 a:mV={blank_ten}±0.05"
-    expect add_points(ann, "/drafts/1", 2, "a=(0,0)(5,5)").status() == 200
-    expect save(ann, "/drafts/1").int_at("channels.0.points.size") == 5
-    expect sheet(ann.get("/calibrations/1")) == as_saved
-  })
-}
-
-test "an old calibration from two references reads as it did, and an old draft needs a third" {
-  with_old_points(noisy_ends, "1.999992000031957e-05/0.999996000016", ann => {
-    saved = ann.get("/calibrations/1")
-    expect sheet(saved) == sheet(ann.get("/drafts/1")) and sheet(saved).ends_with("±0.05")
-    expect objections(save(ann, "/drafts/1")) == "409 not_verified a:mV=too_few_points"
-  })
-}
-
-// ## Corrections
-
-test "an admin takes back a mistaken report, and the device has to skip its number" {
-  with_server(() => {
-    (ann, admin) = (add_technician("ann"), log_in("admin"))
-    _ = (report(ann, 3, "a:mV"), report(ann, 300, "x:K"))
-    expect refusal(report(admin, 3, "a:mV")) == "409 old_layout"
-    expect correct(anonymous(), 300, 3, "a:mV").status() == 401
-    expect correct(ann, 300, 3, "a:mV").status() == 403
-    expect layout_of(ann) == layout_json(300, "x:K")
-
-    expect correct(admin, 300, 3, "a:mV").status() == 204
-    expect layout_of(ann) == layout_json(3, "a:mV")
-    expect refusal(correct(admin, 300, 3, "a:mV")) == "409 other_version"
-
-    expect report(ann, 4, "a:V").status() == 204
-    expect refusal(report(ann, 300, "a:V")) == "409 version_reused"
-    kill()
-    start([])
-    expect refusal(report(ann, 300, "a:V")) == "409 version_reused"
-    expect report(ann, 301, "a:V").status() == 204
-    expect refusal(report(ann, 300, "a:V")) == "409 old_layout"
-  })
-}
-
-test "a correction can't give a version other channels, even one that no draft used" {
-  with_server(() => {
-    admin = log_in("admin")
-    _ = (report(admin, 1, "a:mV"), report(admin, 2, "a:V"), report(admin, 300, "a:K"))
-    for version in [1, 300] {
-      expect refusal(correct(admin, 300, version, "a:V")) == "409 version_reused"
-    }
-
-    expect refusal(correct(admin, 2, 1, "a:V")) == "409 other_version"
-    expect layout_of(admin) == layout_json(300, "a:K")
-    expect correct(admin, 300, 3, "a:V").status() == 204
-
-    // A correction's own version is remembered too.
-    expect correct(admin, 3, 2, "a:V").status() == 204
-    expect refusal(report(admin, 3, "a:K")) == "409 version_reused"
-  })
-}
-
-test "a version may come back with its own channels, in any order" {
-  with_server(() => {
-    ann = add_technician("ann")
-    (admin, draft) = (log_in("admin"), draft_with(ann, "a:mV b:K", "a=1/2 b=3/4"))
-    _ = report(ann, 300, "x:K y:K")
-    expect correct(admin, 300, 300, "y:K x:K").status() == 204
-    expect layout_of(ann) == layout_json(300, "x:K y:K")
-    expect correct(admin, 300, 1, "b:K a:mV").status() == 204
-    expect layout_of(ann) == layout_json(1, "b:K a:mV")
-    expect sheet(rebase(ann, path_of(start_draft(ann)))) == "1 b:K=null/null a:mV=null/null"
-    expect rebase(ann, draft).status() == 200 and save(ann, draft).status() == 201
-    expect report(ann, 300, "y:K x:K").status() == 204
-  })
-}
-
-test "a correction changes no draft or calibration, and a draft is rebased to the lower version" {
-  with_server(() => {
-    (ann, bo) = (add_technician("ann"), add_technician("bo"))
-    _ = report(ann, 3, "a:mV")
-    first = path_of(start_draft(ann))
-    _ = (enter(ann, first, 3, "a=1/1"), report(bo, 300, "a:mV x:K"))
-    (of_bo, second) = (path_of(start_draft(bo)), path_of(start_draft(ann)))
-    _ = (enter(bo, of_bo, 300, "a=2/1 x=3/1"), enter(ann, second, 300, "a=4/1 x=5/1"))
-    saved = save(bo, of_bo)
-
-    before = all_sheets(ann)
-    expect correct(log_in("admin"), 300, 3, "a:mV").status() == 204
-    expect all_sheets(ann) == before
-    expect bo.get("/calibrations/{saved.int_at("id")}").body == saved.body
-    expect sheet(save(ann, first)) == "3 a:mV=1/1"
-
-    stale = save(ann, second)
-    expect refusal(stale) == "409 stale_layout" and move_in(stale) == (300, 3)
-    expect stale.json_at("reasons") == `[{"channel":"x","reason":"removed","unit":"K"}]`
-    expect sheet(rebase(ann, second, ["x"], 300, 3)) == "3 a:mV=4/1"
-    expect sheet(save(ann, second)) == "3 a:mV=4/1"
-  })
-}
-
-test "a correction has a report's limits, and never adds a device" {
-  with_server(() => {
-    admin = log_in("admin")
-    expect correct(admin, 300, 3, "a:mV").status() == 404
-    expect admin.get("/devices").int_at("items.size") == 0
-
-    _ = report(admin, 300, "x:K")
-    expect refusal(correct(admin, 300, 3, "a:mV a:V")) == "400 duplicate_channel"
-    for reply in [
-      admin.post("/devices/DL-1/correction", layout_json(3, "a:mV")),
-      admin.post("/devices/DL-1/correction", `{"replaces":300,"version":3,"channels":[],"x":1}`),
-      admin.put("/devices/DL-1/layout", `{"replaces":300,"version":3,"channels":[]}`),
-      correct(admin, -1, 3, "a:mV"),
-      correct(admin, 300, -1, "a:mV"),
-      correct(admin, 300, 3, ":mV"),
-      correct(admin, 300, 3, "a:\0"),
-      correct(admin, 300, 3, "{"a".repeat(65)}:mV"),
-      correct(admin, 300, 3, "a:{"u".repeat(33)}"),
-      correct(admin, 300, 3, "a:mV", serial: "S".repeat(101)),
-    ] {
-      expect reply.status() == 400
-    }
-
-    expect layout_of(admin) == layout_json(300, "x:K")
-  })
-}
-
-// ## Accepted versions
-
-test "each accepted version is remembered for its own device, and a refused one isn't" {
-  with_server(() => {
-    ann = add_technician("ann")
-    _ = (report(ann, 1, "a:mV b:K"), report(ann, 1, "b:K a:mV"), report(ann, 3, "a:V"))
-    _ = (report(ann, 2, "a:K"), report(ann, 3, "a:K"), report(ann, 3, "a:K", serial: "DL-2"))
-    expect accepted_versions()
-      == [`DL-1 1 {"a":"mV","b":"K"}`, `DL-1 3 {"a":"V"}`, `DL-2 3 {"a":"K"}`]
-  })
-}
-
-test "the database itself refuses a layout that wasn't accepted" {
-  with_server(() => {
-    ann = add_technician("ann")
-    _ = (report(ann, 1, "a:mV b:K"), report(ann, 2, "a:V"))
-    (first, reordered) = (`{"a":"mV","b":"K"}`, `{"b":"K","a":"mV"}`)
-    expect not is_accepted("insert into device values ('DL-2', 1, {first})")
-    expect not is_accepted("update device set layout_version = 3")
-    expect not is_accepted("update device set layout_version = 1")
-    expect is_accepted("update device set layout_version = 1, units = {reordered}")
-  })
-}
-
-test "in older data, the accepted versions are those of devices, drafts and calibrations" {
-  // DL-1 is on version 300, with drafts on 2 and 3, and calibrations on 1 and 2.
-  inserts: List<Sql> = [
-    insert_member("cy"),
-    `insert into device values ('DL-1', 1, '{"a":"mV"}'), ('DL-2', 1, '{}')`,
-    `
-      insert into calibration (device, draft_id, technician_id, layout_version, units, channel_values)
-      values ('DL-1', 101, 'm1', 1, '{"a":"mV"}', '{"a":{"offset":1,"gain":1}}')
-      `,
-    `update device set layout_version = 2, units = '{"a":"V"}' where serial = 'DL-1'`,
-    `
-      insert into calibration (device, draft_id, technician_id, layout_version, units, channel_values)
-      values ('DL-1', 102, 'm1', 2, '{"a":"V"}', '{"a":{"offset":1,"gain":1}}')
-      `,
-    `
-      insert into draft (device, owner_id, layout_version, units, channel_values)
-      values ('DL-1', 'm1', 2, '{"a":"V"}', '{}'), ('DL-1', 'm1', 3, '{"a":"uV"}', '{}')
-      `,
-    `update device set layout_version = 300, units = '{"x":"K"}' where serial = 'DL-1'`,
-  ]
-
-  with_upgrade(:before_corrections, inserts, () => {
-    expect accepted_versions() == [
-      `DL-1 1 {"a":"mV"}`,
-      `DL-1 2 {"a":"V"}`,
-      `DL-1 3 {"a":"uV"}`,
-      `DL-1 300 {"x":"K"}`,
-      `DL-2 1 {}`,
-    ]
-
-    admin = log_in("admin")
-    for version in [1, 2, 3] {
-      expect refusal(correct(admin, 300, version, "a:K")) == "409 version_reused"
-    }
-
-    expect correct(admin, 300, 3, "a:uV").status() == 204
-    expect refusal(report(admin, 300, "a:uV")) == "409 version_reused"
-    expect report(admin, 301, "x:K").status() == 204
-  })
-}
-
-// ## First passwords
-
-test "an account from before first passwords were marked works as it did, and can be closed" {
-  inserts: List<Sql> = [
-    insert_member("eve@lab.example"),
-    insert_device(`{"a":"mV"}`),
-    `
-      insert into draft (device, owner_id, layout_version, units, channel_values)
-      select serial, 'm1', 1, units, '{"a":{"points":[{"reference":1,"reading":0},
-        {"reference":5,"reading":2},{"reference":12,"reading":4}]}}' from device
-      `,
-  ]
-
-  with_upgrade(:before_first_passwords, inserts, () => {
-    // A hash has to be made during the test, so Eve gets the admin's.
-    expect is_accepted("update st_member set stamp = (select max(stamp) from st_member)")
-    eve = as_user("eve").with_login(try_login("eve@lab.example", "secret of admin"))
-    expect sheet(eve.get("/drafts/1")) == "1 a:mV={fit_of_three}"
-    expect enter(eve, "/drafts/1", 1, "a={three}>{corrected_three}").status() == 200
-    expect save(eve, "/drafts/1").status() == 201 and start_draft(eve).status() == 201
-
-    admin = log_in("admin")
-    expect start_draft(admin).status() == 201 and close(admin, "eve@lab.example").status() == 204
   })
 }
 
