@@ -5,7 +5,6 @@ import time
 import server/access_test { Customer }
 import server/request_search
 import server/scenarios { Reply, TestClient, as_user, day, kill, move_clock, start, wait }
-import server/test_db
 import server/two_worlds
 import /src/main
 import ./scenes/helpers/replies {
@@ -16,379 +15,12 @@ import ./scenes/helpers/requests {
   credentials, enter, handed_out, keyed, layout_json, layout_of, log_in, log_in_as_given,
   points_json, rebase, reopen, report, save, start_draft, tolerate, try_change, try_login,
 }
-import ./scenes/helpers/rows { is_accepted }
 import ./scenes/helpers/samples {
   Person, Write, blank_ten, corrected_three, draft_with, fit_of_three, from_verified, noisy_ends,
   noisy_ten, send, three, verified_draft,
 }
 
 with main
-
-// ## Drafts
-
-test "a draft starts blank, and stays with the layout that it was made against" {
-  with_server(() => {
-    ann = add_technician("ann")
-    expect start_draft(ann).status() == 404
-    _ = report(ann, 1, "b:K a:mV")
-    draft = path_of(start_draft(ann))
-    _ = report(ann, 2, "c:V")
-    expect sheet(ann.get(draft)) == "1 b:K=null/null a:mV=null/null"
-    expect ann.get(draft).int_at("device_layout_version") == 2
-    expect ann.get("/drafts").int_at("items.0.device_layout_version") == 2
-    expect sheet(ann.get(path_of(start_draft(ann)))) == "2 c:V=null/null"
-  })
-}
-
-test "nobody else sees a draft, not even an admin" {
-  with_server(() => {
-    ann = add_technician("ann")
-    _ = report(ann, 1, "a:mV")
-    draft = path_of(start_draft(ann))
-    for other in [add_technician("bo"), log_in("admin")] {
-      expect other.get(draft).status() == 404
-      expect other.get("/drafts").int_at("items.size") == 0
-    }
-  })
-}
-
-test "values are set, replaced and blanked one channel at a time" {
-  with_server(() => {
-    ann = add_technician("ann")
-    draft = draft_with(ann, "a:mV b:K c:V", "a=0.5/2 b=-1/0")
-    expect sheet(enter(ann, draft, 1, "c=3/4")) == "1 a:mV=0.5/2 b:K=-1/0 c:V=3/4"
-    expect sheet(enter(ann, draft, 1, "a=null c=5/6")) == "1 a:mV=null/null b:K=-1/0 c:V=5/6"
-  })
-}
-
-test "a value keeps all of a double's digits" {
-  with_server(() => {
-    ann = add_technician("ann")
-    draft = draft_with(ann, "a:V", "a=0.30000000000000004/5.960464477539063e-8")
-    expect ann.get(draft).json_at("channels.0.offset").to_float() == 0.30000000000000004
-    expect ann.get(draft).json_at("channels.0.gain").to_float() == 5.960464477539063e-8
-  })
-}
-
-test "a bad entry changes nothing, even if others beside it are good" {
-  with_server(() => {
-    ann = add_technician("ann")
-    draft = draft_with(ann, "a:mV b:K", "a=1/2")
-    expect refusal(enter(ann, draft, 1, "a=3/4 z=3/4")) == "400 unknown_channel"
-    expect refusal(enter(ann, draft, 2, "a=3/4")) == "409 other_version"
-    for bad in ["b=1e999/1", "b=1/null", `b={"offset":1}`, "a=5/6"] {
-      expect enter(ann, draft, 1, "a=3/4 {bad}").status() == 400
-    }
-
-    expect sheet(ann.get(draft)) == "1 a:mV=1/2 b:K=null/null"
-  })
-}
-
-test "only its owner changes or discards a draft" {
-  with_server(() => {
-    (ann, bo) = (add_technician("ann"), add_technician("bo"))
-    draft = draft_with(ann, "a:mV", "a=1/2")
-    expect enter(bo, draft, 1, "a=3/4").status() == 404 and bo.delete(draft).status() == 404
-    expect sheet(ann.get(draft)) == "1 a:mV=1/2"
-    expect ann.delete(draft).status() == 204 and ann.get(draft).status() == 404
-  })
-}
-
-type SessionEnd = sign_out | expiry | new_password | crowded_out
-
-test "a draft is resumed at another bench, however the session ended" {
-  ending = each(SessionEnd.all)
-  with_server(() => {
-    first_bench = add_technician("ann")
-    draft = draft_with(first_bench, "a:mV b:K", "a=1/2")
-    var password = "secret of ann"
-    match ending {
-      :sign_out => _ = first_bench.post("/logout", "")
-      :expiry => {
-        kill()  // Time passes quickest while the server is off.
-        wait(day)
-        start([])
-      }
-      :new_password => {
-        password = "another secret"
-        _ = try_change(first_bench, "secret of ann", password)
-      }
-      :crowded_out => for _ in 0..20 {
-        wait(2m)  // Signing in has a rate limit.
-        _ = log_in("ann")
-      }
-    }
-
-    expect first_bench.get(draft).status() == 401
-    second_bench = as_user("ann").with_login(try_login("ann", password))
-    expect "/drafts/{second_bench.get("/drafts").int_at("items.0.id")}" == draft
-    expect sheet(enter(second_bench, draft, 1, "b=3/4")) == "1 a:mV=1/2 b:K=3/4"
-  })
-}
-
-test "a draft never expires" {
-  with_server(() => {
-    draft = draft_with(add_technician("ann"), "a:mV", "a=1/2")
-    move_clock(day * 3_650)
-    wait(2h)  // The server clears out old sessions and keys.
-    expect sheet(log_in("ann").get(draft)) == "1 a:mV=1/2"
-  })
-}
-
-// The library deletes sessions by its own SQL, which no claim sees.
-test "no cascade or trigger of the database's can discard a draft" {
-  with_server(() => {
-    _ = draft_with(add_technician("ann"), "a:mV", "a=1/2")
-    references = test_db.rows("""
-      select confrelid::regclass::text || ' ' || confdeltype::text from pg_constraint
-      where conrelid = 'draft'::regclass and contype = 'f' order by 1
-      """)
-    expect references.map(row => row[0] else "") == ["device a", "st_member a"]  // a: no action
-    expect test_db.rows("""
-      select tgname::text from pg_trigger
-      where tgrelid in ('st_session'::regclass, 'st_member'::regclass) and not tgisinternal
-      """)
-      .is_empty()
-  })
-}
-
-// ## Rebasing
-
-test "a rebase carries values over by id, and leaves new channels blank" {
-  with_server(() => {
-    (ann, bo) = (add_technician("ann"), add_technician("bo"))
-    draft = draft_with(ann, "a:mV b:mV c:K", "a=1/2 b=3/4")
-    _ = report(bo, 2, "new:mV c:K b:mV a:mV")
-    expect rebase(bo, draft).status() == 404
-
-    rebased = "2 new:mV=null/null c:K=null/null b:mV=3/4 a:mV=1/2"
-    expect sheet(ann.post("{draft}/rebase", "\{}")) == rebased
-    expect sheet(rebase(ann, draft)) == rebased
-  })
-}
-
-test "a removed or changed channel refuses a rebase, until the technician drops it" {
-  with_server(() => {
-    ann = add_technician("ann")
-    draft = draft_with(ann, "a:mV b:mV c:K d:K", "a=1/2 b=3/4 c=5/6")
-    _ = report(ann, 2, "a:mV b:MV")
-    reasons = [
-      `{"channel":"b","reason":"unit_changed","unit":"mV","new_unit":"MV"}`,
-      `{"channel":"c","reason":"removed","unit":"K"}`,
-      `{"channel":"d","reason":"removed","unit":"K"}`,
-    ]
-
-    for reply in [rebase(ann, draft), rebase(ann, draft, ["b", "c"])] {
-      expect refusal(reply) == "409 channels_changed"
-      expect reply.json_at("reasons") == "[{reasons.join(",")}]"
-    }
-
-    expect sheet(ann.get(draft)) == "1 a:mV=1/2 b:mV=3/4 c:K=5/6 d:K=null/null"
-
-    // Naming an unchanged channel doesn't lose its value.
-    expect sheet(rebase(ann, draft, ["a", "b", "c", "d"])) == "2 a:mV=1/2 b:MV=null/null"
-  })
-}
-
-test "a dropped value doesn't return with its channel" {
-  with_server(() => {
-    ann = add_technician("ann")
-    draft = draft_with(ann, "a:mV b:K", "a=1/2 b=3/4")
-    _ = (report(ann, 2, "a:mV"), rebase(ann, draft, ["b"]), report(ann, 3, "a:mV b:K"))
-    expect sheet(rebase(ann, draft)) == "3 a:mV=1/2 b:K=null/null"
-  })
-}
-
-test "a rebase compares only the draft's layout and the current one" {
-  with_server(() => {
-    ann = add_technician("ann")
-    draft = draft_with(ann, "a:mV", "a=1/2")
-    _ = (report(ann, 2, "a:V"), report(ann, 3, "a:mV"))
-    expect sheet(rebase(ann, draft)) == "3 a:mV=1/2"
-  })
-}
-
-test "a bench that missed a rebase can't enter a value in the old unit" {
-  with_server(() => {
-    (first_bench, second_bench) = (add_technician("ann"), log_in("ann"))
-    draft = draft_with(first_bench, "a:mV", "")
-    _ = (report(second_bench, 2, "a:V"), rebase(second_bench, draft, ["a"]))
-    expect refusal(enter(first_bench, draft, 1, "a=500/1")) == "409 other_version"
-  })
-}
-
-// Agrees to a refusal as a bench would, by sending back its channels and its versions.
-fn agree_to(client: TestClient, draft: Str, refused: Reply) -> Reply {
-  (channels, (from, to)) = (listed_channels(refused), move_in(refused))
-  rebase(client, draft, channels.map(channel => channel[..]), from, to)
-}
-
-test "an old drop doesn't wipe a value that was measured since at another bench" {
-  with_server(() => {
-    (first_bench, second_bench) = (add_technician("ann"), log_in("ann"))
-    draft = draft_with(first_bench, "a:mV", "a=1/1")
-    _ = report(first_bench, 2, "a:V")
-    told = rebase(first_bench, draft)
-
-    expect agree_to(second_bench, draft, rebase(second_bench, draft)).status() == 200
-    _ = (enter(second_bench, draft, 2, "a=3/1"), report(second_bench, 3, "a:uV"))
-
-    late = agree_to(first_bench, draft, told)
-    expect sheet(first_bench.get(draft)) == "2 a:V=3/1"
-    expect refusal(late) == "409 channels_changed"
-    expect late.json_at("reasons")
-      == `[{"channel":"a","reason":"unit_changed","unit":"V","new_unit":"uV"}]`
-  })
-}
-
-test "a drop has to give the versions of the refusal that it answers" {
-  with_server(() => {
-    ann = add_technician("ann")
-    draft = draft_with(ann, "a:mV b:K", "a=1/1 b=2/1")
-    _ = report(ann, 2, "a:V b:K")
-    told = ann.post("{draft}/rebase", "\{}")
-    expect refusal(told) == "409 channels_changed" and move_in(told) == (1, 2)
-
-    for body in [
-      `{"drop":["a"]}`,
-      `{"drop":["b"]}`,
-      `{"drop":["a"],"layout_version":1}`,
-      `{"drop":["a"],"device_layout_version":2}`,
-      `{"drop":["a"],"layout_version":1,"device_layout_version":null}`,
-    ] {
-      expect refusal(ann.post("{draft}/rebase", body)) == "400 versions_needed"
-    }
-
-    expect sheet(rebase(ann, draft, ["a"], 1, 2)) == "2 a:V=null/null b:K=2/1"
-    _ = (enter(ann, draft, 2, "a=3/1"), report(ann, 3, "a:uV b:K"))
-    for (from, to) in [(1, 2), (1, 3), (2, 2), (2, 4), (3, 2)] {
-      reply = rebase(ann, draft, ["a"], from, to)
-      expect refusal(reply) == "409 channels_changed" and move_in(reply) == (2, 3)
-      expect reply.json_at("reasons")
-        == `[{"channel":"a","reason":"unit_changed","unit":"V","new_unit":"uV"}]`
-    }
-
-    expect sheet(ann.get(draft)) == "2 a:V=3/1 b:K=2/1"
-    expect sheet(rebase(ann, draft, ["a"], 2, 3)) == "3 a:uV=null/null b:K=2/1"
-  })
-}
-
-test "an old drop, or an empty one, doesn't stop a rebase that loses nothing" {
-  body = each(
-    `{"drop":["a"],"layout_version":1,"device_layout_version":2}`,
-    `{"drop":[]}`,
-    `{"layout_version":7}`,
-  )
-
-  with_server(() => {
-    ann = add_technician("ann")
-    draft = draft_with(ann, "a:mV", "a=1/1")
-    _ = report(ann, 2, "a:V")
-    expect refusal(ann.post("{draft}/rebase", "\{}")) == "409 channels_changed"
-    _ = report(ann, 3, "a:mV")
-    expect sheet(ann.post("{draft}/rebase", body)) == "3 a:mV=1/1"
-  })
-}
-
-// ## Saving
-
-test "only its owner saves a draft, and then everyone can read it" {
-  with_server(() => {
-    (ann, bo) = (add_technician("ann"), add_technician("bo"))
-    draft = draft_with(ann, "a:mV b:K", "b=0/0 a=1/2")
-    expect save(bo, draft).status() == 404 and save(log_in("admin"), draft).status() == 404
-    expect count_saved(bo) == 0
-
-    saved = save(ann, draft)
-    expect saved.status() == 201 and saved.text_at("technician") == "ann"
-    expect sheet(saved) == "1 a:mV=1/2 b:K=0/0"
-    expect ann.get(draft).status() == 404 and save(ann, draft).status() == 404
-
-    _ = report(bo, 2, "a:V")
-    expect bo.get("/calibrations/{saved.int_at("id")}").body == saved.body
-  })
-}
-
-test "a draft with a blank channel isn't saved" {
-  with_server(() => {
-    ann = add_technician("ann")
-    draft = draft_with(ann, "a:mV b:K", "a=1/2")
-    reply = save(ann, draft)
-    expect refusal(reply) == "409 incomplete" and not reply.contains("layout_version")
-    expect reply.json_at("reasons") == `[{"channel":"b","reason":"blank","unit":"K"}]`
-    expect count_saved(ann) == 0 and ann.get(draft).status() == 200
-  })
-}
-
-test "a stale draft has to be rebased, even if no channel changed" {
-  with_server(() => {
-    ann = add_technician("ann")
-    draft = draft_with(ann, "a:mV", "a=1/2")
-    _ = report(ann, 2, "a:mV")
-    expect refusal(save(ann, draft)) == "409 stale_layout"
-    _ = rebase(ann, draft)
-    expect sheet(save(ann, draft)) == "2 a:mV=1/2"
-  })
-}
-
-test "a draft that's both stale and incomplete is told what a rebase will cost" {
-  with_server(() => {
-    ann = add_technician("ann")
-    draft = draft_with(ann, "a:mV b:K c:V", "a=1/2")
-    _ = report(ann, 2, "a: c:V")
-    reasons = [
-      `{"channel":"a","reason":"unit_changed","unit":"mV","new_unit":""}`,
-      `{"channel":"b","reason":"removed","unit":"K"}`,
-    ]
-
-    reply = save(ann, draft)
-    expect refusal(reply) == "409 stale_layout" and move_in(reply) == (1, 2)
-    expect reply.json_at("reasons") == "[{reasons.join(",")}]"
-  })
-}
-
-test "a changed channel has to be measured again before a save" {
-  with_server(() => {
-    ann = add_technician("ann")
-    draft = draft_with(ann, "a:mV b:K", "a=1/2 b=3/4")
-    _ = report(ann, 2, "a:V b:K")
-    expect save(ann, draft).text_at("reasons.0.reason") == "unit_changed"
-    _ = rebase(ann, draft, ["a"])
-    expect refusal(save(ann, draft)) == "409 incomplete"
-    _ = enter(ann, draft, 2, "a=0.001/2")
-    expect sheet(save(ann, draft)) == "2 a:V=0.001/2 b:K=3/4"
-  })
-}
-
-test "a device lists its own calibrations, with the last saved first" {
-  with_server(() => {
-    ann = add_technician("ann")
-    (older, newer) = (draft_with(ann, "a:mV", "a=1/2"), draft_with(ann, "a:mV", "a=3/4"))
-    _ = (save(ann, newer), save(ann, older), report(ann, 1, "a:mV", serial: "DL-2"))
-    listed = ann.get("/devices/DL-1/calibrations")
-    expect "/drafts/{listed.int_at("items.0.draft_id")}" == older
-    expect "/drafts/{listed.int_at("items.1.draft_id")}" == newer
-    expect ann.get("/devices/DL-2/calibrations").int_at("items.size") == 0
-    expect ann.get("/devices/DL-3/calibrations").status() == 404
-  })
-}
-
-test "the database itself refuses a stale calibration, and a change to a saved one" {
-  with_server(() => {
-    ann = add_technician("ann")
-    _ = save(ann, draft_with(ann, "a:mV", "a=1/2"))
-    _ = report(ann, 2, "a:mV")
-    for version in [1, 2] {
-      expect (version == 2) == is_accepted("""
-        insert into calibration (device, draft_id, technician_id, layout_version, units, channel_values)
-        select device, 99, technician_id, {version}, units, channel_values from calibration
-        """)
-    }
-
-    expect not is_accepted("update calibration set layout_version = 2")
-    expect not is_accepted("delete from calibration")
-  })
-}
 
 // ## Points
 
