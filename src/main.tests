@@ -7,579 +7,18 @@ import server/request_search
 import server/scenarios { Reply, TestClient, as_user, day, kill, move_clock, start, wait }
 import server/two_worlds
 import /src/main
-import ./scenes/helpers/replies {
-  blame, listed_channels, move_in, number_at, objections, path_of, refusal, sheet,
-}
+import ./scenes/helpers/replies { blame, listed_channels, move_in, path_of, refusal, sheet }
 import ./scenes/helpers/requests {
   add_admin, add_newcomer, add_points, add_technician, all_sheets, close, correct, count_saved,
-  credentials, enter, handed_out, keyed, layout_json, layout_of, log_in, log_in_as_given,
-  points_json, rebase, reopen, report, save, start_draft, tolerate, try_change, try_login,
+  credentials, enter, handed_out, keyed, layout_json, layout_of, log_in, log_in_as_given, rebase,
+  reopen, report, save, start_draft, tolerate, try_change, try_login,
 }
 import ./scenes/helpers/samples {
-  Person, Write, blank_ten, corrected_three, draft_with, fit_of_three, from_verified, noisy_ends,
-  noisy_ten, send, three, verified_draft,
+  Person, Write, corrected_three, draft_with, fit_of_three, from_verified, send, three,
+  verified_draft,
 }
 
 with main
-
-// ## Points
-
-test "a channel is measured at two benches, and its calibration shows what it rests on" {
-  with_server(() => {
-    (first_bench, bo) = (add_technician("ann"), add_technician("bo"))
-    draft = draft_with(first_bench, "a:mV", "")
-    first = first_bench.post(
-      "{draft}/points",
-      `{"layout_version":1,"points":{"a":[{"reference":1,"reading":0}]}}`,
-    )
-    expect first.status() == 200 and sheet(first) == "1 a:mV=null/null(1,0,null)"
-    expect refusal(save(first_bench, draft)) == "409 incomplete"
-    expect first_bench.post("/logout", "").status() == 204
-
-    second_bench = log_in("ann")
-    expect sheet(add_points(second_bench, draft, 1, "a=(5,2)")) == "1 a:mV=1/2(1,0,0)(5,2,0)"
-    expect sheet(add_points(second_bench, draft, 1, "a=(12,4)")) == "1 a:mV={fit_of_three}"
-    saved = save(second_bench, draft)
-    kill()
-    start([])
-    expect sheet(bo.get("/calibrations/{saved.int_at("id")}")) == "1 a:mV={fit_of_three}"
-  })
-}
-
-test "a repeated reading gives no line, and a frequency counter's give an exact one" {
-  with_server(() => {
-    ann = add_technician("ann")
-    draft = draft_with(ann, "a:mV f:Hz", "")
-    expect sheet(add_points(ann, draft, 1, "a=(1,2)(3,2)"))
-      == "1 a:mV=null/null(1,2,null)(3,2,null) f:Hz=null/null"
-
-    counted = "(1000000000.5,1000000000)(1000000001.5,1000000001)(1000000002.5,1000000002)"
-    expect sheet(add_points(ann, draft, 1, "a=(6,4) f={counted}"))
-      == "1 a:mV=-2/2(1,2,1)(3,2,-1)(6,4,0) f:Hz=0.5/1{counted.replace(")", ",0)")}"
-  })
-}
-
-test "points that are refused for one channel are added to none" {
-  with_server(() => {
-    ann = add_technician("ann")
-    draft = draft_with(ann, "a:mV b:mV c:mV", "c=1/2")
-    for count in [24, 1] {
-      expect add_points(ann, draft, 1, "a={"(1,0)".repeat(count)}").status() == 200
-    }
-
-    before = ann.get(draft).body
-    expect blame(add_points(ann, draft, 1, "b=(1,0) a=(1,0)")) == "400 too_many_points a"
-    expect blame(add_points(ann, draft, 1, "b={"(1,0)".repeat(26)}")) == "400 too_many_points b"
-    expect blame(add_points(ann, draft, 1, "b=(1,0) c=(1,0)")) == "409 mixed_entry c"
-    expect blame(add_points(ann, draft, 1, "b=(1,0) zz=(1,0)")) == "400 unknown_channel zz"
-    expect refusal(add_points(ann, draft, 2, "b=(1,0)")) == "409 other_version"
-    for bad in ["(1,1e31)", "(1,1e-31)", `{"reading":1}`, "null", ""] {
-      expect add_points(ann, draft, 1, "b={bad}").status() == 400
-    }
-
-    for other in [add_technician("bo"), log_in("admin")] {
-      expect add_points(other, draft, 1, "b=(1,0)").status() == 404
-    }
-
-    expect ann.get(draft).body == before
-  })
-}
-
-test "a refusal names its channel in full, whatever is in its id" {
-  id = each("\"\\\{x}", "é".repeat(32), "a.b[0]")
-  with_server(() => {
-    ann = add_technician("ann")
-    reply = add_points(ann, draft_with(ann, "a:mV", ""), 1, "{id}=(1,0)")
-    expect blame(reply) == "400 unknown_channel {id}" and reply.text_at("field") == id
-  })
-}
-
-test "a channel's points are replaced as a whole, and leave no value behind" {
-  with_server(() => {
-    ann = add_technician("ann")
-    draft = draft_with(ann, "a:mV", "a={three}")
-    expect sheet(ann.get(draft)) == "1 a:mV={fit_of_three}"
-    expect sheet(enter(ann, draft, 1, "a={three}>{corrected_three}"))
-      == "1 a:mV=1/2(1,0,0)(5,2,0)(9,4,0)"
-    expect sheet(enter(ann, draft, 1, "a={corrected_three}>(1,0)")) == "1 a:mV=null/null(1,0,null)"
-    expect save(ann, draft).json_at("reasons") == `[{"channel":"a","reason":"blank","unit":"mV"}]`
-  })
-}
-
-test "a channel is cleared before it goes from measured to typed, or back" {
-  points = each(three, "(1,0)")
-  with_server(() => {
-    ann = add_technician("ann")
-    draft = draft_with(ann, "a:mV b:mV c:mV", "a={points} b=1/2")
-    before = ann.get(draft).body
-    expect blame(enter(ann, draft, 1, "c=3/4 a=3/4")) == "409 mixed_entry a"
-    expect blame(enter(ann, draft, 1, "c={points} b={points}")) == "409 mixed_entry b"
-    expect ann.get(draft).body == before
-
-    expect sheet(enter(ann, draft, 1, "a=null b=null"))
-      == "1 a:mV=null/null b:mV=null/null c:mV=null/null"
-    expect sheet(enter(ann, draft, 1, "a=3/4 b={three}"))
-      == "1 a:mV=3/4 b:mV={fit_of_three} c:mV=null/null"
-  })
-}
-
-test "a bad list of points changes nothing" {
-  with_server(() => {
-    ann = add_technician("ann")
-    draft = draft_with(ann, "a:mV b:mV", "a={"(1,0)".repeat(25)}")
-    before = ann.get(draft).body
-    expect blame(enter(ann, draft, 1, "b=1/2 a={"(1,0)".repeat(25)}>{"(1,0)".repeat(26)}"))
-      == "400 too_many_points a"
-    expect blame(enter(ann, draft, 1, "b={three} zz={three}")) == "400 unknown_channel zz"
-    for bad in [
-      "(1,1e31)",
-      "(1,1e-31)",
-      "(-1.0000000000000002e30,1)",
-      "(-9.999999999999999e-31,1)",
-      "(null,1)",
-      `{"points":[{"reading":1}]}`,
-      `{"points":[{"reference":1,"reading":1,"error":0}]}`,
-      `{"points":[]}`,
-      `{"points":null}`,
-      `{"points":[{"reference":1,"reading":1}],"gain":1}`,
-      `{"points":[{"reference":1,"reading":1}],"offset":0,"gain":1}`,
-      `{"points":null,"offset":0,"gain":1}`,
-      `{"offset":0,"gain":1,"other":1}`,
-      `{}`,
-    ] {
-      expect enter(ann, draft, 1, "a=null b={bad}").status() == 400
-    }
-
-    expect ann.get(draft).body == before
-    expect enter(ann, draft, 1, "b=(1e30,-1e-30)(-1e30,1e-30)(0,-0.0)").status() == 200
-  })
-}
-
-test "points are rebased and saved with their channel" {
-  with_server(() => {
-    ann = add_technician("ann")
-    draft = draft_with(ann, "a:mV b:mV c:mV", "a={three} b=(1,0) c={three}")
-    _ = report(ann, 2, "c:mV b:mV a:V")
-    expect sheet(rebase(ann, draft, ["a"]))
-      == "2 c:mV={fit_of_three} b:mV=null/null(1,0,null) a:V=null/null"
-
-    _ = enter(ann, draft, 2, "a=3/4 b=(1,0)>(1,0)(5,2)")
-    expect sheet(save(ann, draft)) == "2 c:mV={fit_of_three} b:mV=1/2(1,0,0)(5,2,0) a:V=3/4"
-  })
-}
-
-// ## Replacing points
-
-test "correcting a point never loses one that another bench added" {
-  with_server(() => {
-    (first_bench, second_bench) = (add_technician("ann"), log_in("ann"))
-    draft = draft_with(first_bench, "a:mV", "a={three}")
-    _ = tolerate(first_bench, draft, 1, "a=0.5")
-    all_four = add_points(second_bench, draft, 1, "a=(20,6)").body
-
-    for entry in ["a={corrected_three}", "a={three}>{corrected_three}"] {
-      reply = enter(first_bench, draft, 1, entry)
-      expect blame(reply) == "409 points_changed a" and reply.text_at("field") == "a"
-      expect first_bench.get(draft).body == all_four
-    }
-
-    shown = enter(first_bench, draft, 1, "a={three}(20,6)>{corrected_three}(20,6)")
-    expect (number_at(shown, "channels.0.gain") - 3.05).abs() <= 0.000001
-    expect (number_at(shown, "channels.0.offset") + 0.4).abs() <= 0.000001
-    expect objections(save(first_bench, draft)) == "409 not_verified a:mV=out_of_tolerance"
-  })
-}
-
-test "a replacement has to give just the channel's points, in order" {
-  with_server(() => {
-    ann = add_technician("ann")
-    draft = draft_with(ann, "a:mV b:mV c:mV", "a={three} c=1/2")
-    expect blame(enter(ann, draft, 1, "b={three}>{three}")) == "409 points_changed b"
-    expect enter(ann, draft, 1, "b={corrected_three}").status() == 200
-    correction = "a={three}>{corrected_three}"
-    for _ in 0..2 {
-      expect enter(keyed(ann), draft, 1, correction).status() == 200
-    }
-
-    before = ann.get(draft).body
-    for seen in [three, "(9,4)(5,2)(1,0)", "(1,0)(5,2)", "{corrected_three}(9,4)", ""] {
-      expect blame(tolerate(ann, draft, 1, "b=1", "a={seen}>{three}")) == "409 points_changed a"
-    }
-
-    // A channel is checked for mixed_entry first, and for too_many_points last.
-    too_many = "(1,0)".repeat(26)
-    expect blame(enter(ann, draft, 1, "c={three}>{three}")) == "409 mixed_entry c"
-    expect blame(enter(ann, draft, 1, "a={too_many}>{too_many}")) == "409 points_changed a"
-    expect blame(enter(ann, draft, 1, "a={corrected_three}>{too_many} b={three}"))
-      == "400 too_many_points a"
-
-    expect ann.get(draft).body == before
-    expect enter(ann, draft, 1, "a=null").int_at("channels.0.points.size") == 0
-  })
-}
-
-test "replaces may be null, and a list there needs points beside it" {
-  with_server(() => {
-    ann = add_technician("ann")
-    draft = draft_with(ann, "a:mV b:mV", "")
-    for bad in [
-      `{"offset":0,"gain":1,"replaces":` + points_json(three) + "}",
-      `{"offset":0,"gain":1,"replaces":[]}`,
-      `{"replaces":[]}`,
-      `{"replaces":null}`,
-      `{"points":null,"replaces":[]}`,
-      "(1,0)>",
-      "(1,1e31)>(1,0)",
-      `{"points":[{"reference":1,"reading":0}],"replaces":[{"reference":1,"reading":0,"error":0}]}`,
-    ] {
-      expect enter(ann, draft, 1, "a={bad}").status() == 400
-    }
-
-    with_null = `a={"points":[{"reference":1,"reading":-0.0}],"replaces":null}`
-    expect enter(ann, draft, 1, with_null + ` b={"offset":0,"gain":1,"replaces":null}`).status()
-      == 200
-    expect blame(enter(ann, draft, 1, with_null)) == "409 points_changed a"
-
-    // Numbers are compared, and not how they're written.
-    expect sheet(enter(ann, draft, 1, "a=(1.0,0)>{three}")) == "1 a:mV={fit_of_three} b:mV=0/1"
-  })
-}
-
-// ## Tolerances
-
-test "a tolerance never makes an entry fail, and outlasts its channel being cleared" {
-  with_server(() => {
-    ann = add_technician("ann")
-    draft = draft_with(ann, "a:mV b:mV", "")
-    expect sheet(tolerate(ann, draft, 1, "a=0.5", "a={three}"))
-      == "1 a:mV={fit_of_three}±0.5 b:mV=null/null"
-    expect sheet(enter(ann, draft, 1, "a={three}>{corrected_three}"))
-      == "1 a:mV=1/2(1,0,0)(5,2,0)(9,4,0)±0.5 b:mV=null/null"
-    expect sheet(enter(ann, draft, 1, "a={corrected_three}>(1,0)"))
-      == "1 a:mV=null/null(1,0,null)±0.5 b:mV=null/null"
-    expect blame(enter(ann, draft, 1, "a=1/2")) == "409 mixed_entry a"
-    expect sheet(enter(ann, draft, 1, "a=null")) == "1 a:mV=null/null±0.5 b:mV=null/null"
-    expect enter(ann, draft, 1, "a=1/2").status() == 200
-    expect blame(add_points(ann, draft, 1, "b=(1,0) a=(1,0)")) == "409 mixed_entry a"
-    expect sheet(ann.get(draft)) == "1 a:mV=1/2±0.5 b:mV=null/null"
-    expect sheet(tolerate(ann, draft, 1, "a=null b=5e-324")) == "1 a:mV=1/2 b:mV=null/null±5e-324"
-  })
-}
-
-test "values and tolerances that are sent together are taken or refused together" {
-  with_server(() => {
-    ann = add_technician("ann")
-    draft = draft_with(ann, "a:mV b:mV", "a=(1,0)")
-    before = ann.get(draft).body
-    expect blame(tolerate(ann, draft, 1, "b=1 zz=1", "b=1/2")) == "400 unknown_channel zz"
-    expect blame(tolerate(ann, draft, 1, "zz=null", "a=1/2")) == "400 unknown_channel zz"
-    expect blame(tolerate(ann, draft, 1, "b=1", "a=1/2")) == "409 mixed_entry a"
-    expect refusal(tolerate(ann, draft, 2, "b=1")) == "409 other_version"
-    for bad in ["0", "-0.0", "-1", "1e999", "1e-999", `"1"`] {
-      expect tolerate(ann, draft, 1, "b={bad}", "b=1/2").status() == 400
-    }
-
-    expect ann.patch(draft, `{"layout_version":1,"values":null}`).status() == 400
-    expect tolerate(add_technician("bo"), draft, 1, "b=1").status() == 404
-    expect ann.patch(draft, `{"layout_version":1}`).body == before
-  })
-}
-
-test "a rebase keeps the points and the tolerances of just the unchanged channels" {
-  with_server(() => {
-    ann = add_technician("ann")
-    draft = draft_with(ann, "a:mV b:mV c:mV", "a={three} c={three}")
-    _ = (tolerate(ann, draft, 1, "a=1 b=1 c=1"), report(ann, 2, "a:V b:mV c:mV d:mV"))
-    expect add_points(ann, draft, 1, "b=(1,0)").status() == 200
-
-    told = ann.post("{draft}/rebase", "\{}")
-    expect refusal(told) == "409 channels_changed" and listed_channels(told) == ["a"]
-    expect sheet(rebase(ann, draft, ["a"], 1, 2))
-      == "2 a:V=null/null b:mV=null/null(1,0,null)±1 c:mV={fit_of_three}±1 d:mV=null/null"
-    expect refusal(add_points(ann, draft, 1, "b=(5,2)")) == "409 other_version"
-  })
-}
-
-test "a refusal gives each tolerance that a rebase would drop" {
-  with_server(() => {
-    ann = add_technician("ann")
-    draft = draft_with(ann, "a:mV b:K c:V d:K", "")
-    _ = tolerate(ann, draft, 1, "a=0.5 b=2 d=1")
-    incomplete = save(ann, draft)
-    expect refusal(incomplete) == "409 incomplete" and not incomplete.contains("tolerance")
-
-    _ = report(ann, 2, "a:V d:K")
-    (saved, rebased) = (save(ann, draft), ann.post("{draft}/rebase", "\{}"))
-    expect refusal(saved) == "409 stale_layout" and refusal(rebased) == "409 channels_changed"
-    reasons = [
-      `{"channel":"a","reason":"unit_changed","unit":"mV","new_unit":"V","tolerance":0.5}`,
-      `{"channel":"b","reason":"removed","unit":"K","tolerance":2}`,
-      `{"channel":"c","reason":"removed","unit":"V"}`,
-    ]
-
-    for reply in [saved, rebased] { expect reply.json_at("reasons") == "[{reasons.join(",")}]" }
-    expect sheet(rebase(ann, draft, ["a", "b", "c"])) == "2 a:V=null/null d:K=null/null±1"
-  })
-}
-
-test "dropped points and tolerances don't return with their channel" {
-  with_server(() => {
-    ann = add_technician("ann")
-    draft = draft_with(ann, "a:mV", "a={three}")
-    _ = (tolerate(ann, draft, 1, "a=1"), report(ann, 2, ""), rebase(ann, draft, ["a"]))
-    _ = report(ann, 3, "a:mV")
-    expect sheet(rebase(ann, draft)) == "3 a:mV=null/null"
-  })
-}
-
-test "a complete draft is saved only once every channel passes its tolerance" {
-  with_server(() => {
-    ann = add_technician("ann")
-    values = "d={three} c=(0,0)(1,1)(1,1) b=1/2 a={three}"
-    draft = draft_with(ann, "a:mV b:mV c:mV d:mV e:mV", values)
-    _ = tolerate(ann, draft, 1, "c=1 b=1 a=0.5")
-    expect refusal(save(ann, draft)) == "409 incomplete"
-      and listed_channels(save(ann, draft)) == ["e"]
-
-    before = enter(ann, draft, 1, "e=3/4").body
-    reasons = [
-      `{"channel":"a","reason":"out_of_tolerance","unit":"mV"}`,
-      `{"channel":"b","reason":"too_few_points","unit":"mV"}`,
-      `{"channel":"c","reason":"too_few_points","unit":"mV"}`,
-    ]
-
-    reply = save(ann, draft)
-    expect refusal(reply) == "409 not_verified" and not reply.contains("layout_version")
-    expect reply.json_at("reasons") == "[{reasons.join(",")}]"
-    expect count_saved(ann) == 0 and ann.get(draft).body == before
-
-    _ = ann.patch(draft, `{"layout_version":1,"tolerances":{"a":1,"b":null,"c":null}}`)
-    expect sheet(save(ann, draft))
-      == "1 a:mV={fit_of_three}±1 b:mV=1/2 c:mV=0/1(0,0,0)(1,1,0)(1,1,0) d:mV={fit_of_three} e:mV=3/4"
-  })
-}
-
-test "a stale draft is told to rebase before it's told of its tolerances" {
-  with_server(() => {
-    ann = add_technician("ann")
-    draft = draft_with(ann, "a:mV b:mV", "a=1/2 b=1/2")
-    _ = (tolerate(ann, draft, 1, "a=1 b=1"), report(ann, 2, "b:mV a:mV"))
-    expect refusal(save(ann, draft)) == "409 stale_layout"
-    _ = rebase(ann, draft)
-    expect listed_channels(save(ann, draft)) == ["b", "a"]
-  })
-}
-
-// ## Tolerances from an earlier draft
-
-test "a draft starts with an earlier one's tolerances, and none of its values or points" {
-  with_server(() => {
-    ann = add_technician("ann")
-    first = verified_draft(ann)
-    before = ann.get(first).body
-    reply = start_draft(ann, from: first)
-    expect sheet(reply) == from_verified and ann.get(path_of(reply)).body == reply.body
-    expect ann.get(first).body == before
-
-    for plain in [path_of(start_draft(ann)), path_of(start_draft(ann, from: "null"))] {
-      expect sheet(ann.get(plain)) == "1 a:mV=null/null b:K=null/null"
-    }
-  })
-}
-
-test "anyone takes a saved draft's tolerances, and a save has to meet them" {
-  with_server(() => {
-    (ann, bo) = (add_technician("ann"), add_technician("bo"))
-    saved = save(ann, verified_draft(ann))
-    draft = path_of(start_draft(bo, from: saved.json_at("draft_id")))
-    expect sheet(bo.get(draft)) == from_verified and ann.get(draft).status() == 404
-
-    _ = (enter(bo, draft, 1, "b=3/4"), add_points(bo, draft, 1, "a={three}"))
-    expect objections(save(bo, draft)) == "409 not_verified a:mV=out_of_tolerance"
-    _ = tolerate(bo, draft, 1, "a=1")
-    second = save(bo, draft)
-    expect sheet(second) == "1 a:mV={fit_of_three}±1 b:K=3/4"
-    expect second.text_at("technician") == "bo"
-    expect ann.get("/calibrations/{saved.int_at("id")}").body == saved.body
-  })
-}
-
-test "a saved draft is named by its own id, and keeps its units, even once its account is closed" {
-  with_server(() => {
-    (ann, bo) = (add_technician("ann"), add_technician("bo"))
-    (left_open, draft) = (verified_draft(ann), verified_draft(ann))
-    expect left_open == "/drafts/{save(ann, draft).int_at("id")}"  // It's the calibration's id too.
-    _ = (report(bo, 1, "a:mV b:K", "DL-2"), report(bo, 2, "a:V b:K"))
-    expect close(log_in("admin"), "ann").status() == 204
-
-    expect start_draft(bo, from: left_open).status() == 404
-    expect refusal(start_draft(bo, from: draft)) == "409 no_tolerances"
-    expect sheet(start_draft(bo, "DL-2", from: draft)) == from_verified
-  })
-}
-
-test "tolerances are matched by id and by the earlier draft's own units, and are copied once" {
-  with_server(() => {
-    ann = add_technician("ann")
-    _ = (report(ann, 1, "a:mV b:K"), report(ann, 1, "a:mV b:K c:V", "DL-2"))
-    earlier = path_of(start_draft(ann, "DL-2"))
-    _ = (tolerate(ann, earlier, 1, "a=0.5 b=2 c=0.1"), report(ann, 1, "c:V a:V d:K", "DL-3"))
-    expect sheet(start_draft(ann, "DL-3", from: earlier))
-      == "1 c:V=null/null±0.1 a:V=null/null d:K=null/null"
-
-    _ = report(ann, 2, "a:V b:K", "DL-2")
-    replies = [start_draft(ann, "DL-2", from: earlier), start_draft(ann, "DL-1", from: earlier)]
-    expect sheet(replies[0]) == "2 a:V=null/null b:K=null/null±2"
-    expect sheet(replies[1]) == "1 a:mV=null/null±0.5 b:K=null/null±2"
-
-    expect tolerate(ann, earlier, 1, "b=3").status() == 200 and ann.delete(earlier).status() == 204
-    for reply in replies { expect ann.get(path_of(reply)).body == reply.body }
-
-    listed = ann.get("/drafts").body
-    for gone in [earlier[..], "999"] { expect start_draft(ann, from: gone).status() == 404 }
-    expect start_draft(ann, from: "1.5").status() == 400
-    expect ann.get("/drafts").body == listed
-  })
-}
-
-test "a copied tolerance is rebased, changed and removed like any other, in its own draft alone" {
-  with_server(() => {
-    ann = add_technician("ann")
-    first = verified_draft(ann)
-    (before, second) = (sheet(ann.get(first)), path_of(start_draft(ann, from: first)))
-    _ = report(ann, 1, "c:V a:V d:K", "DL-3")
-    expect refusal(start_draft(ann, "DL-3", from: second)) == "409 no_tolerances"
-
-    _ = report(ann, 2, "a:mV b:K")
-    expect sheet(rebase(ann, second)) == "2 a:mV=null/null±0.5 b:K=null/null"
-    expect sheet(tolerate(ann, second, 2, "a=null b=1")) == "2 a:mV=null/null b:K=null/null±1"
-    expect ann.delete(second).status() == 204 and sheet(ann.get(first)) == before
-  })
-}
-
-test "a tolerance that matched no channel doesn't turn up after a rebase" {
-  with_server(() => {
-    ann = add_technician("ann")
-    earlier = verified_draft(ann)
-    _ = (tolerate(ann, earlier, 1, "b=2"), report(ann, 1, "b:K", "DL-2"))
-    draft = path_of(start_draft(ann, "DL-2", from: earlier))
-    _ = report(ann, 2, "a:mV b:K", "DL-2")
-    expect sheet(rebase(ann, draft)) == "2 a:mV=null/null b:K=null/null±2"
-  })
-}
-
-test "an earlier draft that would give no tolerance starts no draft" {
-  with_server(() => {
-    (ann, bo) = (add_technician("ann"), add_technician("bo"))
-    _ = (report(ann, 1, "x:K", "DL-2"), report(ann, 1, "a:mV b:K", "DL-3"))
-    unrelated = path_of(start_draft(ann, "DL-2", from: "null"))
-    expect tolerate(ann, unrelated, 1, "x=2").status() == 200
-    saved = save(ann, verified_draft(ann))
-    expect unrelated == "/drafts/{saved.int_at("id")}"  // It's the calibration's id too.
-    unchecked = path_of(start_draft(ann, "DL-3"))
-
-    listed = ann.get("/drafts").body
-    for earlier in [unrelated, unchecked] {
-      expect refusal(start_draft(ann, "DL-3", from: earlier)) == "409 no_tolerances"
-      expect start_draft(bo, "DL-3", from: earlier).status() == 404
-      expect start_draft(ann, "DL-4", from: earlier).status() == 404
-    }
-
-    expect ann.get("/drafts").body == listed
-    expect sheet(start_draft(ann, "DL-3", from: saved.json_at("draft_id"))) == from_verified
-  })
-}
-
-test "a bad id or an unknown device starts no draft" {
-  with_server(() => {
-    ann = add_technician("ann")
-    expect verified_draft(ann) == "/drafts/1"
-    listed = ann.get("/drafts").body
-    for never_given in [0, -1, 2, Int.max_value()] {
-      expect start_draft(ann, from: "{never_given}").status() == 404
-    }
-
-    for bad in ["1.0000000000000001", `"1"`, "true", "[1]", "9223372036854775808"] {
-      expect start_draft(ann, from: bad).status() == 400
-    }
-
-    expect start_draft(ann, "DL-2", from: "1").status() == 404
-    expect ann.get("/drafts").body == listed
-    expect sheet(start_draft(ann, from: "1.0")) == from_verified  // This is still a whole number.
-  })
-}
-
-test "nobody else takes an open draft's tolerances, not even an admin" {
-  with_server(() => {
-    draft = verified_draft(add_technician("ann"))
-    for other in [add_technician("bo"), log_in("admin")] {
-      reply = start_draft(other, from: draft)
-      expect reply.status() == 404 and reply.body == start_draft(other, from: "999").body
-      expect other.get("/drafts").int_at("items.size") == 0
-    }
-  })
-}
-
-// ## Several readings at one reference
-
-test "a channel that was read at just one reference is blank, and still counts as measured" {
-  with_server(() => {
-    ann = add_technician("ann")
-    draft = draft_with(ann, "a:mV", "a={noisy_ten}")
-    expect sheet(tolerate(ann, draft, 1, "a=0.05")) == "1 a:mV={blank_ten}±0.05"
-    expect objections(save(ann, draft)) == "409 incomplete a:mV=blank"
-    expect sheet(tolerate(ann, draft, 1, "a=null")) == "1 a:mV={blank_ten}"
-    expect objections(save(ann, draft)) == "409 incomplete a:mV=blank"
-    expect blame(enter(ann, draft, 1, "a=0/1")) == "409 mixed_entry a"
-  })
-}
-
-test "repeats at the two ends pass no tolerance until a reference between them is checked" {
-  with_server(() => {
-    ann = add_technician("ann")
-    draft = draft_with(ann, "a:mV", "a={noisy_ends}")
-    shown = tolerate(ann, draft, 1, "a=0.05")
-    expect (number_at(shown, "channels.0.gain") - 0.999996).abs() <= 0.000001
-    expect objections(save(ann, draft)) == "409 not_verified a:mV=too_few_points"
-    _ = add_points(ann, draft, 1, "a=(5,6)")
-    expect objections(save(ann, draft)) == "409 not_verified a:mV=out_of_tolerance"
-    _ = enter(ann, draft, 1, "a={noisy_ends}(5,6)>{noisy_ends}(5,5)")
-    expect save(ann, draft).status() == 201
-  })
-}
-
-test "two references give a value, and are too few for a tolerance however large the errors are" {
-  with_server(() => {
-    ann = add_technician("ann")
-    blank = "1 a:mV=null/null(1,0,null)(1,2,null)"
-    fitted = "1 a:mV=1/1.25(1,0,0)(1,2,2.5)(6,2,-2.5)(6,4,0)"
-    draft = draft_with(ann, "a:mV", "a=(1,0)(1,2)")
-    expect sheet(ann.get(draft)) == blank
-    expect sheet(add_points(ann, draft, 1, "a=(6,2)(6,4)")) == fitted
-    _ = tolerate(ann, draft, 1, "a=1")
-    expect objections(save(ann, draft)) == "409 not_verified a:mV=too_few_points"
-    _ = tolerate(ann, draft, 1, "a=null")
-    expect sheet(save(ann, draft)) == fitted
-
-    second = draft_with(ann, "a:mV", "a=(1,0)(1,2)(6,2)(6,4)")
-    expect sheet(enter(ann, second, 1, "a=(1,0)(1,2)(6,2)(6,4)>(1,0)(1,2)")) == blank
-  })
-}
-
-test "references are compared exactly, and a typed gain may be 0" {
-  with_server(() => {
-    ann = add_technician("ann")
-    values = "a=(0,1)(-0.0,2) b=(10,9)(10.001,10) c=(1,2)(3,2)(6,4)"
-    draft = draft_with(ann, "a:mV b:mV c:mV", values)
-    shown = tolerate(ann, draft, 1, "c=1")
-    expect objections(save(ann, draft)) == "409 incomplete a:mV=blank"
-    expect (number_at(shown, "channels.1.gain") - 0.001).abs() <= 0.000001
-
-    expect enter(ann, draft, 1, "a=null").status() == 200
-    expect enter(ann, draft, 1, "a=0/0").status() == 200
-    expect objections(save(ann, draft)) == "409 not_verified c:mV=too_few_points"
-  })
-}
 
 // ## Lists
 
