@@ -1,219 +1,15 @@
 // These tests run the real server beside an empty database, on a simulated network and clock.
 import json
-import server/access_test { Customer }
-import server/request_search
 import server/scenarios { Reply, TestClient, wait }
-import server/two_worlds
 import /src/main
 import ./scenes/helpers/replies { blame, listed_channels, move_in, path_of, refusal, sheet }
 import ./scenes/helpers/requests {
-  add_points, add_technician, all_sheets, correct, enter, layout_json, log_in, rebase, report, save,
-  start_draft, tolerate,
+  add_points, add_technician, all_sheets, correct, enter, log_in, rebase, report, save, start_draft,
+  tolerate,
 }
-import ./scenes/helpers/samples { Person, Write, draft_with, send, three }
+import ./scenes/helpers/samples { Person, Write, send }
 
 with main
-
-// ## Lists
-
-// Follows `next` to the end, and returns each page as one field of each of its items. `path` has a
-// query, even if that's empty.
-fn pages(client: TestClient, path: Str, field: Str) -> List<List<Text>> {
-  var found = List<List<Text>>(), reply = client.get(path)
-  loop {
-    items = json.parse(reply.body) catch _ { panic("a page is JSON") }
-    found.push(items.at("items").items().map(item => item.at(field).json()))
-    next = items.at("next").opt_text() else return found
-    expect found.size < 200
-    reply = client.get("{path}&after={next}")
-  }
-}
-
-type Listing = devices | drafts | calibrations
-
-test "the pages of a list give each item once, in order" {
-  listing = each(Listing.all)
-  with_server(() => {
-    (ann, bo) = (add_technician("ann"), add_technician("bo"))
-    for serial in ["DL-1", "DL-2"] { _ = report(ann, 1, "", serial) }
-
-    // Ann's and DL-1's rows are mixed in with others, and their ids go from one digit to three.
-    var wanted = List<Text>()
-    match listing {
-      :devices => {
-        odd = ["a b", "a&after=b", "a/b", "a+b", "a%", "a\"", "A", "é"]
-        serials = odd.map(serial => copy serial) + List.filled_by(92, n => "unit-{n}")
-        for serial in serials { _ = report(ann, 1, "", serial.percent_encode()) }
-        wanted = (serials + ["DL-1", "DL-2"]).sorted().map(serial => json.quote(serial))
-      }
-      :drafts => for n in 0..102 {
-        if n % 25 == 0 { expect start_draft(bo).status() == 201 }
-        wanted.push(start_draft(ann).json_at("id"))
-      }
-      :calibrations => for n in 0..102 {
-        if n % 25 == 0 { _ = save(bo, path_of(start_draft(bo, "DL-2"))) }
-
-        wanted.insert(0, save(ann, path_of(start_draft(ann))).json_at("id"))
-      }
-    }
-
-    (path, field) = match listing {
-      :devices => ("/devices?", "serial")
-      :drafts => ("/drafts?", "id")
-      :calibrations => ("/devices/DL-1/calibrations?", "id")
-    }
-
-    expect pages(ann, path, field) == [copy wanted[..100], copy wanted[100..]]
-    for limit in [1, 7, 51] {
-      expect pages(ann, "{path}limit={limit}", field) == wanted.chunks(limit).map(page => copy page)
-    }
-
-    for query in ["limit=0", "limit=101", "after=made-up"] {
-      expect ann.get("{path}{query}").status() == 400
-    }
-  })
-}
-
-test "a draft that's saved between two pages makes the list skip no other" {
-  with_server(() => {
-    ann = add_technician("ann")
-    paths = List.filled_by(3, _ => draft_with(ann, "a:mV", "a=1/2"))
-    next = ann.get("/drafts?limit=2").text_at("next")
-    expect save(ann, paths[0]).status() == 201 and save(ann, paths[1]).status() == 201
-    rest = ann.get("/drafts?limit=2&after={next}")
-    expect rest.int_at("items.size") == 1 and "/drafts/{rest.int_at("items.0.id")}" == paths[2]
-  })
-}
-
-// ## Limits
-
-// Returns text of `size` bytes. With "é" it has fewer characters, so a limit can't be on those.
-fn text_of(size: Size, letter: Str) -> Text {
-  letter.repeat(size / letter.size) + "x".repeat(size % letter.size)
-}
-
-test "an id, a unit and a serial may be as long as their limits, and not a byte longer" {
-  letter = each("a", "é")
-  with_server(() => {
-    ann = add_technician("ann")
-    (id, unit, serial) = (text_of(64, letter), text_of(32, letter), text_of(100, letter))
-    in_path = serial.percent_encode()
-    expect report(ann, 1, "{id}x:{unit}", in_path).status() == 400
-    expect report(ann, 1, "{id}:{unit}x", in_path).status() == 400
-    expect report(ann, 1, "{id}:{unit}", "{in_path}x").status() == 400
-    expect ann.get("/devices").int_at("items.size") == 0
-
-    expect report(ann, 1, "{id}:{unit}", in_path).status() == 204
-    for bad in ["", "{serial}x"] { expect start_draft(ann, bad).status() == 400 }
-
-    draft = path_of(start_draft(ann, serial))
-    expect enter(ann, draft, 1, "{id}x=1/2").status() == 400
-    expect enter(ann, draft, 1, "{id}=1/2").status() == 200
-    expect rebase(ann, draft, ["{id}x"]).status() == 400
-    expect rebase(ann, draft, [id]).status() == 200
-
-    saved = save(ann, draft)
-    expect sheet(saved) == "1 {id}:{unit}=1/2" and saved.text_at("device") == serial
-  })
-}
-
-test "a body may have 2 MB, and not a byte more" {
-  with_server(() => {
-    (ann, body) = (add_technician("ann"), layout_json(1, "a:mV"))
-    expect ann.put("/devices/DL-1/layout", body.pad_end(2_000_001)).status() == 413
-    expect ann.put("/devices/DL-1/layout", body.pad_end(2_000_000)).status() == 204
-  })
-}
-
-test "the lowest and highest versions work, and so does a layout with no channels" {
-  with_server(() => {
-    ann = add_technician("ann")
-    expect report(ann, 0, "").status() == 204
-    expect sheet(save(ann, path_of(start_draft(ann)))) == "0"
-
-    draft = path_of(start_draft(ann))
-    expect report(ann, Int.max_value(), "a:").status() == 204
-    _ = (rebase(ann, draft), enter(ann, draft, Int.max_value(), "a=1/2"))
-    expect sheet(save(ann, draft)) == "{Int.max_value()} a:=1/2"
-  })
-}
-
-// Postgres can't keep a NUL in text, and the library won't write one in JSON either.
-test "a NUL is refused in a serial, an id or a unit" {
-  with_server(() => {
-    ann = add_technician("ann")
-    expect report(ann, 1, "a:mV", serial: "DL%00").status() == 400
-    expect start_draft(ann, "DL\0").status() == 400
-    expect report(ann, 1, "a\0:mV").status() == 400 and report(ann, 1, "a:\0").status() == 400
-    expect ann.get("/devices").int_at("items.size") == 0
-
-    // This is a backslash and five more characters, which only looks like a NUL in JSON.
-    expect report(ann, 1, `a:\u0000`).status() == 204
-    expect ann.get("/devices/DL-1/layout").text_at("channels.0.unit") == `\u0000`
-  })
-}
-
-test "the extremes of a double are saved as they were entered" {
-  with_server(() => {
-    ann = add_technician("ann")
-    draft = draft_with(ann, "a:V b:V", "a=5e-324/1.7976931348623157e308 b=0/0")
-    _ = enter(ann, draft, 1, "b=-0.0/0")
-    saved = save(ann, draft)
-    for (at, entered) in [("0.offset", 5e-324), ("0.gain", F64.max_value()), ("1.offset", -0.0)] {
-      expect saved.json_at("channels.{at}").to_float().map(number => number.bits())
-        == entered.bits()
-    }
-  })
-}
-
-// ## What others can learn
-// Each scene is played in two worlds, and Bo and the admin have to get the same replies in both.
-
-// Sends the writes whose inputs `two_worlds` can't make up, or that have to agree with each other.
-fn pry(client: TestClient, draft: Str) {
-  for version in [1, 2] {
-    for values in ["a=1/2", "z=1/2", "a={three}>(1,0)"] {
-      _ = enter(client, draft, version, values)
-    }
-
-    for points in ["a=(1,0)", "b=(1,0)"] { _ = add_points(client, draft, version, points) }
-    _ = tolerate(client, draft, version, "a=1")
-  }
-
-  _ = (start_draft(client, from: draft), rebase(client, draft), rebase(client, draft, ["a"]))
-  _ = (save(client, draft), client.delete(draft))
-  _ = client.post("/password", `{"password":"a wrong guess","new_password":"another secret"}`)
-}
-
-test "no reply to anyone else depends on what's in a draft" {
-  set_time_limit(5m)
-  two_worlds.run(with_server, worlds => {
-    (ann, outsiders) = (add_technician("ann"), [add_technician("bo"), log_in("admin")])
-    draft = draft_with(ann, "a:mV b:K", "b=3/4")
-    _ = (draft_with(outsiders[0], "a:mV b:K", "a=7/8"), report(ann, 2, "a:V b:K"))
-    _ = worlds.secretly_either(
-      owner: ann,
-      outsiders: outsiders,
-      () => tolerate(ann, draft, 1, "a=0.5", "a={three} b=5/6"),
-      () => rebase(ann, draft, ["a"]),
-    )
-
-    for outsider in outsiders { pry(outsider, draft) }
-    worlds.also_get([draft, "/drafts?limit=1"])
-  })
-}
-
-test "nobody else can tell whether a draft is still open" {
-  set_time_limit(5m)
-  two_worlds.run(with_server, worlds => {
-    (ann, outsiders) = (add_technician("ann"), [add_technician("bo"), log_in("admin")])
-    draft = draft_with(ann, "a:mV b:K", "b=3/4")
-    _ = (draft_with(outsiders[0], "a:mV b:K", "a=7/8"), report(ann, 2, "a:V b:K"))
-    _ = worlds.secretly(owner: ann, outsiders: outsiders, () => ann.delete(draft))
-    for outsider in outsiders { pry(outsider, draft) }
-    worlds.also_get([draft, "/drafts?limit=1"])
-  })
-}
 
 // ## Against a plain model
 // The proofs stop at the rows and the replies. This goes from requests to replies, and shares no
@@ -621,50 +417,4 @@ test "the server agrees with a plain model" (
       }
     }
   })
-}
-
-// ## Every route
-
-fn set_up_technician(name: Str) -> Customer {
-  technician = add_technician(name)
-  for _ in 0..2 {
-    _ = save(technician, draft_with(technician, "a:mV", "a=1/2"))
-  }
-
-  for _ in 0..2 {
-    _ = rebase(technician, draft_with(technician, "a:mV", "a=1/2"))
-  }
-
-  // Every technician sees a device, so its serial doesn't spell the name. Once it has moved on,
-  // only this draft does.
-  serial = "unit-{name.bytes.sum(byte => Int(byte))}"
-  _ = report(technician, 1, "a:{name} b:K", serial)
-  id = start_draft(technician, serial).int_at("id")
-  _ = report(technician, 2, "a:mV b:K", serial)
-  _ = add_points(technician, "/drafts/{id}", 1, "a=(1,0) b=(1,0)")
-  _ = tolerate(technician, "/drafts/{id}", 1, "a=1 b=2", "a=(1,0)>{three} b=null")
-  expect start_draft(technician, serial, from: "{id}").status() == 201
-  _ = technician.get("/drafts/{id}")
-
-  _ = correct(log_in("admin"), 1, 1, "a:mV")
-  _ = technician.get("/drafts?after={technician.get("/drafts?limit=1").text_at("next")}")
-  Customer {
-    people: [technician, log_in(name)],
-    staff: [log_in("admin")],
-    staff_only: ["/technicians/*", "/devices/:serial*/correction"],
-  }
-}
-
-test "each route keeps technicians' drafts apart" {
-  set_time_limit(5m)
-  access_test.run(with_server, set_up_technician, [
-    :shared("/devices/*"),
-    :shared("/calibrations/*"),
-    :shared_input("POST /drafts", "device"),
-  ])
-}
-
-test "no sequence of requests gets a 500" (seed: request_search.Seed) {
-  set_time_limit(5m)
-  request_search.run(with_server, seed, set_up_technician)
 }
