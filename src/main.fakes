@@ -3,6 +3,7 @@
 import keys { FakeKeys }
 import sql
 import server/db { Schema }
+import server/scenarios
 import server/test_db
 import ./database
 

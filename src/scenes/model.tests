@@ -1,19 +1,16 @@
-// These tests run the real server beside an empty database, on a simulated network and clock.
+// The server against a plain model. The proofs stop at the rows and the replies. This goes from
+// requests to replies, and shares no code with the server.
 import json
 import server/scenarios { Reply, TestClient, wait }
-import /src/main
-import ./scenes/helpers/replies { blame, listed_channels, move_in, path_of, refusal, sheet }
-import ./scenes/helpers/requests {
+import /src/main { with_server }
+import ./helpers/replies { blame, listed_channels, move_in, path_of, refusal, sheet }
+import ./helpers/requests {
   add_points, add_technician, all_sheets, correct, enter, log_in, rebase, report, save, start_draft,
   tolerate,
 }
-import ./scenes/helpers/samples { Person, Write, send }
+import ./helpers/samples { Person, Write, send }
 
 with main
-
-// ## Against a plain model
-// The proofs stop at the rows and the replies. This goes from requests to replies, and shares no
-// code with the server.
 
 type Channel = a | b | c
 type Wiring = absent | volt | ohm
