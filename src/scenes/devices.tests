@@ -55,10 +55,26 @@ test "a serial may have a slash" {
   })
 }
 
+test "a device whose serial has a slash is corrected and calibrated like any other" {
+  with_server(() => {
+    ann = add_technician("ann")
+    expect report(ann, 2, "a:V", "27%2F001").status() == 204
+    expect correct(log_in("admin"), 2, 1, "a:mV", "27%2F001").status() == 204
+    draft = path_of(start_draft(ann, "27/001"))
+    expect enter(ann, draft, 1, "a=1/2").status() == 200
+    saved = save(ann, draft)
+    expect sheet(saved) == "1 a:mV=1/2" and saved.text_at("device") == "27/001"
+
+    listed = ann.get("/devices/27%2F001/calibrations")
+    expect listed.int_at("items.size") == 1 and listed.int_at("items.0.id") == saved.int_at("id")
+    expect ann.get("/devices/27/001/layout").status() == 404
+  })
+}
+
 test "a serial that would make its path ambiguous is refused" {
   with_server(() => {
     ann = add_technician("ann")
-    for serial in ["%2E", "%2E%2E", "a%2F..%2Fb", "a%0A", "a%7F"] {
+    for serial in ["%2E", "%2E%2E", "a%2F..%2Fb", "..%5Ca", "..%3Ba", "a%0A", "a%7F"] {
       expect refusal(report(ann, 1, "a:mV", serial)) == "400 odd_path"
     }
 

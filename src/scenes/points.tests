@@ -234,6 +234,50 @@ test "replaces may be null, and a list there needs points beside it" {
   })
 }
 
+test "a malformed entry is told what's wrong with it, and where" {
+  with_server(() => {
+    ann = add_technician("ann")
+    draft = draft_with(ann, "a:mV", "a={three}")
+    before = ann.get(draft).body
+    (held, other) = (points_json(three), points_json(corrected_three))
+    needs_one_kind = "values.a: must have an offset and a gain, or else points"
+    needs_points = "values.a: must have points if it has replaces"
+    cases: List<(Text, Text)> = [
+      (`{"offset":1}`, needs_one_kind),
+      (`{"replaces":null}`, needs_one_kind),
+      (`{"points":` + other + `,"gain":1,"replaces":` + held + "}", needs_one_kind),
+      (`{"offset":0,"gain":1,"replaces":[]}`, needs_points),
+      (`{"replaces":` + held + "}", needs_points),
+      (`{"points":[]}`, "values.a.points: can't be empty"),
+      (`{"points":null}`, "values.a.points: is null"),
+    ]
+
+    for (entry, message) in cases {
+      reply = enter(ann, draft, 1, "a={entry}")
+      expect reply.status() == 400 and reply.text_at("error") == message
+      expect reply.text_at("field") == message.cut(':').0
+      expect ann.get(draft).body == before
+    }
+  })
+}
+
+test "an unknown channel is refused first, and then the first channel at fault in the body" {
+  with_server(() => {
+    ann = add_technician("ann")
+    draft = draft_with(ann, "a:mV b:mV", "a={three} b=1/2")
+    before = ann.get(draft).body
+    (new, many) = (corrected_three, "(1,0)".repeat(23))
+    expect blame(enter(ann, draft, 1, "a={new} b={new}")) == "409 points_changed a"
+    expect blame(enter(ann, draft, 1, "b={new} a={new}")) == "409 mixed_entry b"
+    expect blame(enter(ann, draft, 1, "a={new} b={new} zz={new}")) == "400 unknown_channel zz"
+    expect blame(add_points(ann, draft, 1, "a={many} b={many}")) == "400 too_many_points a"
+    expect blame(add_points(ann, draft, 1, "b={many} a={many}")) == "409 mixed_entry b"
+    expect blame(add_points(ann, draft, 1, "a={many} b={many} zz={many}"))
+      == "400 unknown_channel zz"
+    expect ann.get(draft).body == before
+  })
+}
+
 // ## Several readings at one reference
 
 test "a channel that was read at just one reference is blank, and still counts as measured" {

@@ -57,6 +57,18 @@ test "a refused save runs again when it's retried under the same key" {
   })
 }
 
+test "a start that was refused for a first password is done once under the same key" {
+  with_server(() => {
+    newcomer = add_newcomer("fay")
+    _ = report(newcomer, 1, "a:mV")
+    expect refusal(start_draft(keyed(newcomer))) == "403 first_password"
+
+    fay = as_user("fay").with_login(try_change(newcomer, handed_out, "secret of fay"))
+    for _ in 0..2 { expect start_draft(keyed(fay)).status() == 201 }
+    expect fay.get("/drafts").int_at("items.size") == 1
+  })
+}
+
 test "whatever fails as an account is added or its password is changed, just a new one starts drafts" {
   set_time_limit(5m)
   is_change = each(false, true)

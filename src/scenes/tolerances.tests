@@ -1,6 +1,6 @@
 // Giving channels tolerances, and holding a save to them.
 import /src/main { with_server }
-import ./helpers/replies { blame, listed_channels, objections, path_of, refusal, sheet }
+import ./helpers/replies { blame, listed_channels, number_at, objections, path_of, refusal, sheet }
 import ./helpers/requests {
   add_points, add_technician, close, count_saved, enter, log_in, rebase, report, save, start_draft,
   tolerate,
@@ -88,6 +88,22 @@ test "a refusal gives each tolerance that a rebase would drop" {
   })
 }
 
+test "a drop takes even a tolerance that another bench has set since the refusal" {
+  with_server(() => {
+    (first_bench, second_bench) = (add_technician("ann"), log_in("ann"))
+    draft = draft_with(first_bench, "a:mV", "")
+    _ = report(first_bench, 2, "a:V")
+    told = first_bench.post("{draft}/rebase", "\{}")
+    expect refusal(told) == "409 channels_changed"
+    expect told.json_at("reasons")
+      == `[{"channel":"a","reason":"unit_changed","unit":"mV","new_unit":"V"}]`
+
+    expect tolerate(second_bench, draft, 1, "a=0.5").status() == 200
+    rebased = rebase(first_bench, draft, ["a"], 1, 2)
+    expect rebased.status() == 200 and sheet(rebased) == "2 a:V=null/null"
+  })
+}
+
 test "dropped points and tolerances don't return with their channel" {
   with_server(() => {
     ann = add_technician("ann")
@@ -122,6 +138,18 @@ test "a complete draft is saved only once every channel passes its tolerance" {
     _ = ann.patch(draft, `{"layout_version":1,"tolerances":{"a":1,"b":null,"c":null}}`)
     expect sheet(save(ann, draft))
       == "1 a:mV={fit_of_three}±1 b:mV=1/2 c:mV=0/1(0,0,0)(1,1,0)(1,1,0) d:mV={fit_of_three} e:mV=3/4"
+  })
+}
+
+test "a tolerance only checks how straight a channel is, so a dead one can pass" {
+  with_server(() => {
+    ann = add_technician("ann")
+    draft = draft_with(ann, "a:mV", "a=(0,5)(5,5.001)(10,5.002)")
+    expect tolerate(ann, draft, 1, "a=0.01").status() == 200
+    saved = save(ann, draft)
+    expect saved.status() == 201
+    expect (number_at(saved, "channels.0.gain") - 5_000.0).abs() <= 0.000001
+    expect (number_at(saved, "channels.0.offset") + 25_000.0).abs() <= 0.000001
   })
 }
 
