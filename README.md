@@ -176,7 +176,7 @@ back with `drop`, or a `drop` that isn't empty gets 400 `versions_needed`. Unles
 right, `drop` counts as empty, so it never agrees to a change that wasn't listed.
 
 ## What's proved, and what's tested
-**Proved of every change to a draft** (`keep_rules` in src/records.stet, src/drafts.stet and src/fits.stet):
+**Proved of every change to a draft** (`keep_rules` in src/actions.stet, src/drafts.stet and src/fits.stet):
 - A new draft is blank, with no points, and has the device's current layout. If it's started from an
   earlier one, it has just that one's tolerances for the channels with the same id and unit, and
   otherwise it has none. A start from an earlier one is refused just when it would give no tolerance.

@@ -7,6 +7,7 @@ import server/http { Created, SignedIn, WithSlashes }
 import server/owned
 import server/row_ids { Id }
 import server/verbs { Verbs }
+import ./actions
 import ./drafts { Calibration }
 import ./fits { PointView }
 import ./records { Calibrations }
@@ -20,8 +21,8 @@ pub fn add_routes(edit router: http.Router<Text>) {
 
 fn save_draft(caller: SignedIn<Text>, edit tx: Tx, id: Int) -> Verdict<Created<CalibrationView>> {
   claim before records.update_work(_, _, _, changed, action) { changed == id and action is :save }
-  claim if succeeds { records.is_true_verdict(result) }
-  claim if fails { fails error.Error(sent) and records.is_true_error(sent) }
+  claim if succeeds { actions.is_true_verdict(result) }
+  claim if fails { fails error.Error(sent) and actions.is_true_error(sent) }
 
   records.update_draft(edit tx, caller, id, :save) catch Refusal(refusal) {
     return :refused(refusal)

@@ -7,6 +7,7 @@ import server/http { Created, SignedIn }
 import server/owned
 import server/row_ids { Id }
 import server/verbs { Verbs }
+import ./actions
 import ./drafts { Draft }
 import ./entries { Change, Points }
 import ./fits { PointView, Tolerance }
@@ -110,7 +111,7 @@ fn start_draft(caller: SignedIn<Text>, edit tx: Tx, new: NewDraft) -> Created<Dr
   }
 
   claim if succeeds { records.update_work returned _ }
-  claim if fails { fails error.Error(sent) and records.is_true_error(sent) }
+  claim if fails { fails error.Error(sent) and actions.is_true_error(sent) }
 
   if records.has_first_password(edit tx, caller) {
     fail error.forbidden("change the password that you were given first", "first_password")
@@ -137,9 +138,9 @@ fn enter_values(caller: SignedIn<Text>, edit tx: Tx, id: Int, take entries: Entr
   }
 
   claim if succeeds { records.update_work returned _ }
-  claim if fails { fails error.Error(sent) and records.is_true_error(sent) }
+  claim if fails { fails error.Error(sent) and actions.is_true_error(sent) }
 
-  action = records.Action.enter(entries.layout_version, entries.values, entries.tolerances)
+  action = actions.Action.enter(entries.layout_version, entries.values, entries.tolerances)
   records.update_draft(edit tx, caller, id, action) catch Refusal(_) { refusals.unexpected() }
   show_draft(caller, edit tx, id)
 }
@@ -155,9 +156,9 @@ fn add_points(caller: SignedIn<Text>, edit tx: Tx, id: Int, take new: NewPoints)
   }
 
   claim if succeeds { records.update_work returned _ }
-  claim if fails { fails error.Error(sent) and records.is_true_error(sent) }
+  claim if fails { fails error.Error(sent) and actions.is_true_error(sent) }
 
-  action = records.Action.add_points(new.layout_version, new.points)
+  action = actions.Action.add_points(new.layout_version, new.points)
   records.update_draft(edit tx, caller, id, action) catch Refusal(_) { refusals.unexpected() }
   show_draft(caller, edit tx, id)
 }
@@ -168,7 +169,7 @@ fn discard_draft(caller: SignedIn<Text>, edit tx: Tx, id: Int) {
   }
 
   claim if succeeds { records.update_work returned _ }
-  claim if fails { fails error.Error(sent) and records.is_true_error(sent) }
+  claim if fails { fails error.Error(sent) and actions.is_true_error(sent) }
 
   records.update_draft(edit tx, caller, id, :discard) catch Refusal(_) { refusals.unexpected() }
 }
@@ -200,8 +201,8 @@ fn rebase_draft(
       }
   }
 
-  claim if succeeds { records.is_true_verdict(result) }
-  claim if fails { fails error.Error(sent) and records.is_true_error(sent) }
+  claim if succeeds { actions.is_true_verdict(result) }
+  claim if fails { fails error.Error(sent) and actions.is_true_error(sent) }
 
   move = rebase.seen()
   error.check(
@@ -210,7 +211,7 @@ fn rebase_draft(
     "versions_needed",
   )
 
-  asked = records.Action.rebase(move, rebase.drop)
+  asked = actions.Action.rebase(move, rebase.drop)
   records.update_draft(edit tx, caller, id, asked) catch Refusal(refusal) {
     return :refused(refusal)
   }

@@ -11,6 +11,7 @@ import server/members
 import server/session
 import server/session_sql
 import server/tables
+import ./actions
 import ./calibration_routes
 import ./database
 import ./device_routes
@@ -18,7 +19,8 @@ import ./draft_routes
 import ./records
 import ./technicians
 
-// Nothing else writes to the database, so no route gets around the claims in records.stet.
+// Nothing else writes to the database, so no route gets around the claims in records.stet and
+// actions.stet.
 claim never uses Db.write except [
   records.report_layout,
   records.update_work,
@@ -39,6 +41,9 @@ claim never uses records.update_work except [
   draft_routes.rebase_draft,
   calibration_routes.save_draft,
 ]
+
+// The rules only run on a draft's stored rows, so a handler can't answer with a verdict on others.
+claim never uses actions.keep_rules except [records.update_work]
 
 // Only an admin takes a layout back. The first of these handlers claims that it never asks to, and
 // the second only runs for an admin.
