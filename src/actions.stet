@@ -22,16 +22,18 @@ pub data Work { draft: Draft? = none, calibration: Calibration? = none }
 // Every change to a draft is made here, so these claims hold for each route, and for any action
 // that's added later. `current` is the device's layout, and `who` is the caller's id.
 pub fn keep_rules(edit work: Work, current: Layout, who: Str, action: Action) {
+  // ## Owners
+
   // Nobody but its owner does anything with a draft, and it never changes hands.
   claim if succeeds and (old work).draft is some(draft) { draft.owner_id == who }
   claim if succeeds and work.draft is some(draft) { draft.owner_id == who }
 
-  // Someone else's draft gets just the refusal that a missing one does, whatever is in it.
-  claim if action is not :start(_)
-      and (old work).calibration is none
-      and not ((old work).draft is some(draft) and draft.owner_id == who) {
-    fails error.Error(refusal) and identical(refusal, error.not_found())
+  // A draft lasts until it's discarded or saved.
+  claim if succeeds and (old work).draft is not none {
+    (work.draft is none) == (action is :discard | :save)
   }
+
+  // ## Starting
 
   // A new draft is blank, and has the device's current layout.
   claim if succeeds and (old work).draft is none and work.draft is some(new) {
@@ -66,14 +68,7 @@ pub fn keep_rules(edit work: Work, current: Layout, who: Str, action: Action) {
     fails and identical(work, old work)
   }
 
-  // A rebase moves a draft to the current layout, and nothing else moves it.
-  claim if succeeds and (old work).draft is some(was) and work.draft is some(now) {
-    if action is :rebase(_, _) {
-      identical(now.layout, current)
-    } else {
-      identical(now.layout, was.layout)
-    }
-  }
+  // ## A channel's values, points and tolerance
 
   // A typed value or a channel's points are just what was entered. A rebase keeps exactly those of
   // the unchanged channels.
@@ -115,6 +110,17 @@ pub fn keep_rules(edit work: Work, current: Layout, who: Str, action: Action) {
     }
   }
 
+  // ## Rebasing
+
+  // A rebase moves a draft to the current layout, and nothing else moves it.
+  claim if succeeds and (old work).draft is some(was) and work.draft is some(now) {
+    if action is :rebase(_, _) {
+      identical(now.layout, current)
+    } else {
+      identical(now.layout, was.layout)
+    }
+  }
+
   // No value, point or tolerance is ever carried to a layout where its channel is missing or has
   // another unit.
   claim every id: ChannelId {
@@ -139,12 +145,15 @@ pub fn keep_rules(edit work: Work, current: Layout, who: Str, action: Action) {
     }
   }
 
-  // A draft lasts until it's discarded or saved.
-  claim if succeeds and (old work).draft is not none {
-    (work.draft is none) == (action is :discard | :save)
-  }
+  // ## Saving
 
+  // A save makes a calibration, and nothing else does.
   claim if succeeds { (work.calibration is not none) == (action is :save) }
+
+  // A saved calibration is final.
+  claim if succeeds and (old work).calibration is not none {
+    identical(work.calibration, (old work).calibration)
+  }
 
   // A calibration is saved only against the device's current layout, with every channel's value.
   claim if succeeds and (old work).calibration is none and work.calibration is some(saved) {
@@ -164,24 +173,14 @@ pub fn keep_rules(edit work: Work, current: Layout, who: Str, action: Action) {
       and work.draft is none
   }
 
-  // No calibration has a channel that fails its tolerance, by the numbers that it stores.
-  claim if succeeds and (old work).calibration is none and work.calibration is some(saved) {
-    every id, value in saved.values.value {
-      if saved.tolerances.value.get(id) is some(tolerance) {
-        fits.has_three_readings(saved.points_of(id))
-          and fits.is_within(value, saved.points_of(id), tolerance)
-      }
-    }
-  }
-
-  // Nor does it have a value that its own points don't give.
+  // No calibration has a value that its own points don't give.
   claim if succeeds and (old work).calibration is none and work.calibration is some(saved) {
     every id, points in saved.points.value {
       identical(saved.values.value.get(id), fits.best_fit(points))
     }
   }
 
-  // Every fitted value was measured over a range, from a lower reference to a higher one.
+  // Every fitted value rests on two different references, however close they are.
   claim if succeeds and (old work).calibration is none and work.calibration is some(saved) {
     every _, points in saved.points.value {
       any low in points {
@@ -190,20 +189,30 @@ pub fn keep_rules(edit work: Work, current: Layout, who: Str, action: Action) {
     }
   }
 
-  // Every channel that's saved with a tolerance was checked somewhere between its ends.
+  // No calibration has a channel that fails its tolerance, by the numbers that it stores. That
+  // takes three different readings, three different references and no greater error. The references
+  // may be close together, so 0, 10 and 10.001 will do.
   claim if succeeds and (old work).calibration is none and work.calibration is some(saved) {
-    every id, _ in saved.values.value {
-      if saved.tolerances.value.has(id) { fits.has_middle(saved.points_of(id)) }
+    every id, value in saved.values.value {
+      if saved.tolerances.value.get(id) is some(tolerance) {
+        fits.has_three_readings(saved.points_of(id))
+          and fits.has_three_rising_references(saved.points_of(id))
+          and fits.is_within(value, saved.points_of(id), tolerance)
+      }
     }
   }
 
-  // A saved calibration is final.
-  claim if succeeds and (old work).calibration is not none {
-    identical(work.calibration, (old work).calibration)
-  }
+  // ## Refusals
 
   // A valid request is never refused, and an invalid one always is.
   claim succeeds == is_valid(old work, current, who, action)
+
+  // Someone else's draft gets just the refusal that a missing one does, whatever is in it.
+  claim if action is not :start(_)
+      and (old work).calibration is none
+      and not ((old work).draft is some(draft) and draft.owner_id == who) {
+    fails error.Error(refusal) and identical(refusal, error.not_found())
+  }
 
   // Only a rebase or a save is refused with reasons, and those tell the owner exactly why.
   claim if fails Refusal(_) { action is :rebase(_, _) | :save }
@@ -229,6 +238,8 @@ pub fn keep_rules(edit work: Work, current: Layout, who: Str, action: Action) {
       })
     }
   }
+
+  // ## The action itself
 
   if work.calibration is not none { fail error.not_found("the draft has been saved") }
   if action is :start(earlier) and work.draft is none {

@@ -105,8 +105,8 @@ spec fn has_three_references(points: [Point]) -> Bool {
   }
 }
 
-// Whether anything between the lowest reference and the highest was measured.
-pub spec fn has_middle(points: [Point]) -> Bool {
+// This says `has_three_references` another way, so that a slip in one doesn't go unseen.
+pub spec fn has_three_rising_references(points: [Point]) -> Bool {
   any low in points {
     any middle in points {
       any high in points { low.reference < middle.reference < high.reference }
@@ -131,7 +131,7 @@ pub fn Value.verify(self, points: [Point], tolerance: Tolerance) -> Trouble? {
       none
     }
 
-  claim if result is none { has_middle(points) }
+  claim if result is none { has_three_rising_references(points) }
 
   // A line always fits two readings, and repeats at two references check nothing between them.
   if not has_three(points, point => point.reading) { return :too_few_points }
