@@ -104,8 +104,8 @@ pub fn keep_rules(edit work: Work, current: Layout, who: Str, action: Action) {
       every point in was.points_of(id) {
         now.points_of(id).has(point)
           or (action is :enter(_, changes, _)
-            and changes.get(id) is some(some(change))
-            and change.replaces.has(point))
+            and changes.get(id) is some(some(:measured(_, replaces)))
+            and replaces.has(point))
       }
     }
   }

@@ -19,7 +19,7 @@ pub fn add_routes(edit router: http.Router<Text>) {
   router.change("POST /drafts", start_draft)
   router.read("GET /drafts", list_drafts)
   router.query("GET /drafts/:id", show_draft)
-  router.change("PATCH /drafts/:id", enter_values)
+  router.change("PATCH /drafts/:id", patch_draft)
   router.change("POST /drafts/:id/points", add_points)
   router.change("DELETE /drafts/:id", discard_draft)
   router.change("POST /drafts/:id/rebase", rebase_draft)
@@ -122,25 +122,26 @@ fn start_draft(caller: SignedIn<Text>, edit tx: Tx, new: NewDraft) -> Created<Dr
   Created(show_draft(caller, edit tx, id))
 }
 
-data Entries is Json {
+// A channel's null clears its typed value or its points, or removes its tolerance.
+data DraftPatch is Json {
   layout_version: Version,
   values: Map<ChannelId, Change?> = Map(),
   tolerances: Map<ChannelId, Tolerance?> = Map(),
 }
 
-fn enter_values(caller: SignedIn<Text>, edit tx: Tx, id: Int, take entries: Entries) -> DraftView {
+fn patch_draft(caller: SignedIn<Text>, edit tx: Tx, id: Int, take patch: DraftPatch) -> DraftView {
   claim before records.update_work(_, _, _, changed, asked) {
     changed == id
-      and asked is :enter(seen, values, tolerances)
-      and seen == entries.layout_version
-      and identical(values, entries.values)
-      and identical(tolerances, entries.tolerances)
+      and asked is :enter(seen, changes, tolerances)
+      and seen == patch.layout_version
+      and identical(changes, patch.values)
+      and identical(tolerances, patch.tolerances)
   }
 
   claim if succeeds { records.update_work returned _ }
   claim if fails { fails error.Error(sent) and actions.is_true_error(sent) }
 
-  action = actions.Action.enter(entries.layout_version, entries.values, entries.tolerances)
+  action = actions.Action.enter(patch.layout_version, patch.values, patch.tolerances)
   records.update_draft(edit tx, caller, id, action) catch Refusal(_) { refusals.unexpected() }
   show_draft(caller, edit tx, id)
 }

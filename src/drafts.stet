@@ -88,10 +88,10 @@ pub fn Draft.tolerance_of(self, channel: Str) -> Tolerance? {
 pub spec fn takes_change(draft: Draft, channel: Str, change: Change?) -> Bool {
   if not draft.layout.units.value.has(channel) { return false }
   given = change else return true
-  match given.entry {
+  match given {
     :typed(_) => draft.entry_of(channel) is not some(:measured(_))
-    :measured(points) => draft.entry_of(channel) is not some(:typed(_))
-      and given.replaces == draft.points_of(channel)
+    :measured(points, replaces) => draft.entry_of(channel) is not some(:typed(_))
+      and replaces == draft.points_of(channel)
       and points.size <= 25
   }
 }
@@ -104,7 +104,9 @@ pub spec fn has_entered(
   changes: Map<ChannelId, Change?>,
 ) -> Bool {
   match changes.get(channel) {
-    some(some(change)) => identical(now.entry_of(channel), some(change.entry))
+    some(some(:typed(value))) => identical(now.entry_of(channel), some(Entry.typed(value)))
+    some(some(:measured(points, _))) =>
+      identical(now.entry_of(channel), some(Entry.measured(points)))
     some(none) => now.entry_of(channel) is none
     none => identical(now.entry_of(channel), was.entry_of(channel))
   }
@@ -131,36 +133,41 @@ pub fn Draft.enter(
     }
   }
 
-  if seen != @layout.version {
-    fail error.conflict("the draft is at layout version {@layout.version}", "other_version")
-  }
-
+  @check_version(seen)
   for id, _ in changes { @check_channel(id) }
   for id, _ in tolerances { @check_channel(id) }
   for id, change in changes {
     if change is some(given) { @check_change(id, given) }
   }
 
-  apply(edit @entries.value, changes, change => change.entry)
-  apply(edit @tolerances.value, tolerances, tolerance => tolerance)
+  set_entries(edit @entries.value, changes)
+  set_tolerances(edit @tolerances.value, tolerances)
 }
 
-fn apply<C, V: Copy + Owned>(
-  edit held: Map<ChannelId, V>,
-  changes: Map<ChannelId, C?>,
-  value_in: pure fn(C) -> V,
-) {
+fn set_entries(edit held: Map<ChannelId, Entry>, changes: Map<ChannelId, Change?>) {
   claim every id: ChannelId {
-    identical(held.get(id), match changes.get(id) {
-      some(some(given)) => some(value_in(given))
-      some(none) => none
-      none => (old held).get(id)
-    })
+    match changes.get(id) {
+      some(change) => identical(held.get(id), change?.entry())
+      none => identical(held.get(id), (old held).get(id))
+    }
   }
 
   for id, change in changes {
     match change {
-      some(given) => held[id] = value_in(given)
+      some(given) => held[id] = given.entry()
+      none => _ = held.swap_remove(id)
+    }
+  }
+}
+
+fn set_tolerances(edit held: Map<ChannelId, Tolerance>, tolerances: Map<ChannelId, Tolerance?>) {
+  claim every id: ChannelId {
+    identical(held.get(id), tolerances.get(id) else (old held).get(id))
+  }
+
+  for id, tolerance in tolerances {
+    match tolerance {
+      some(given) => held[id] = given
       none => _ = held.swap_remove(id)
     }
   }
@@ -194,26 +201,30 @@ pub fn Draft.add_points(edit self, seen: Version, added: Map<ChannelId, Points>)
     }
   }
 
-  @enter(seen, @changes_adding(added), tolerances: Map())
+  @check_version(seen)
+  for id, _ in added { @check_channel(id) }
+  for id, points in added {
+    if @entry_of(id) is some(:typed(_)) { fail mixed_entry(id) }
+    check_point_count(id, @points_of(id).size + points.size)
+  }
+
+  for id, points in added {
+    invariant every other: ChannelId {
+      if _rest.has(other) {
+        identical(@entry_of(other), (old self).entry_of(other))
+      } else {
+        has_added(self, old self, other, added)
+      }
+    }
+
+    @entries.value[id] = :measured(@points_of(id) + points)
+  }
 }
 
-// For each channel in `added`, the change that puts those points after its own.
-fn Draft.changes_adding(self, added: Map<ChannelId, Points>) -> Map<ChannelId, Change?> {
-  claim every id, _ in result { added.has(id) }
-  claim every id, points in added {
-    result.get(id) is some(some(change))
-      and identical(change.replaces[..], @points_of(id))
-      and change.entry is :measured(all)
-      and identical(all[..], @points_of(id) + points)
+fn Draft.check_version(self, seen: Version) {
+  if seen != @layout.version {
+    fail error.conflict("the draft is at layout version {@layout.version}", "other_version")
   }
-
-  var changes = Map<ChannelId, Change?>()
-  for id, points in added {
-    changes[id] =
-      some(Change { entry: :measured(@points_of(id) + points), replaces: @points_of(id) })
-  }
-
-  changes
 }
 
 fn Draft.check_channel(self, channel: Str) {
@@ -224,20 +235,28 @@ fn Draft.check_channel(self, channel: Str) {
 }
 
 fn Draft.check_change(self, channel: Str, change: Change) {
-  if (@entry_of(channel), change.entry) is (some(:typed(_)), :measured(_))
+  if (@entry_of(channel), change) is (some(:typed(_)), :measured(_, _))
       | (some(:measured(_)), :typed(_)) {
-    mixed = error.conflict("it can't be both typed and measured, so clear it first", "mixed_entry")
-    fail error.with_field(mixed, channel)
+    fail mixed_entry(channel)
   }
 
-  :measured(points) = change.entry else return
-  if change.replaces != @points_of(channel) {
+  :measured(points, replaces) = change else return
+  if replaces != @points_of(channel) {
     changed =
       error.conflict("its points aren't those in replaces, so look at it again", "points_changed")
     fail error.with_field(changed, channel)
   }
 
-  if points.size > max_points {
+  check_point_count(channel, points.size)
+}
+
+fn mixed_entry(channel: Str) -> error.Error {
+  mixed = error.conflict("it can't be both typed and measured, so clear it first", "mixed_entry")
+  error.with_field(mixed, channel)
+}
+
+fn check_point_count(channel: Str, count: Int) {
+  if count > max_points {
     too_many = error.bad_request("it can only hold {max_points} points", "too_many_points")
     fail error.with_field(too_many, channel)
   }

@@ -17,7 +17,27 @@ pub fn Entry.value(self) -> Value? {
   }
 }
 
-pub data EntryFields { offset: Finite? = none, gain: Finite? = none, points: Points? = none }
+// An entry as a bench sends it. `replaces` is the points that the bench last saw.
+pub type Change = typed(Value) | measured(points: Points, replaces: List<Point>)
+
+pub fn Change.entry(self) -> Entry {
+  match self {
+    :typed(value) => :typed(value)
+    :measured(points, _) => :measured(points)
+  }
+}
+
+// ## As JSON
+
+// Both are written as this, but an Entry never has `replaces`. Any field may be left out, and only
+// `replaces` may be null. That's what its second `?` is for, and a null is read as `some(none)`.
+pub data EntryFields {
+  offset: Finite? = none,
+  gain: Finite? = none,
+  points: Points? = none,
+  replaces: List<Point>?? = none,
+} where points is not none or replaces is not some(some(_)), "must have points if it has replaces"
+
 pub EntryFields is Json { null_is_none = false }
 
 pub Entry is StandIn {
@@ -39,33 +59,19 @@ pub Entry is StandIn {
   }
 }
 
-// An entry as a bench sends it. If it's measured, `replaces` is the points that the bench last saw.
-pub data Change { entry: Entry, replaces: List<Point> }
-
-pub data ChangeFields {
-  offset: Finite? = none,
-  gain: Finite? = none,
-  points: Points? = none,
-  replaces: List<Point>?? = none,
-} where points is not none or replaces is not some(some(_)), "must have points if it has replaces"
-
-pub ChangeFields is Json { null_is_none = false }
-
 pub Change is StandIn {
   rejection = Entry.rejection
 
-  fn stand_in(self) -> ChangeFields {
-    match @entry {
-      :typed(value) => ChangeFields { offset: value.offset, gain: value.gain }
-      :measured(points) => ChangeFields { points, replaces: some(some(@replaces)) }
-    }
+  fn stand_in(self) -> EntryFields {
+    :measured(points, replaces) = self else return @entry().stand_in()
+    EntryFields { points, replaces: some(some(replaces)) }
   }
 
-  fn from_stand_in(take fields: ChangeFields) -> Change? {
-    ChangeFields { offset, gain, points, replaces } = take fields
-    Change {
-      entry: try Entry.from_stand_in(EntryFields { offset, gain, points }),
-      replaces: if take replaces is some(some(seen)) { seen } else { [] },
+  fn from_stand_in(take fields: EntryFields) -> Change? {
+    replaces: List<Point> = if fields.replaces.take() is some(some(seen)) { seen } else { [] }
+    match try Entry.from_stand_in(fields) {
+      :typed(value) => :typed(value)
+      :measured(points) => :measured(points, replaces)
     }
   }
 }

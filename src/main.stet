@@ -35,7 +35,7 @@ claim never uses records.clear_first_password except [technicians.change_passwor
 // Only these handlers change a draft, and each claims which action it takes.
 claim never uses records.update_work except [
   draft_routes.start_draft,
-  draft_routes.enter_values,
+  draft_routes.patch_draft,
   draft_routes.add_points,
   draft_routes.discard_draft,
   draft_routes.rebase_draft,
