@@ -8,8 +8,8 @@ import server/owned
 import server/row_ids { Id }
 import server/verbs { Verbs }
 import ./actions
+import ./channel_views { ChannelView }
 import ./drafts { Calibration }
-import ./fits { PointView }
 import ./records { Calibrations }
 import ./refusals { Refusal, Verdict }
 
@@ -30,17 +30,6 @@ fn save_draft(caller: SignedIn<Text>, edit tx: Tx, id: Int) -> Verdict<Created<C
 
   :done(Created(find_view(edit tx, "draft_id = {id}") else panic("it was just saved")))
 }
-
-data ChannelView {
-  id: Text,
-  unit: Text,
-  offset: F64,
-  gain: F64,
-  tolerance: F64?,
-  points: List<PointView>,
-}
-
-ChannelView is Json { writes_null = true }
 
 data CalibrationView is Json {
   id: Id<Calibrations>,
@@ -78,17 +67,7 @@ fn find_view(edit tx: Tx, condition: sql.Fragment<CalibrationRow>) -> Calibratio
     layout_version: found.calibration.layout.version,
     technician: found.technician,
     saved_at: found.saved_at,
-    channels: found.calibration.layout.units.value.map((channel, unit) => {
-      value = found.calibration.values.value.get(channel) else panic("a saved channel has a value")
-      ChannelView {
-        id: channel,
-        unit,
-        offset: value.offset,
-        gain: value.gain,
-        tolerance: found.calibration.tolerances.value.get(channel),
-        points: fits.show_points(found.calibration.points_of(channel), value),
-      }
-    }),
+    channels: channel_views.of_calibration(found.calibration),
   }
 }
 

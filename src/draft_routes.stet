@@ -8,9 +8,10 @@ import server/owned
 import server/row_ids { Id }
 import server/verbs { Verbs }
 import ./actions
+import ./channel_views { ChannelView }
 import ./drafts { Draft }
 import ./entries { Change, Points }
-import ./fits { PointView, Tolerance }
+import ./fits { Tolerance }
 import ./layouts { ChannelId, Move, Version }
 import ./records { Drafts, Serial }
 import ./refusals { Refusal, Verdict }
@@ -24,17 +25,6 @@ pub fn add_routes(edit router: http.Router<Text>) {
   router.change("DELETE /drafts/:id", discard_draft)
   router.change("POST /drafts/:id/rebase", rebase_draft)
 }
-
-data ChannelView {
-  id: Text,
-  unit: Text,
-  offset: F64?,
-  gain: F64?,
-  tolerance: F64?,
-  points: List<PointView>,
-}
-
-ChannelView is Json { writes_null = true }
 
 data DraftView is Json {
   id: Id<Drafts>,
@@ -60,17 +50,7 @@ fn show_draft(caller: SignedIn<Text>, edit tx: Tx, id: Int) -> DraftView {
     device: found.device,
     layout_version: found.draft.layout.version,
     device_layout_version: found.device_layout_version,
-    channels: found.draft.layout.units.value.map((channel, unit) => {
-      value = found.draft.value_of(channel)
-      ChannelView {
-        id: channel,
-        unit,
-        offset: value?.offset,
-        gain: value?.gain,
-        tolerance: found.draft.tolerance_of(channel),
-        points: fits.show_points(found.draft.points_of(channel), value),
-      }
-    }),
+    channels: channel_views.of_draft(found.draft),
   }
 }
 

@@ -19,16 +19,6 @@ pub fn Value.error_at(self, point: Point) -> F64 {
   @gain * point.reading + @offset - point.reference
 }
 
-pub data PointView { reference: F64, reading: F64, error: F64? }
-pub PointView is Json { writes_null = true }
-
-// `value` is the channel's, which is none while it's blank.
-pub fn show_points(points: [Point], value: Value?) -> List<PointView> {
-  points.map(point => {
-    PointView { reference: point.reference, reading: point.reading, error: value?.error_at(point) }
-  })
-}
-
 // 1e-30 is over 2^-100, and a double has 52 more bits, so every Level is a whole number of 2^-152s.
 const fraction_bits = 152
 
