@@ -6,6 +6,7 @@ import ./entries { Change, Points }
 import ./fits { Tolerance }
 import ./layouts { ChannelId, Layout, Move, Version }
 import ./refusals { Refusal, Verdict }
+import ./verification
 
 // What a technician has asked for. `seen` is the version or the move that they were looking at.
 pub type Action =
@@ -195,9 +196,9 @@ pub fn keep_rules(edit work: Work, current: Layout, who: Str, action: Action) {
   claim if succeeds and (old work).calibration is none and work.calibration is some(saved) {
     every id, value in saved.values.value {
       if saved.tolerances.value.get(id) is some(tolerance) {
-        fits.has_three_readings(saved.points_of(id))
-          and fits.has_three_rising_references(saved.points_of(id))
-          and fits.is_within(value, saved.points_of(id), tolerance)
+        verification.has_three_readings(saved.points_of(id))
+          and verification.has_three_rising_references(saved.points_of(id))
+          and verification.is_within(value, saved.points_of(id), tolerance)
       }
     }
   }

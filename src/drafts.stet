@@ -6,6 +6,7 @@ import ./entries { Change, Entry, Points, max_points }
 import ./fits { Point, Tolerance, Value }
 import ./layouts { ChannelId, Layout, Move, Version }
 import ./refusals { Reason, Refusal, Trouble }
+import ./verification
 
 // `layout` is a copy of the one that the draft was made against. A channel that has no typed value
 // and no points isn't in `entries`.
@@ -444,7 +445,7 @@ pub spec fn is_complete(draft: Draft) -> Bool {
 pub spec fn failure_of(draft: Draft, channel: Str) -> Trouble? {
   tolerance = draft.tolerance_of(channel) else return none
   value = draft.value_of(channel) else return none
-  value.verify(draft.points_of(channel), tolerance)
+  verification.verify(value, draft.points_of(channel), tolerance)
 }
 
 pub spec fn is_verified(draft: Draft) -> Bool {
@@ -568,7 +569,7 @@ fn Draft.check_tolerances(self, values: Map<ChannelId, Value>) {
     }
 
     tolerance = @tolerance_of(channel) else continue
-    if values[channel].verify(@points_of(channel), tolerance) is some(reason) {
+    if verification.verify(values[channel], @points_of(channel), tolerance) is some(reason) {
       failures.push(Reason { channel, reason, unit })
     }
   }
