@@ -71,22 +71,21 @@ pub fn take_report(edit known: Known, reported: Layout, replaces: Version?) {
     fail error.conflict("the device has already reported version {current.version}", "old_layout")
   }
 
-  if known.current is some(current)
-      and reported.version == current.version
-      and reported != current {
-    fail reused(reported.version)
+  if known.has_other_channels(reported) {
+    fail error.conflict("version {reported.version} has other channels", "version_reused")
   }
 
-  match known.accepted {
-    some(first) => if first.units != reported.units { fail reused(reported.version) }
-    none => known.accepted = Accepted { units: reported.units }
-  }
-
+  if known.accepted is none { known.accepted = Accepted { units: reported.units } }
   if known.current != reported { known.current = reported }
 }
 
-fn reused(version: Version) -> error.Error {
-  error.conflict("version {version} has other channels", "version_reused")
+// Whether either row gives the reported version other channels. In stored rows, `accepted` settles
+// it, since the database checks that a device's layout is one of its accepted versions. The proofs
+// can't see that check, so `take_report`'s claims need `current` to be compared too.
+fn Known.has_other_channels(self, reported: Layout) -> Bool {
+  if @accepted is some(first) and first.units != reported.units { return true }
+  current = @current else return false
+  current.version == reported.version and current.units != reported.units
 }
 
 pub fn no_such_device() -> error.Error {
