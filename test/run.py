@@ -16,6 +16,13 @@ from fractions import Fraction
 PORTS = [int(os.environ["PORT"]), int(os.environ["PORT"]) + 1]
 MAX_CHANNELS = 4096
 MAX_POINTS = 25
+BODY_FULL_OF_POINTS = [{"reference": 0, "reading": 0}] * 60_000
+
+# The largest layout as JSON, which has to escape most of each id and all of each unit.
+ESCAPED_UNITS = {"%04d" % n + '"' * 60: "\x01" * 32 for n in range(MAX_CHANNELS)}
+ESCAPED_IDS = list(ESCAPED_UNITS)
+OTHER_ESCAPED_UNITS = dict.fromkeys(ESCAPED_IDS, "\x02" * 32)
+
 ADMIN = {"name": "admin", "password": "secret of admin"}
 ANN = {"name": "ann", "password": "secret of ann"}
 servers = []
@@ -104,6 +111,27 @@ def any_level(rng):
     return rng.choice([-1, 1]) * 10 ** rng.uniform(-29.9, 29.9)
 
 
+def start_largest_measured_draft(bench, serial):
+    """Adds a device at version 1, and fills a draft for it. Returns its path and each channel's points."""
+    rng = random.Random(2)
+    points = {
+        id: [{"reference": any_level(rng), "reading": any_level(rng)} for _ in range(MAX_POINTS)] for id in ESCAPED_IDS
+    }
+    bench.expect(204, "PUT", f"/devices/{serial}/layout", layout(1, ESCAPED_UNITS))
+    draft = bench.start_draft(serial, 1, {})
+
+    # It takes several bodies to fill.
+    for first in range(0, MAX_CHANNELS, 900):
+        batch = {id: points[id] for id in ESCAPED_IDS[first : first + 900]}
+        bench.expect(200, "POST", draft + "/points", {"layout_version": 1, "points": batch})
+    return draft, points
+
+
+def every_tolerance(version, tolerance):
+    """The body of a PATCH that gives each channel of that draft this tolerance."""
+    return {"layout_version": version, "tolerances": dict.fromkeys(ESCAPED_IDS, tolerance)}
+
+
 def ann_is_added_and_changes_her_password():
     given = {**ANN, "password": "\u00e9" * 1365}  # Decomposed, it's within a byte of the limit.
     Bench(PORTS[0], ADMIN).expect(201, "POST", "/technicians", given)
@@ -169,67 +197,90 @@ def fits_are_exact_for_close_readings_of_any_size():
         check_measured(channel, points[channel["id"]])
 
 
-def largest_measured_draft_is_rebased_saved_and_started_from():
-    rng, bench, path = random.Random(2), Bench(PORTS[0], ANN), "/devices/measured/layout"
-    units = {"%04d" % n + '"' * 60: "\x01" * 32 for n in range(MAX_CHANNELS)}  # JSON escapes these.
-    ids = list(units)
-    points = {id: [{"reference": any_level(rng), "reading": any_level(rng)} for _ in range(MAX_POINTS)] for id in ids}
-    bench.expect(204, "PUT", path, layout(1, units))
-    draft = bench.start_draft("measured", 1, {})
+def largest_measured_draft_takes_no_more_points():
+    bench = Bench(PORTS[0], ANN)
+    draft, _ = start_largest_measured_draft(bench, "full")
+    added = {"layout_version": 1, "points": {ESCAPED_IDS[0]: BODY_FULL_OF_POINTS}}
+    assert bench.expect(400, "POST", draft + "/points", added)["code"] == "too_many_points"
 
-    # It takes several bodies to fill.
-    for start in range(0, MAX_CHANNELS, 900):
-        batch = {id: points[id] for id in ids[start : start + 900]}
-        bench.expect(200, "POST", draft + "/points", {"layout_version": 1, "points": batch})
 
-    too_many = {"layout_version": 1, "points": {ids[0]: [{"reference": 0, "reading": 0}] * 60_000}}
-    assert bench.expect(400, "POST", draft + "/points", too_many)["code"] == "too_many_points"
-    unseen = {ids[0]: {"points": points[ids[0]], "replaces": too_many["points"][ids[0]]}}
+def largest_measured_draft_has_just_seen_points_replaced():
+    bench = Bench(PORTS[0], ANN)
+    draft, points = start_largest_measured_draft(bench, "replaced")
+    unseen = {ESCAPED_IDS[0]: {"points": points[ESCAPED_IDS[0]], "replaces": BODY_FULL_OF_POINTS}}
     assert bench.expect(409, "PATCH", draft, {"layout_version": 1, "values": unseen})["code"] == "points_changed"
-    for batch in [ids[:300], ids[300:600]]:
+
+    for batch in [ESCAPED_IDS[:300], ESCAPED_IDS[300:600]]:
         replaced = {id: {"points": points[id][::-1], "replaces": points[id]} for id in batch}
-        bench.expect(200, "PATCH", draft, {"layout_version": 1, "values": replaced, "tolerances": dict.fromkeys(ids, 1e-300)})
+        bench.expect(200, "PATCH", draft, {**every_tolerance(1, 1e300), "values": replaced})
         points.update({id: replaced[id]["points"] for id in batch})
-    assert [reason["channel"] for reason in bench.expect(409, "POST", draft + "/save")["reasons"]] == ids
 
-    bench.expect(204, "PUT", path, layout(2, dict.fromkeys(ids, "\x02" * 32)))
-    for action in ["/save", "/rebase"]:
-        reasons = bench.expect(409, "POST", draft + action, {})["reasons"]
-        assert [(reason["channel"], reason["tolerance"]) for reason in reasons] == [(id, 1e-300) for id in ids]
-    start_from = {"device": "measured", "tolerances_from": int(draft.removeprefix("/drafts/"))}
-    assert bench.expect(409, "POST", "/drafts", start_from)["code"] == "no_tolerances"
-
-    bench.expect(204, "PUT", path, layout(3, units))
-    bench.expect(200, "POST", draft + "/rebase", {})
-    bench.expect(200, "PATCH", draft, {"layout_version": 3, "tolerances": dict.fromkeys(ids, 1e300)})
-    channels = bench.expect(200, "GET", draft)["channels"]
-    blanks = [{**channel, "offset": None, "gain": None, "points": []} for channel in channels]
-    assert bench.expect(201, "POST", "/drafts", start_from)["channels"] == blanks
-    saved = bench.expect(201, "POST", draft + "/save")
-    assert bench.expect(201, "POST", "/drafts", start_from)["channels"] == blanks
-    assert saved["channels"] == channels and bench.expect(200, "GET", "/calibrations/%d" % saved["id"]) == saved
-    assert [(channel["id"], channel["tolerance"]) for channel in channels] == [(id, 1e300) for id in ids]
+    channels = bench.expect(201, "POST", draft + "/save")["channels"]
+    assert [(channel["id"], channel["tolerance"]) for channel in channels] == [(id, 1e300) for id in ESCAPED_IDS]
     for channel in channels:
         check_measured(channel, points[channel["id"]])
 
 
+def largest_measured_draft_is_refused_for_every_channel():
+    bench, path = Bench(PORTS[0], ANN), "/devices/refused/layout"
+    draft, _ = start_largest_measured_draft(bench, "refused")
+    before = bench.expect(200, "PATCH", draft, every_tolerance(1, 1e-300))["channels"]
+    assert [reason["channel"] for reason in bench.expect(409, "POST", draft + "/save")["reasons"]] == ESCAPED_IDS
+
+    bench.expect(204, "PUT", path, layout(2, OTHER_ESCAPED_UNITS))
+    for action in ["/save", "/rebase"]:
+        reasons = bench.expect(409, "POST", draft + action, {})["reasons"]
+        assert [(reason["channel"], reason["tolerance"]) for reason in reasons] == [(id, 1e-300) for id in ESCAPED_IDS]
+    assert bench.expect(200, "GET", draft)["channels"] == before
+
+
+def largest_measured_draft_is_rebased_and_saved():
+    bench = Bench(PORTS[0], ANN)
+    draft, points = start_largest_measured_draft(bench, "rebased")
+    bench.expect(200, "PATCH", draft, every_tolerance(1, 1e-300))
+    bench.expect(204, "PUT", "/devices/rebased/layout", layout(2, ESCAPED_UNITS))
+    bench.expect(200, "POST", draft + "/rebase", {})
+    bench.expect(200, "PATCH", draft, every_tolerance(2, 1e300))
+
+    channels = bench.expect(200, "GET", draft)["channels"]
+    saved = bench.expect(201, "POST", draft + "/save")
+    assert saved["channels"] == channels and bench.expect(200, "GET", "/calibrations/%d" % saved["id"]) == saved
+    assert [(channel["id"], channel["tolerance"]) for channel in channels] == [(id, 1e300) for id in ESCAPED_IDS]
+    for channel in channels:
+        check_measured(channel, points[channel["id"]])
+
+
+def largest_measured_draft_gives_its_tolerances():
+    bench, path = Bench(PORTS[0], ANN), "/devices/earlier/layout"
+    draft, _ = start_largest_measured_draft(bench, "earlier")
+    earlier = bench.expect(200, "PATCH", draft, every_tolerance(1, 1e300))
+    start_from = {"device": "earlier", "tolerances_from": earlier["id"]}
+    bench.expect(204, "PUT", path, layout(2, OTHER_ESCAPED_UNITS))
+    assert bench.expect(409, "POST", "/drafts", start_from)["code"] == "no_tolerances"
+
+    bench.expect(204, "PUT", path, layout(3, ESCAPED_UNITS))
+    bench.expect(200, "POST", draft + "/rebase", {})
+    blanks = [{**channel, "offset": None, "gain": None, "points": []} for channel in earlier["channels"]]
+    assert bench.expect(201, "POST", "/drafts", start_from)["channels"] == blanks
+    assert bench.expect(201, "POST", draft + "/save")["channels"] == earlier["channels"]
+    assert bench.expect(201, "POST", "/drafts", start_from)["channels"] == blanks
+
+
 def largest_correction_is_taken():
     admin, path = Bench(PORTS[0], ADMIN), "/devices/" + "C" * 100
-    units = {"%04d" % n + '"' * 60: "\x01" * 32 for n in range(MAX_CHANNELS)}  # JSON escapes these.
-    admin.expect(204, "PUT", path + "/layout", layout(3, units))
-    admin.expect(204, "PUT", path + "/layout", layout(300, {id: "\x02" * 32 for id in units}))
+    admin.expect(204, "PUT", path + "/layout", layout(3, ESCAPED_UNITS))
+    admin.expect(204, "PUT", path + "/layout", layout(300, OTHER_ESCAPED_UNITS))
 
-    correction = {"replaces": 300, **layout(3, dict(reversed(units.items())))}
-    admin.expect(400, "POST", path + "/correction", {**correction, **layout(4, {**units, "one too many": "V"})})
+    correction = {"replaces": 300, **layout(3, dict(reversed(ESCAPED_UNITS.items())))}
+    admin.expect(400, "POST", path + "/correction", {**correction, **layout(4, {**ESCAPED_UNITS, "one too many": "V"})})
     admin.expect(204, "POST", path + "/correction", correction)
     assert admin.expect(200, "GET", path + "/layout")["channels"] == correction["channels"]
-    assert admin.expect(409, "PUT", path + "/layout", layout(300, units))["code"] == "version_reused"
+    assert admin.expect(409, "PUT", path + "/layout", layout(300, ESCAPED_UNITS))["code"] == "version_reused"
 
 
 def a_reply_too_large_to_keep_is_still_done_once():
     bench = Bench(PORTS[0], ANN)
-    units = {"%04d" % n + '"' * 60: "\x01" * 32 for n in range(MAX_CHANNELS)}  # JSON escapes these.
-    bench.expect(204, "PUT", "/devices/escaped/layout", layout(1, units))
+    bench.expect(204, "PUT", "/devices/escaped/layout", layout(1, ESCAPED_UNITS))
 
     bench.headers["Idempotency-Key"] = "once"
     draft = bench.expect(201, "POST", "/drafts", {"device": "escaped"})
@@ -307,7 +358,11 @@ try:
     ann_is_added_and_changes_her_password()
     largest_draft_outlasts_a_kill()
     fits_are_exact_for_close_readings_of_any_size()
-    largest_measured_draft_is_rebased_saved_and_started_from()
+    largest_measured_draft_takes_no_more_points()
+    largest_measured_draft_has_just_seen_points_replaced()
+    largest_measured_draft_is_refused_for_every_channel()
+    largest_measured_draft_is_rebased_and_saved()
+    largest_measured_draft_gives_its_tolerances()
     largest_correction_is_taken()
     a_reply_too_large_to_keep_is_still_done_once()
     saves_race_reports_across_copies()
